@@ -1,0 +1,47 @@
+// A lake's soundings, checked once so that tracing can trust them.
+
+// `depths` holds the top row from left to right, then the row below it, and so on.
+pub type Grid {
+  pub readonly columns: Size,
+  pub readonly rows: Size,
+  pub readonly depths: List<F32>,
+}
+  claim @depths.size == @columns * @rows
+  claim @depths.all(depth => depth.is_finite())
+
+pub type GridError =
+  | wrong_size(columns: Int, rows: Int, soundings: Int)
+  | not_finite(column: Int, row: Int)
+
+GridError is Shown {
+  fn text(self) -> Text {
+    match self {
+      :wrong_size(columns, rows, soundings) =>
+        "{soundings} soundings don't make a grid of {columns} columns and {rows} rows"
+      :not_finite(column, row) => "the sounding in column {column} of row {row} isn't finite"
+    }
+  }
+}
+
+// Makes a grid from its soundings, row by row. A greater number is deeper, so give land a depth of
+// zero or less. A NaN is refused, since an outline would have to stop short at such a gap.
+pub fn Grid.new(columns: Int, rows: Int, take depths: List<F32>) -> Grid fails GridError {
+  claim succeeds
+    == (0 <= columns <= 1 << 56
+      and 0 <= rows <= 1 << 56
+      and columns * rows == (old depths).size
+      and (old depths).all(depth => depth.is_finite()))
+  claim if succeeds {
+    result.columns == columns and result.rows == rows and identical(result.depths, old depths)
+  }
+
+  if Size.of(columns) is none or Size.of(rows) is none or columns.checked_mul(rows) != depths.size {
+    fail :wrong_size(columns, rows, depths.size)
+  }
+
+  if depths.find_where(depth => not depth.is_finite()) is some(at) {
+    fail :not_finite(at % columns, at / columns)
+  }
+
+  Grid { columns, rows, depths }
+}
