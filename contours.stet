@@ -1,8 +1,40 @@
 // Turns a lake's gridded soundings into depth contours, by marching squares.
+//
+//     grid = contours.Grid.new(columns, rows, depths)
+//     for contour in contours.trace_levels(grid, [2.0, 5.0, 10.0]) {
+//       for outline in contour.outlines { draw(outline.points) }
+//     }
 
 pub module
 
 import ./src/grid
+import ./src/join
+import ./src/outline
 
 pub type Grid = grid.Grid
 pub type GridError = grid.GridError
+pub type Contour = outline.Contour
+pub type Outline = outline.Outline
+pub type Point = outline.Point
+
+// The level at this index in the list is a NaN or an infinity.
+pub data LevelNotFinite { index: Int }
+
+LevelNotFinite is Shown {
+  fn text(self) -> Text { "the level at index {@index} isn't finite" }
+}
+
+// Returns a contour for each level, in the order given. A sounding that's exactly on a level counts
+// as shallow, and two shallow soundings on a square's diagonal count as one shoal.
+pub fn trace_levels(soundings: Grid, levels: [F32]) -> List<Contour> fails LevelNotFinite {
+  claim fails == levels.any(level => not level.is_finite())
+  claim if succeeds {
+    result.size == levels.size and every i, level in levels { identical(result[i].level, level) }
+  }
+
+  if levels.find_where(level => not level.is_finite()) is some(index) {
+    fail LevelNotFinite { index }
+  }
+
+  levels.map(level => Contour { level, outlines: join.outlines(soundings, level) })
+}
