@@ -1,0 +1,24 @@
+// Grids for the other tests to trace.
+import contours { Grid }
+import random
+
+// Noise with so few depths that most squares are saddles or have a sounding exactly on a level.
+pub fn rough_bed(columns: Size, rows: Size, seed: u64) -> Grid {
+  var rng = random.new(seed)
+  Grid.new(columns, rows, List.filled_by(columns * rows, _ => F32(rng.below(5))))
+}
+
+// Waves, whose long outlines leave most squares uncrossed. Depths are in steps of a half.
+pub fn smooth_bed(columns: Size, rows: Size, seed: u64) -> Grid {
+  var rng = random.new(seed)
+  (across, down, skew) = (0.2 * rng.float(), 0.5 * rng.float(), 0.05 * rng.float())
+  depths = List.filled_by(columns * rows, at => {
+    (x, y) = (F64(at % columns), F64(at / columns))
+    F32((4.0 + 2.0 * (across * x).sin() + 2.0 * (down * y + skew * x).cos()).round() / 2.0)
+  })
+
+  Grid.new(columns, rows, depths)
+}
+
+// The levels that suit both beds: on their soundings, between them, and out of their range.
+pub const levels: [F32] = [-1.0, 0.0, 0.75, 1.0, 2.0, 2.25, 3.0, 4.0]
