@@ -1,0 +1,33 @@
+// A made-up lake, with bays, an island and a bumpy bed.
+import contours { Grid }
+import parallel
+
+// Surveys the lake at any resolution. It's about 42 meters deep, and is sounded to the centimeter,
+// so some soundings fall exactly on a whole meter. Land has a negative depth.
+pub fn survey(columns: Size, rows: Size) -> Grid {
+  depths = parallel.filled_by(columns * rows, at => {
+    x = 2.0 * F64(at % columns) / F64(columns) - 1.0
+    y = 2.0 * F64(at / columns) / F64(rows) - 1.0
+    F32((100.0 * depth_at(x, y)).round() / 100.0)
+  })
+
+  Grid.new(columns, rows, depths)
+}
+
+// x and y run from -1 to 1 across the survey.
+fn depth_at(x: F64, y: F64) -> F64 {
+  basins = 50.0 * mound(x + 0.35, y + 0.1, 0.5) + 40.0 * mound(x - 0.45, y - 0.2, 0.42)
+  island = 42.0 * mound(x - 0.1, y + 0.05, 0.14)
+  outlet = 16.0 * mound(x - 0.95, y - 0.5, 0.25)
+
+  // Each ripple is finer than the last, and runs another way.
+  var bumps = 0.0, height = 3.0, u = 5.0 * x, v = 4.0 * y
+  for _ in 0..6 {
+    bumps += height * (u + 1.0).sin() * (v + 2.0).sin()
+    (u, v, height) = (1.7 * u + 1.2 * v, 1.7 * v - 1.2 * u, 0.5 * height)
+  }
+
+  basins + outlet - island + bumps - 8.0
+}
+
+fn mound(dx: F64, dy: F64, radius: F64) -> F64 { (-(dx * dx + dy * dy) / (radius * radius)).exp() }
