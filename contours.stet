@@ -7,6 +7,7 @@
 
 pub module
 
+import parallel
 import ./src/grid
 import ./src/join
 import ./src/outline
@@ -26,6 +27,8 @@ LevelNotFinite is Shown {
 
 // Returns a contour for each level, in the order given. A sounding that's exactly on a level counts
 // as shallow, and two shallow soundings on a square's diagonal count as one shoal.
+//
+// The levels are shared out among the cores, which makes no difference to the result.
 pub fn trace_levels(soundings: Grid, levels: [F32]) -> List<Contour> fails LevelNotFinite {
   claim fails == levels.any(level => not level.is_finite())
   claim if succeeds {
@@ -36,5 +39,5 @@ pub fn trace_levels(soundings: Grid, levels: [F32]) -> List<Contour> fails Level
     fail LevelNotFinite { index }
   }
 
-  levels.map(level => Contour { level, outlines: join.outlines(soundings, level) })
+  parallel.map(levels, level => Contour { level, outlines: join.outlines(soundings, level) })
 }
