@@ -58,6 +58,9 @@ pub inline fn Squares.forget(edit self, square: Size) {
 // Returns a bit for each sounding, which is set if it's deeper than the level. A spare word at the
 // end lets `crossed_bits` read past the last one.
 simd fn deep_bits(depths: [F32], level: F32) -> List<u64> {
+  claim result.size == depths.size / 64 + 2
+  claim every at, depth in depths { is_set(result, at) == (depth > level) }
+
   var words = List.filled(depths.size / 64 + 2, u64(0))
   whole_words = depths.size / 64
   for at in 0..whole_words {
@@ -74,6 +77,13 @@ simd fn deep_bits(depths: [F32], level: F32) -> List<u64> {
 
 // Returns a bit for each of the first `count` squares, which is set if its corners differ.
 simd fn crossed_bits(deep: [u64], columns: Size, count: Size) -> List<u64> {
+  require deep.size >= (count + columns) / 64 + 2
+
+  claim result.size == count.ceil_div(64)
+  claim every square in 0..64 * result.size {
+    is_set(result, square) == (square < count and is_crossed(deep, columns, square))
+  }
+
   size = count.ceil_div(64)
   top = deep[..size + 1]
   bottom_left = deep[columns / 64..][..size + 1]
@@ -81,6 +91,10 @@ simd fn crossed_bits(deep: [u64], columns: Size, count: Size) -> List<u64> {
 
   var words = List.filled(size, u64(0))
   for at in 0..size {
+    invariant every square in 0..64 * at {
+      is_set(words, square) == is_crossed(deep, columns, square)
+    }
+
     words[at] = corners_differ(
       top[at],
       shifted(top[at], top[at + 1], 1),
@@ -95,11 +109,28 @@ simd fn crossed_bits(deep: [u64], columns: Size, count: Size) -> List<u64> {
 
 // Each argument holds one corner of 64 squares.
 inline fn corners_differ(a: u64, b: u64, c: u64, d: u64) -> u64 {
+  claim every k in 0..64 {
+    has_bit(result, k) == [b, c, d].any(corner => has_bit(corner, k) != has_bit(a, k))
+  }
+
   (a | b | c | d) & ~(a & b & c & d)
 }
 
 // Returns the 64 bits that start at bit `by` of `low`, and run on into `high`.
 inline fn shifted(low: u64, high: u64, by: masks.Lane64) -> u64 {
+  claim every k in 0..64 {
+    has_bit(result, k)
+      == if k + by < 64 { has_bit(low, k + by) } else { has_bit(high, k + by - 64) }
+  }
+
   // A single shift of `high` would have to be by 64 when `by` is 0.
   (low >> by) | ((high <<% 1) <<% (63 - by))
+}
+
+spec fn is_set(words: [u64], at: Int) -> Bool { has_bit(words[at / 64], at % 64) }
+
+spec fn is_crossed(deep: [u64], columns: Int, square: Int) -> Bool {
+  not (is_set(deep, square) == is_set(deep, square + 1)
+    and is_set(deep, square) == is_set(deep, square + columns)
+    and is_set(deep, square) == is_set(deep, square + columns + 1))
 }
