@@ -17,3 +17,9 @@
 5. Contours never cross one another.
 6. A grid or a level that makes no sense is refused, and never drawn.
 7. Ten million soundings at twenty levels take seconds at most.
+
+## Other rules
+- Within a contour, open outlines come before closed ones. Each kind is in the order of the squares
+  where they start, row by row. A closed outline starts in the first square that it crosses.
+- A grid with fewer than two rows or columns is accepted, and has no outlines.
+- Levels may be in any order, and one that's repeated is traced again.

@@ -5,7 +5,7 @@
 // four corners of 64 squares in each word.
 //
 // Soundings are numbered row by row, and a square has the number of its top left corner. Rows
-// aren't padded to whole words, so a long thin grid costs no more than a square one.
+// aren't padded to whole words, so a long thin grid fills its vectors too.
 import masks
 import ./grid { Grid }
 import ./square { Corners }
