@@ -1,17 +1,27 @@
 // A made-up lake, with bays, an island and a bumpy bed.
 import contours { Grid }
 import parallel
+import random
 
 // Surveys the lake at any resolution. It's about 42 meters deep, and is sounded to the centimeter,
 // so some soundings fall exactly on a whole meter. Land has a negative depth.
 pub fn survey(columns: Size, rows: Size) -> Grid {
-  depths = parallel.filled_by(columns * rows, at => {
+  Grid.new(columns, rows, soundings(columns, rows, 0.0))
+}
+
+// `noise` is the standard deviation of the sonar's error, in meters.
+pub fn soundings(columns: Size, rows: Size, noise: F64) -> List<F32> {
+  parallel.filled_by(columns * rows, at => {
     x = 2.0 * F64(at % columns) / F64(columns) - 1.0
     y = 2.0 * F64(at / columns) / F64(rows) - 1.0
-    F32((100.0 * depth_at(x, y)).round() / 100.0)
+    F32((100.0 * (depth_at(x, y) + noise * error_at(at))).round() / 100.0)
   })
+}
 
-  Grid.new(columns, rows, depths)
+// A roughly normal number with a standard deviation of 1, which is the same on every run.
+fn error_at(at: Size) -> F64 {
+  var rng = random.new(u64(at))
+  2.0 * (rng.float() + rng.float() + rng.float() - 1.5)
 }
 
 // x and y run from -1 to 1 across the survey.
