@@ -29,15 +29,33 @@ LevelNotFinite is Shown {
 // as shallow, and two shallow soundings on a square's diagonal count as one shoal.
 //
 // The levels are shared out among the cores, which makes no difference to the result.
-pub fn trace_levels(soundings: Grid, levels: [F32]) -> List<Contour> fails LevelNotFinite {
+pub inline fn trace_levels(soundings: Grid, levels: [F32]) -> List<Contour> fails LevelNotFinite {
   claim fails == levels.any(level => not level.is_finite())
   claim if succeeds {
     result.size == levels.size and every i, level in levels { identical(result[i].level, level) }
+  }
+
+  tested claim if succeeds {
+    result.all(contour => contour.outlines.all(line => is_whole(line, soundings)))
   }
 
   if levels.find_where(level => not level.is_finite()) is some(index) {
     fail LevelNotFinite { index }
   }
 
-  parallel.map(levels, level => Contour { level, outlines: join.outlines(soundings, level) })
+  view = grid.view(soundings)
+  parallel.map(levels, level => Contour { level, outlines: join.outlines(view, level) })
+}
+
+// Whether an outline closes on itself, or has both ends at the edge of the grid.
+spec fn is_whole(line: Outline, grid: Grid) -> Bool {
+  [first, .., last] = line.points else return false
+  if line.is_closed { first == last } else { is_on_edge(first, grid) and is_on_edge(last, grid) }
+}
+
+spec fn is_on_edge(point: Point, grid: Grid) -> Bool {
+  point.x == 0.0
+    or point.y == 0.0
+    or point.x == F64(grid.columns - 1)
+    or point.y == F64(grid.rows - 1)
 }

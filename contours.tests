@@ -68,3 +68,9 @@ test "a level that isn't finite is refused" {
 }
 
 expect "{LevelNotFinite { index: 1 }}" == "the level at index 1 isn't finite"
+
+test "grids are equal when their sizes and soundings are" {
+  expect grid_of([[0.0, 1.0]]) == grid_of([[-0.0, 1.0]])
+  expect grid_of([[0.0, 1.0]]) != grid_of([[0.0], [1.0]])
+  expect grid_of([[0.0, 1.0]]) != grid_of([[1.0, 0.0]])
+}

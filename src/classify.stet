@@ -7,13 +7,13 @@
 // Soundings are numbered row by row, and a square has the number of its top left corner. Rows
 // aren't padded to whole words, so a long thin grid fills its vectors too.
 import masks
-import ./grid { Grid }
+import ./grid { View }
 import ./square { Corners }
 
 // Bit k of word w stands for sounding or square 64 * w + k.
 pub type Squares { columns: Size, deep: List<u64>, crossed: List<u64> }
 
-pub fn Squares.new(grid: Grid, level: F32) -> Squares {
+pub fn Squares.new(grid: View, level: F32) -> Squares {
   require grid.columns >= 2, grid.rows >= 2
 
   deep = deep_bits(grid.depths, level)

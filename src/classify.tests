@@ -1,4 +1,5 @@
 import random
+import ./grid { Grid, view }
 
 fn all_crossed(squares: Squares) -> List<Int> {
   var found = List<Int>(), from: Size = 0
@@ -12,16 +13,17 @@ fn all_crossed(squares: Squares) -> List<Int> {
 
 test "a sounding exactly on the level is shallow" {
   grid = Grid.new(3, 2, [1.0, 2.0, 3.0, 1.0, 2.0, 2.0])
-  expect all_crossed(Squares.new(grid, 2.0)) == [1]
+  expect all_crossed(Squares.new(view(grid), 2.0)) == [1]
 }
 
 test "the end of one row and the start of the next don't make a square" {
   grid = Grid.new(3, 3, [0.0, 0.0, 9.0, 0.0, 0.0, 9.0, 0.0, 0.0, 9.0])
-  expect all_crossed(Squares.new(grid, 5.0)) == [1, 4]
+  expect all_crossed(Squares.new(view(grid), 5.0)) == [1, 4]
 }
 
 test "a forgotten square isn't found again, and keeps its corners" {
-  var squares = Squares.new(Grid.new(3, 2, [0.0, 9.0, 0.0, 0.0, 0.0, 0.0]), 5.0)
+  grid = Grid.new(3, 2, [0.0, 9.0, 0.0, 0.0, 0.0, 0.0])
+  var squares = Squares.new(view(grid), 5.0)
   squares.forget(0)
   expect all_crossed(squares) == [1]
   expect squares.corners(0).top_right
@@ -36,7 +38,7 @@ test "each square is classified as it would be alone, whatever the width" {
   grid = Grid.new(columns, rows, depths)
 
   level = F32(each(0, 3, 6))
-  squares = Squares.new(grid, level)
+  squares = Squares.new(view(grid), level)
   var expected = List<Int>()
   for row in 0..rows - 1 {
     for column in 0..columns - 1 {

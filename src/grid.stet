@@ -1,13 +1,28 @@
 // A lake's soundings, checked once so that tracing can trust them.
+import ./tiles { Tiles }
 
 // `depths` holds the top row from left to right, then the row below it, and so on.
 pub type Grid {
   pub readonly columns: Size,
   pub readonly rows: Size,
   pub readonly depths: List<F32>,
+  tiles: Tiles,
 }
   claim @depths.size == @columns * @rows
-  claim @depths.all(depth => depth.is_finite())
+  tested claim @depths.all(depth => depth.is_finite())
+  claim identical(@tiles, Tiles.new(@depths, @columns, @rows))
+
+pub Grid is Equal
+
+// A grid's parts, borrowed one by one. Tracing takes this, and `Grid.new` and `trace_levels` are
+// inlined, so that no call is ever passed a whole Grid. If a caller keeps its soundings after
+// making a grid of them, the compiler can then leave out the copy, which costs more than tracing
+// does.
+pub data View { columns: Size, rows: Size, depths: [F32], tiles: read Tiles }
+
+pub inline fn view(grid: Grid) -> View {
+  View { columns: grid.columns, rows: grid.rows, depths: grid.depths, tiles: grid.tiles }
+}
 
 pub type GridError =
   | wrong_size(columns: Int, rows: Int, soundings: Int)
@@ -25,8 +40,8 @@ GridError is Shown {
 
 // Makes a grid from its soundings, row by row. A greater number is deeper, so give land a depth of
 // zero or less. A NaN is refused, since an outline would have to stop short at such a gap.
-pub fn Grid.new(columns: Int, rows: Int, take depths: List<F32>) -> Grid fails GridError {
-  claim succeeds
+pub inline fn Grid.new(columns: Int, rows: Int, take depths: List<F32>) -> Grid fails GridError {
+  tested claim succeeds
     == (0 <= columns <= 1 << 56
       and 0 <= rows <= 1 << 56
       and columns * rows == (old depths).size
@@ -39,9 +54,10 @@ pub fn Grid.new(columns: Int, rows: Int, take depths: List<F32>) -> Grid fails G
     fail :wrong_size(columns, rows, depths.size)
   }
 
-  if depths.find_where(depth => not depth.is_finite()) is some(at) {
+  tiles = Tiles.new(depths, columns, rows)
+  if not tiles.are_finite() and depths.find_where(depth => not depth.is_finite()) is some(at) {
     fail :not_finite(at % columns, at / columns)
   }
 
-  Grid { columns, rows, depths }
+  Grid { columns, rows, depths, tiles }
 }

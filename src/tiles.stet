@@ -1,0 +1,150 @@
+// Divides a grid into tiles, and keeps each one's range of depths. A level can only cross a tile
+// whose range it lies in, so tracing never has to read the soundings of the others.
+//
+// Tiles are numbered row by row, and a row of them is a band. A tile's range covers every corner of
+// its squares, so it overlaps the next tile by a column and the next band by a row.
+import masks
+import parallel
+
+// A tile's size in squares. One of its rows is as long as a cache line.
+pub const width = 16
+pub const height = 8
+
+// `high` is infinite if any sounding isn't finite.
+data Range { low: F32 = F32.infinity(), high: F32 = -F32.infinity() }
+
+// Sixteen ranges, side by side for a vector.
+data Ranges { lows: [F32; 16] = [F32.infinity(); 16], highs: [F32; 16] = [-F32.infinity(); 16] }
+
+// The ranges of 256 tiles, in groups of 16. `summary` has the range of each group.
+data Block { summary: Ranges = Ranges {}, groups: [Ranges; 16] = [Ranges {}; 16] }
+
+const block_size = 256
+
+pub type Tiles { blocks: List<Block> }
+
+pub Tiles is Equal
+
+// Reads every sounding, on all cores.
+pub fn Tiles.new(depths: [F32], columns: Size, rows: Size) -> Tiles {
+  require depths.size == columns * rows
+
+  count = columns.ceil_div(width) * rows.ceil_div(height)
+  blocks = parallel.filled_by(count.ceil_div(block_size), block => {
+    first = block * block_size
+    measure_block(depths, columns, rows, first, min(block_size, count - first))
+  })
+
+  Tiles { blocks }
+}
+
+pub fn Tiles.are_finite(self) -> Bool {
+  @blocks.all(block => block.summary.highs.all(high => high < F32.infinity()))
+}
+
+// Returns the tiles that have both a deep sounding and a shallow one, in order.
+pub simd fn Tiles.crossed_by(self, level: F32) -> List<Size> {
+  var found = List<Size>()
+  for number, block in @blocks {
+    var groups = block.summary.crossed_by(level)
+    while groups != 0 {
+      group = masks.first_set_bit(groups)
+      groups = masks.clear_first_set_bit(groups)
+
+      var tiles = block.groups[group].crossed_by(level)
+      while tiles != 0 {
+        found.push(block_size * number + 16 * group + masks.first_set_bit(tiles))
+        tiles = masks.clear_first_set_bit(tiles)
+      }
+    }
+  }
+
+  found
+}
+
+inline fn Ranges.crossed_by(self, level: F32) -> u64 {
+  masks.bitmask_x16(k => (@lows[k] <= level) & (level < @highs[k]))
+}
+
+inline fn Ranges.set(edit self, lane: Size, range: Range) {
+  (@lows[lane], @highs[lane]) = (range.low, range.high)
+}
+
+inline fn Ranges.merged(self) -> Range {
+  Range { low: fold_lanes(@lows, lesser), high: fold_lanes(@highs, greater) }
+}
+
+simd fn measure_block(depths: [F32], columns: Size, rows: Size, first: Size, count: Size) -> Block {
+  across = columns.ceil_div(width)
+  var block = Block {}, x = first % across * width, y = first / across * height
+  for tile in 0..count {
+    from_corner = depths[y * columns + x..]
+    range = if x + width < columns and y + height < rows {
+      measure_whole(from_corner, columns)
+    } else {
+      measure_part(from_corner, columns, min(columns - x, width + 1), min(rows - y, height + 1))
+    }
+
+    block.groups[tile / 16].set(tile % 16, range)
+    (x, y) = if x + width < columns { (x + width, y) } else { (0, y + height) }
+  }
+
+  for k in 0..16 { block.summary.set(k, block.groups[k].merged()) }
+  block
+}
+
+// Measures the tile whose top left sounding is `depths[0]`.
+inline fn measure_whole(depths: [F32], columns: Size) -> Range {
+  require depths.size > height * columns + width
+
+  // Zero times a NaN or an infinity is a NaN, which then stays in the sum. The last column needs no
+  // such test, since it's the first of the next tile.
+  var ranges = Ranges {}, zeros = [F32(0); 16], last = Range {}
+  for row in 0..height + 1 {
+    line = depths[row * columns..][..width + 1]
+    for k in 0..width {
+      ranges.lows[k] = lesser(ranges.lows[k], line[k])
+      ranges.highs[k] = greater(ranges.highs[k], line[k])
+      zeros[k] += 0.0 * line[k]
+    }
+
+    last = Range { low: lesser(last.low, line[width]), high: greater(last.high, line[width]) }
+  }
+
+  for k in 0..width {
+    ranges.highs[k] = if zeros[k] == 0.0 { ranges.highs[k] } else { F32.infinity() }
+  }
+
+  range = ranges.merged()
+  Range { low: lesser(last.low, range.low), high: greater(last.high, range.high) }
+}
+
+// Measures a tile that the grid's edge cuts down to `across` by `down` soundings.
+fn measure_part(depths: [F32], columns: Size, across: Size, down: Size) -> Range {
+  var range = Range {}
+  for row in 0..down {
+    for depth in depths[row * columns..][..across] {
+      range.low = lesser(range.low, depth)
+      range.high = greater(range.high, if depth.is_finite() { depth } else { F32.infinity() })
+    }
+  }
+
+  range
+}
+
+// These are one instruction each, where `min` and `max` would take several to pass on a NaN. If
+// either number is a NaN, they return the second.
+inline fn lesser(a: F32, b: F32) -> F32 {
+  if a < b { a } else { b }
+}
+
+inline fn greater(a: F32, b: F32) -> F32 {
+  if a > b { a } else { b }
+}
+
+inline fn fold_lanes(lanes: [F32; 16], pick: fn(F32, F32) -> F32) -> F32 {
+  var eight = [F32(0); 8], four = [F32(0); 4]
+  for k in 0..8 { eight[k] = pick(lanes[k], lanes[k + 8]) }
+  for k in 0..4 { four[k] = pick(eight[k], eight[k + 4]) }
+  pick(pick(four[0], four[2]), pick(four[1], four[3]))
+}
