@@ -1,136 +1,135 @@
-// Finds the squares that a level crosses, many at a time.
+// Classifies the squares of the tiles that a level crosses, many at a time.
 //
-// A sounding is a corner of four squares, so it's compared with the level only once, in a vector of
-// its neighbors, and the answer is kept as a bit. Shifted copies of those bits then line up the
-// four corners of 64 squares in each word.
-//
-// Soundings are numbered row by row, and a square has the number of its top left corner. Rows
-// aren't padded to whole words, so a long thin grid fills its vectors too.
-import masks
+// A vector compares one corner of 16 squares with the level. Each lane gathers the answers for its
+// column into a byte for each square, and a table then turns those cases into steps.
 import ./grid { View }
-import ./square { Corners }
+import ./step
+import ./tiles { height, width }
 
-// Bit k of word w stands for sounding or square 64 * w + k.
-pub type Squares { columns: Size, deep: List<u64>, crossed: List<u64> }
+pub const tile_size = width * height
+
+// A crossed tile. `x` and `y` are those of its top left sounding. `above` and `below` are the slots
+// of the nearest crossed tiles in those directions, or 0 if there's none.
+pub data Slot { x: Size = 0, y: Size = 0, above: Size = 0, below: Size = 0 }
+
+// The crossed tiles are stored in order, after a blank one in slot 0. So an outline that leaves a
+// tile to the left or right just runs on into the next slot, which has to be crossed too.
+//
+// `steps` has `tile_size` bytes for each slot, a column at a time. Those past the grid's right or
+// bottom edge are blank.
+pub data Squares { slots: List<Slot>, steps: List<u8> }
 
 pub fn Squares.new(grid: View, level: F32) -> Squares {
-  require grid.columns >= 2, grid.rows >= 2
-
-  deep = deep_bits(grid.depths, level)
-  crossed = crossed_bits(deep, grid.columns, grid.depths.size - grid.columns)
-  var squares = Squares { columns: grid.columns, deep, crossed }
-
-  // The last sounding in a row isn't the top left corner of any square.
-  for row in 1..grid.rows { squares.forget(row * grid.columns - 1) }
-
-  squares
+  slots = link(grid.tiles.crossed_by(level), grid.columns.ceil_div(width))
+  var steps = List.filled(slots.size * tile_size, step.blank)
+  write_cases(grid, level, slots, edit steps)
+  turn_into_steps(slots, edit steps)
+  Squares { slots, steps }
 }
 
-pub inline fn Squares.corners(self, square: Size) -> Corners {
-  Corners {
-    top_left: @is_deep(square),
-    top_right: @is_deep(square + 1),
-    bottom_right: @is_deep(square + @columns + 1),
-    bottom_left: @is_deep(square + @columns),
-  }
-}
-
-inline fn Squares.is_deep(self, sounding: Size) -> Bool {
-  ((@deep[sounding / 64] >> (sounding % 64)) & 1) == 1
-}
-
-// Returns the first crossed square that hasn't been forgotten, of those numbered `from` or higher.
-pub fn Squares.next_crossed(self, from: Size) -> Size? {
-  var at = from / 64
-  var word = (try @crossed.get(at)) & (u64.max_value() <<% (from % 64))
-  while word == 0 {
-    at += 1
-    word = try @crossed.get(at)
+fn link(tiles: [Size], across: Size) -> List<Slot> {
+  var slots = List.filled(tiles.size + 1, Slot {}), lowest = List<Size>.filled(across, 0)
+  for i, tile in tiles {
+    (column, band) = (tile % across, tile / across)
+    above = replace(edit lowest[column], i + 1)
+    slots[i + 1] = Slot { x: column * width, y: band * height, above }
+    slots[above].below = i + 1
   }
 
-  64 * at + masks.first_set_bit(word)
+  slots[0] = Slot {}
+  slots
 }
 
-pub inline fn Squares.forget(edit self, square: Size) {
-  @crossed[square / 64] &= ~(u64(1) << (square % 64))
-}
+const prefetch_distance = 4
 
-// Returns a bit for each sounding, which is set if it's deeper than the level. A spare word at the
-// end lets `crossed_bits` read past the last one.
-simd fn deep_bits(depths: [F32], level: F32) -> List<u64> {
-  claim result.size == depths.size / 64 + 2
-  claim every at, depth in depths { is_set(result, at) == (depth > level) }
-
-  var words = List.filled(depths.size / 64 + 2, u64(0))
-  whole_words = depths.size / 64
-  for at in 0..whole_words {
-    block = depths[64 * at..64 * at + 64]
-    words[at] = masks.bitmask_x64(k => block[k] > level)
-  }
-
-  for k, depth in depths[64 * whole_words..] {
-    if depth > level { words[whole_words] |= u64(1) << k }
-  }
-
-  words
-}
-
-// Returns a bit for each of the first `count` squares, which is set if its corners differ.
-simd fn crossed_bits(deep: [u64], columns: Size, count: Size) -> List<u64> {
-  require deep.size >= (count + columns) / 64 + 2
-
-  claim result.size == count.ceil_div(64)
-  claim every square in 0..64 * result.size {
-    is_set(result, square) == (square < count and is_crossed(deep, columns, square))
-  }
-
-  size = count.ceil_div(64)
-  top = deep[..size + 1]
-  bottom_left = deep[columns / 64..][..size + 1]
-  bottom_right = deep[(columns + 1) / 64..][..size + 1]
-
-  var words = List.filled(size, u64(0))
-  for at in 0..size {
-    invariant every square in 0..64 * at {
-      is_set(words, square) == is_crossed(deep, columns, square)
+simd fn write_cases(grid: View, level: F32, slots: [Slot], edit cases: [u8]) {
+  for at in 1..slots.size {
+    ahead = slots[min(at + prefetch_distance, slots.size - 1)]
+    for row in 0..height + 1 {
+      grid.depths.prefetch((ahead.y + row) * grid.columns + ahead.x)
     }
 
-    words[at] = corners_differ(
-      top[at],
-      shifted(top[at], top[at + 1], 1),
-      shifted(bottom_right[at], bottom_right[at + 1], (columns + 1) % 64),
-      shifted(bottom_left[at], bottom_left[at + 1], columns % 64),
-    )
+    Slot { x, y, .. } = slots[at]
+    from_corner = grid.depths[y * grid.columns + x..]
+    edit tile = cases.chunk(at, tile_size)
+    if x + width < grid.columns and y + height < grid.rows {
+      classify_whole(from_corner, grid.columns, level, edit tile)
+    } else {
+      (across, down) = (min(grid.columns - 1 - x, width), min(grid.rows - 1 - y, height))
+      classify_part(from_corner, grid.columns, across, down, level, edit tile)
+    }
   }
-
-  if count % 64 != 0 { words[size - 1] &= (u64(1) << (count % 64)) - 1 }
-  words
 }
 
-// Each argument holds one corner of 64 squares.
-inline fn corners_differ(a: u64, b: u64, c: u64, d: u64) -> u64 {
-  claim every k in 0..64 {
-    has_bit(result, k) == [b, c, d].any(corner => has_bit(corner, k) != has_bit(a, k))
-  }
+// Classifies the tile whose top left sounding is `depths[0]`.
+inline fn classify_whole(depths: [F32], columns: Size, level: F32, edit cases: [u8]) {
+  require depths.size > height * columns + width, cases.size == tile_size
 
-  (a | b | c | d) & ~(a & b & c & d)
+  var upper = [u32(0); 16], lower = [u32(0); 16]
+  add_half(depths, columns, level, edit upper)
+  add_half(depths[4 * columns..], columns, level, edit lower)
+  for k in 0..width {
+    cases.store_le64(height * k, u64(upper[k]) | (u64(lower[k]) << 32))
+  }
 }
 
-// Returns the 64 bits that start at bit `by` of `low`, and run on into `high`.
-inline fn shifted(low: u64, high: u64, by: masks.Lane64) -> u64 {
-  claim every k in 0..64 {
-    has_bit(result, k)
-      == if k + by < 64 { has_bit(low, k + by) } else { has_bit(high, k + by - 64) }
-  }
+// What a sounding in each of five rows adds to the four squares on its right.
+const corner_bits: [u32; 5] = [0x1, 0x102, 0x1_0200, 0x102_0000, 0x200_0000]
 
-  // A single shift of `high` would have to be by 64 when `by` is 0.
-  (low >> by) | ((high <<% 1) <<% (63 - by))
+inline fn add_half(depths: [F32], columns: Size, level: F32, edit cases: [u32; 16]) {
+  for row in 0..5 {
+    line = depths[row * columns..][..width + 1]
+    for k in 0..width {
+      cases[k] |= if line[k] > level { corner_bits[row] } else { 0 }
+      cases[k] |= if line[k + 1] > level { corner_bits[row] << 2 } else { 0 }
+    }
+  }
 }
 
-spec fn is_set(words: [u64], at: Int) -> Bool { has_bit(words[at / 64], at % 64) }
+// Classifies a tile that the grid's edge cuts down to `across` by `down` squares.
+fn classify_part(
+  depths: [F32],
+  columns: Size,
+  across: Size,
+  down: Size,
+  level: F32,
+  edit cases: [u8],
+) {
+  for row in 0..down {
+    (top, bottom) = (depths[row * columns..], depths[(row + 1) * columns..])
+    var left = u8(top[0] > level) + 2 * u8(bottom[0] > level)
+    for column in 0..across {
+      right = u8(top[column + 1] > level) + 2 * u8(bottom[column + 1] > level)
+      cases[height * column + row] = left + 4 * right
+      left = right
+    }
+  }
+}
 
-spec fn is_crossed(deep: [u64], columns: Int, square: Int) -> Bool {
-  not (is_set(deep, square) == is_set(deep, square + 1)
-    and is_set(deep, square) == is_set(deep, square + columns)
-    and is_set(deep, square) == is_set(deep, square + columns + 1))
+// The step that would leave the band from each of 64 squares. No step is 255.
+const leaving: [u8; 64] = copy List.filled_by(64, k => match k % height {
+  0 => step.toward(:top)
+  7 => step.toward(:bottom)
+  else => 255
+})
+
+simd fn turn_into_steps(slots: [Slot], edit cases: [u8]) {
+  for at in 1..slots.size {
+    edit tile = cases.chunk(at, tile_size)
+    for half in 0..2 {
+      var row = [u8(0); 64]
+      for k in 0..64 { row[k] = step.by_case[tile[64 * half + k] & 15] }
+      for k in 0..64 {
+        row[k] |= if row[k] == leaving[k] { step.far } else { 0 }
+      }
+
+      for k in 0..64 { tile[64 * half + k] = row[k] }
+    }
+
+    if slots[at].x == 0 {
+      for edit first in tile[..height] {
+        first |= if first == step.toward(:left) { step.far } else { 0 }
+      }
+    }
+  }
 }

@@ -1,55 +1,63 @@
 import random
 import ./grid { Grid, view }
+import ./square { Corners }
 
-fn all_crossed(squares: Squares) -> List<Int> {
-  var found = List<Int>(), from: Size = 0
-  while squares.next_crossed(from) is some(square) {
-    found.push(square)
-    from = square + 1
+// Returns the number of each crossed square's top left sounding, with its step.
+fn all_crossed(grid: Grid, level: F32) -> List<(Int, u8)> {
+  squares = Squares.new(view(grid), level)
+  var found = List<(Int, u8)>()
+  for at, byte in squares.steps {
+    if byte == step.blank { continue }
+    slot = squares.slots[at / tile_size]
+    (x, y) = (slot.x + at % tile_size / height, slot.y + at % height)
+    found.push((y * grid.columns + x, byte % step.far))
   }
 
-  found
+  found.sorted()
 }
 
 test "a sounding exactly on the level is shallow" {
   grid = Grid.new(3, 2, [1.0, 2.0, 3.0, 1.0, 2.0, 2.0])
-  expect all_crossed(Squares.new(view(grid), 2.0)) == [1]
+  expect all_crossed(grid, 2.0) == [(1, step.toward(:top))]
 }
 
 test "the end of one row and the start of the next don't make a square" {
   grid = Grid.new(3, 3, [0.0, 0.0, 9.0, 0.0, 0.0, 9.0, 0.0, 0.0, 9.0])
-  expect all_crossed(Squares.new(view(grid), 5.0)) == [1, 4]
+  expect all_crossed(grid, 5.0) == [(1, step.toward(:top)), (4, step.toward(:top))]
 }
 
-test "a forgotten square isn't found again, and keeps its corners" {
-  grid = Grid.new(3, 2, [0.0, 9.0, 0.0, 0.0, 0.0, 0.0])
-  var squares = Squares.new(view(grid), 5.0)
-  squares.forget(0)
-  expect all_crossed(squares) == [1]
-  expect squares.corners(0).top_right
+test "only crossed tiles get a slot, and each is linked to those above and below" {
+  grid = Grid.new(48, 20, List.filled_by(48 * 20, at => F32(at % 48)))
+  expect Squares.new(view(grid), 20.5).slots == [
+    Slot {},
+    Slot { x: 16, y: 0, below: 2 },
+    Slot { x: 16, y: 8, above: 1, below: 3 },
+    Slot { x: 16, y: 16, above: 2 },
+  ]
 }
 
-// These widths put the row below at every offset within a word, twice over.
+// These sizes give whole tiles, and ones that the edges cut short by every amount.
 test "each square is classified as it would be alone, whatever the width" {
   columns = each(2..=130)
-  rows = each(2, 5)
+  rows = each(2, 5, 9 + columns % 11)
   var rng = random.new(u64(columns))
   depths = List.filled_by(columns * rows, _ => F32(rng.below(8)))
-  grid = Grid.new(columns, rows, depths)
 
   level = F32(each(0, 3, 6))
-  squares = Squares.new(view(grid), level)
-  var expected = List<Int>()
+  var expected = List<(Int, u8)>()
   for row in 0..rows - 1 {
     for column in 0..columns - 1 {
       at = row * columns + column
-      deep = [at, at + 1, at + columns + 1, at + columns].map(corner => depths[corner] > level)
-      corners = squares.corners(at)
-      expect [corners.top_left, corners.top_right, corners.bottom_right, corners.bottom_left]
-        == deep
-      if deep.has(true) and deep.has(false) { expected.push(at) }
+      wanted = step.of_corners(Corners {
+        top_left: depths[at] > level,
+        top_right: depths[at + 1] > level,
+        bottom_right: depths[at + columns + 1] > level,
+        bottom_left: depths[at + columns] > level,
+      })
+
+      if wanted != step.blank { expected.push((at, wanted)) }
     }
   }
 
-  expect all_crossed(squares) == expected
+  expect all_crossed(Grid.new(columns, rows, depths), level) == expected
 }

@@ -1,7 +1,7 @@
 // The package has to give the plain version's outlines, bit for bit and in the same order.
 import contours { Grid }
 import ./plain
-import ./samples { levels, rough_bed, smooth_bed }
+import ./samples { levels, rough_bed, smooth_bed, speckled_bed }
 
 type Columns = Int where 0 <= it <= 200
 type Rows = Int where 0 <= it <= 12
@@ -28,6 +28,17 @@ test "every grid of 3 by 3 with soundings above, on and below the level" {
 
 test "widths on either side of a whole word" {
   expect_agreement(rough_bed(each(2, 3, 63, 64, 65, 127, 128, 129), each(2, 3, 9), 1), levels)
+}
+
+test "sizes on either side of a whole tile" {
+  (columns, rows) = (each(15, 16, 17, 18, 32, 33, 34, 49), each(7, 8, 9, 10, 16, 17, 18, 25))
+  expect_agreement(rough_bed(columns, rows, 3), levels)
+  expect_agreement(smooth_bed(columns, rows, 4), levels)
+}
+
+// Most tiles are uncrossed, so those that are stored side by side are seldom neighbors.
+test "scattered rocks and holes" (columns: Columns, rows: Rows, seed: u64) {
+  expect_agreement(speckled_bed(columns, 4 * rows, seed), levels)
 }
 
 test "tall thin grids" {

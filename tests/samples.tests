@@ -20,5 +20,12 @@ pub fn smooth_bed(columns: Size, rows: Size, seed: u64) -> Grid {
   Grid.new(columns, rows, depths)
 }
 
-// The levels that suit both beds: on their soundings, between them, and out of their range.
+// A smooth bed with a few soundings that are far from their neighbors.
+pub fn speckled_bed(columns: Size, rows: Size, seed: u64) -> Grid {
+  var rng = random.new(seed)
+  depths = smooth_bed(columns, rows, seed).depths
+  Grid.new(columns, rows, depths.map(d => if rng.below(150) == 0 { F32(rng.below(5)) } else { d }))
+}
+
+// The levels that suit these beds: on their soundings, between them, and out of their range.
 pub const levels: [F32] = [-1.0, 0.0, 0.75, 1.0, 2.0, 2.25, 3.0, 4.0]
