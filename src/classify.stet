@@ -2,41 +2,54 @@
 //
 // A vector compares one corner of 16 squares with the level. Each lane gathers the answers for its
 // column into a byte for each square, and a table then turns those cases into steps.
+import masks
 import ./grid { View }
 import ./step
 import ./tiles { height, width }
 
 pub const tile_size = width * height
 
-// A crossed tile. `x` and `y` are those of its top left sounding. `above` and `below` are the slots
-// of the nearest crossed tiles in those directions, or 0 if there's none.
-pub data Slot { x: Size = 0, y: Size = 0, above: Size = 0, below: Size = 0 }
+// A stored tile. `x` and `y` are those of its top left sounding. `jumps` has the distance from a
+// step in its top row to the one above, and from a step in its bottom row to the one below. That's
+// only right where an outline crosses. From the top of the grid, it leads into slot 0.
+pub data Slot { x: Size = 0, y: Size = 0, jumps: [Int; 2] = [0, 0] }
 
 // The crossed tiles are stored in order, after a blank one in slot 0. So an outline that leaves a
 // tile to the left or right just runs on into the next slot, which has to be crossed too.
 //
 // `steps` has `tile_size` bytes for each slot, a column at a time. Those past the grid's right or
-// bottom edge are blank.
-pub data Squares { slots: List<Slot>, steps: List<u8> }
+// bottom edge are blank, so an outline that leaves the grid always comes to a blank step. `pieces`
+// counts the pieces of outline in all the squares.
+pub data Squares { slots: List<Slot>, steps: List<u8>, pieces: Size }
 
 pub fn Squares.new(grid: View, level: F32) -> Squares {
   slots = link(grid.tiles.crossed_by(level), grid.columns.ceil_div(width))
   var steps = List.filled(slots.size * tile_size, step.blank)
   write_cases(grid, level, slots, edit steps)
-  turn_into_steps(slots, edit steps)
-  Squares { slots, steps }
+  pieces = turn_into_steps(edit steps)
+  Squares { slots, steps, pieces }
 }
 
 fn link(tiles: [Size], across: Size) -> List<Slot> {
-  var slots = List.filled(tiles.size + 1, Slot {}), lowest = List<Size>.filled(across, 0)
-  for i, tile in tiles {
+  var slots = List<Slot>(), lowest = List<Size>.filled(across, 0), previous = -1
+  slots.reserve_exact(tiles.size + 1)
+  slots.push(Slot {})
+  for tile in tiles {
     (column, band) = (tile % across, tile / across)
-    above = replace(edit lowest[column], i + 1)
-    slots[i + 1] = Slot { x: column * width, y: band * height, above }
-    slots[above].below = i + 1
+
+    // An outline that leaves by the grid's left edge runs on into the slot before. The tile at the
+    // end of the band above makes that safe, since its last column is blank.
+    if column == 0 and previous != tile - 1 {
+      slots.push(Slot { x: (across - 1) * width, y: (band - 1) * height })
+    }
+
+    above = replace(edit lowest[column], slots.size)
+    down = (slots.size - above) * tile_size - (height - 1)
+    slots[above].jumps[1] = down
+    slots.push(Slot { x: column * width, y: band * height, jumps: [-down, 0] })
+    previous = tile
   }
 
-  slots[0] = Slot {}
   slots
 }
 
@@ -106,30 +119,21 @@ fn classify_part(
   }
 }
 
-// The step that would leave the band from each of 64 squares. No step is 255.
-const leaving: [u8; 64] = copy List.filled_by(64, k => match k % height {
-  0 => step.toward(:top)
-  7 => step.toward(:bottom)
-  else => 255
-})
+const leaving: [u8; 64] = copy List.filled_by(64, k => step.leaving(k % height))
 
-simd fn turn_into_steps(slots: [Slot], edit cases: [u8]) {
-  for at in 1..slots.size {
-    edit tile = cases.chunk(at, tile_size)
-    for half in 0..2 {
-      var row = [u8(0); 64]
-      for k in 0..64 { row[k] = step.by_case[tile[64 * half + k] & 15] }
-      for k in 0..64 {
-        row[k] |= if row[k] == leaving[k] { step.far } else { 0 }
-      }
-
-      for k in 0..64 { tile[64 * half + k] = row[k] }
-    }
-
-    if slots[at].x == 0 {
-      for edit first in tile[..height] {
-        first |= if first == step.toward(:left) { step.far } else { 0 }
-      }
+// Returns the number of pieces.
+simd fn turn_into_steps(edit cases: [u8]) -> Size {
+  var pieces: Size = 0
+  for at in 0..cases.size / 64 {
+    edit half = cases.chunk(at, 64)
+    var row = [u8(0); 64]
+    for k in 0..64 { row[k] = step.by_case[half[k] & 15] }
+    pieces += masks.bitmask_x64(k => row[k] != step.blank).count_ones()
+    pieces += masks.bitmask_x64(k => row[k] == step.saddle).count_ones()
+    for k in 0..64 {
+      half[k] = row[k] | if row[k] == leaving[k] { step.far } else { 0 }
     }
   }
+
+  pieces
 }

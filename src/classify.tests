@@ -28,12 +28,22 @@ test "the end of one row and the start of the next don't make a square" {
 
 test "only crossed tiles get a slot, and each is linked to those above and below" {
   grid = Grid.new(48, 20, List.filled_by(48 * 20, at => F32(at % 48)))
-  expect Squares.new(view(grid), 20.5).slots == [
-    Slot {},
-    Slot { x: 16, y: 0, below: 2 },
-    Slot { x: 16, y: 8, above: 1, below: 3 },
-    Slot { x: 16, y: 16, above: 2 },
+  expect Squares.new(view(grid), 20.5).slots[1..] == [
+    Slot { x: 16, y: 0, jumps: [-121, 121] },
+    Slot { x: 16, y: 8, jumps: [-121, 121] },
+    Slot { x: 16, y: 16, jumps: [-121, 0] },
   ]
+}
+
+test "a tile on the left edge comes after one on the right edge" {
+  grid = Grid.new(48, 10, List.filled_by(48 * 10, at => F32(at % 48)))
+  expect Squares.new(view(grid), 3.5).slots[1..].map(slot => (slot.x, slot.y))
+    == [(0, 0), (32, 0), (0, 8)]
+}
+
+test "a saddle counts as two pieces" {
+  grid = Grid.new(3, 2, [9.0, 0.0, 0.0, 0.0, 9.0, 0.0])
+  expect Squares.new(view(grid), 5.0).pieces == 3
 }
 
 // These sizes give whole tiles, and ones that the edges cut short by every amount.

@@ -1,8 +1,10 @@
 // Walks from one crossed square to the next, to join their crossings into outlines.
+import hint
 import masks
 import ./classify { Slot, Squares, tile_size }
 import ./grid { View }
 import ./outline { Outline, Point }
+import ./pen { Moves, Pen, moves_in }
 import ./square { Corners, Side }
 import ./step
 import ./tiles { height, width }
@@ -10,26 +12,17 @@ import ./tiles { height, width }
 // The place where an outline comes into a square. `at` is the index of the square's step.
 data Entry { x: Int, y: Int, side: Side, at: Int }
 
-// What leaving a square by one side comes to, relative to the square's top left sounding. `from`
-// and `to` are the side's ends, with the top or left one first, so that both of its squares get the
-// same point. `next` is the next square.
-data Move {
-  from: Int = 0,
-  to: Int = 0,
-  next: Int = 0,
-  corner: Point = Point { x: 0.0, y: 0.0 },
-  along: Point = Point { x: 0.0, y: 0.0 },
-  onward: Point = Point { x: 0.0, y: 0.0 },
-}
-
-// `points` is scratch space, so that each outline is allocated once, at its final size.
+// `points` has room for `room` points, which is enough for an outline of all the `pieces` that are
+// still to be followed.
 type Tracer {
   grid: View,
   level: F32,
+  moves: Moves,
   slots: List<Slot>,
   steps: List<u8>,
-  moves: [Move; 18],
+  pieces: Size,
   points: List<Point> = [],
+  room: Size = 0,
 }
 
 // Returns the open outlines and then the closed ones, each in the order of their first squares.
@@ -37,33 +30,16 @@ pub fn outlines(grid: View, level: F32) -> List<Outline> {
   var found = List<Outline>()
   if grid.columns < 2 or grid.rows < 2 { return found }
 
-  Squares { slots, steps } = Squares.new(grid, level)
-  var tracer = Tracer { grid, level, slots, steps, moves: moves_in(grid.columns) }
+  Squares { slots, steps, pieces } = Squares.new(grid, level)
+  if pieces == 0 { return found }
+
+  var tracer = Tracer { grid, level, moves: moves_in(grid.columns), slots, steps, pieces }
   for entry in tracer.edge_entries() {
     found.push(Outline { points: tracer.follow(entry), is_closed: false })
   }
 
   tracer.add_closed_outlines(edit found)
   found
-}
-
-fn moves_in(columns: Size) -> [Move; 18] {
-  var moves = [Move {}; 18]
-  for side in Side.all {
-    (x, y) = (Int(side is :right), Int(side is :bottom))
-    (along_x, along_y) = if side is :top | :bottom { (1, 0) } else { (0, 1) }
-    (next_x, next_y) = (x - Int(side is :left), y - Int(side is :top))
-    moves[step.toward(side)] = Move {
-      from: y * columns + x,
-      to: (y + along_y) * columns + x + along_x,
-      next: next_y * columns + next_x,
-      corner: Point { x: F64(x), y: F64(y) },
-      along: Point { x: F64(along_x), y: F64(along_y) },
-      onward: Point { x: F64(next_x), y: F64(next_y) },
-    }
-  }
-
-  moves
 }
 
 // Returns each place where an outline comes in across the edge of the grid, in order.
@@ -150,69 +126,62 @@ inline fn Tracer.unfollowed(self, half: Size) -> u64 {
   masks.bitmask_x64(k => steps[k] != step.blank)
 }
 
-fn Tracer.follow(edit self, start: Entry) -> List<Point> {
+// Returns the points of the outline that starts here. One outline often has most of a level's
+// points. It then keeps the list that they were written to, since a copy would add a third to the
+// time. Any other is copied to a list of its own size.
+simd fn Tracer.follow(edit self, start: Entry) -> List<Point> {
+  if @room == 0 {
+    @room = @pieces + 1
+    @points.reserve_exact(@room)
+  }
+
   @points.clear()
-  walk(@grid.depths, @grid.columns, F64(@level), @slots, @moves, start, edit @steps, edit @points)
-  copy @points
+  walk(@grid, F64(@level), @moves, @slots, start, edit @steps, edit @points)
+  @pieces -= @points.size - 1
+  if @points.size <= @room / 2 { return copy @points }
+
+  @room = 0
+  @points.take()
 }
 
 // Follows an outline until it leaves the grid or is back at its start, and blanks its squares.
 // Only steps decide where it goes, never coordinates, so points that coincide can't mislead it.
 simd fn walk(
-  depths: [F32],
-  columns: Size,
+  grid: View,
   level: F64,
+  moves: Moves,
   slots: [Slot],
-  moves: [Move; 18],
   start: Entry,
   edit steps: [u8],
   edit points: List<Point>,
 ) {
-  var at = start.at, sounding = start.y * columns + start.x
-  var place = Point { x: F64(start.x), y: F64(start.y) }
-  var previous = step.reversed(step.toward(start.side))
-  points.push(crossing(depths, level, sounding, place, moves[step.toward(start.side)]))
+  depths = grid.depths
+  var at = start.at, previous = step.reversed(step.toward(start.side))
+  var pen = Pen.new(start.x, start.y, grid.columns)
+  points.push(pen.crossing(moves[step.toward(start.side)], depths, level))
 
+  // The two rare cases are tested one after the other, and not together, so that each costs just
+  // one mispredicted branch.
   loop {
-    var exit = steps[at]
-    if step.is_ordinary(exit) {
-      steps[at] = step.blank
-      at += Int(exit) - step.bias
-    } else {
-      if exit == step.blank { return }
-      if exit == step.saddle {
-        exit = step.through_saddle(previous)
-        steps[at] = step.reversed(exit) + step.far
-      } else {
-        exit -= step.far
-        steps[at] = step.blank
-      }
-
-      at = if exit == step.toward(:top) and at % height == 0 {
-        slots[at / tile_size].above * tile_size + at % tile_size + (height - 1)
-      } else if exit == step.toward(:bottom) and at % height == height - 1 {
-        slots[at / tile_size].below * tile_size + at % tile_size - (height - 1)
-      } else if exit == step.toward(:left) and place.x == 0.0 {
-        0
-      } else {
-        at + Int(exit) - step.bias
-      }
+    var exit = steps[at], other = step.blank
+    if exit == step.saddle {
+      hint.cold_path()
+      parting = step.partings[previous][at % height]
+      (exit, other) = (parting.exit, parting.other)
     }
 
-    move = moves[exit]
-    points.push(crossing(depths, level, sounding, place, move))
-    sounding += move.next
-    place = Point { x: place.x + move.onward.x, y: place.y + move.onward.y }
-    previous = exit
-  }
-}
+    if exit == step.blank { return }
+    steps[at] = other
+    if exit >= step.far {
+      hint.cold_path()
+      at += slots[at / tile_size].jumps[at % 2]  // The top row is even, and the bottom one odd.
+      exit -= step.far
+    } else {
+      at += Int(exit) - step.bias
+    }
 
-// Returns where the level crosses a side. The difference of two soundings could overflow an F32.
-inline fn crossing(depths: [F32], level: F64, sounding: Int, place: Point, move: Move) -> Point {
-  from = F64(depths[sounding + move.from])
-  share = (level - from) / (F64(depths[sounding + move.to]) - from)
-  Point {
-    x: place.x + move.corner.x + share * move.along.x,
-    y: place.y + move.corner.y + share * move.along.y,
+    points.push(pen.crossing(moves[exit], depths, level))
+    pen.advance(moves[exit])
+    previous = exit
   }
 }

@@ -3,6 +3,7 @@
 // Squares are stored a column at a time, eight to a column. An ordinary step is the distance to the
 // next square's byte, plus `bias`, so following an outline takes just a load and an add a square.
 import ./square { Corners, Side }
+import ./tiles { height }
 
 pub const bias = 9
 
@@ -12,7 +13,7 @@ pub const blank: u8 = 0
 // The square has two pieces, so the way out depends on the way in.
 pub const saddle: u8 = 18
 
-// Added to a step that may leave its band or the grid, and then isn't the distance.
+// Added to a step that leaves its band, and so isn't the distance.
 pub const far: u8 = 32
 
 pub table toward(exit: Side) -> u8 {
@@ -21,8 +22,6 @@ pub table toward(exit: Side) -> u8 {
   :bottom => 10
   :right  => 17
 }
-
-pub inline fn is_ordinary(step: u8) -> Bool { blank < step < saddle }
 
 pub inline fn reversed(step: u8) -> u8 { 2 * bias - step }
 
@@ -45,10 +44,36 @@ pub fn of_corners(corners: Corners) -> u8 {
   toward(corners.exit(entry))
 }
 
-// Returns the way out of a saddle, given the step that led into it. That's always a right turn, and
-// the saddle's other piece leaves the opposite way.
-pub inline fn through_saddle(previous: u8) -> u8 {
-  if previous == toward(:bottom) { return toward(:left) }
-  if previous == toward(:left) { return toward(:top) }
-  if previous == toward(:top) { toward(:right) } else { toward(:bottom) }
+// Returns the step that would leave the band from one of its rows, or a byte that's no step at all.
+pub fn leaving(row: Int) -> u8 {
+  if row == 0 { toward(:top) } else if row == height - 1 { toward(:bottom) } else { u8.max_value() }
+}
+
+// The steps of a saddle's two pieces: the one that's being followed, and the one that's left.
+pub data Parting { exit: u8 = blank, other: u8 = blank }
+
+// The saddle's parting for each step that can lead into it, and each row of a band.
+pub const partings: [[Parting; height]; 18] = {
+  var all = [[Parting {}; height]; 18]
+  for entry in Side.all {
+    for row in 0..height { all[reversed(toward(entry))][row] = parting(entry, row) }
+  }
+
+  all
+}
+
+// The way out of a saddle is always a right turn, and its other piece leaves the opposite way.
+fn parting(entry: Side, row: Int) -> Parting {
+  exit = toward(match entry {
+    :top => :left
+    :right => :top
+    :bottom => :right
+    :left => :bottom
+  })
+
+  Parting { exit: in_row(exit, row), other: in_row(reversed(exit), row) }
+}
+
+fn in_row(step: u8, row: Int) -> u8 {
+  if step == leaving(row) { step + far } else { step }
 }

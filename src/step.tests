@@ -8,12 +8,19 @@ test "the steps follow the rules for a square, by whichever side it's entered" {
   if not corners.is_entry(entry) { return }
 
   exit = if by_case[case] == saddle {
-    through_saddle(reversed(toward(entry)))
+    partings[reversed(toward(entry))][3].exit
   } else {
     by_case[case]
   }
 
   expect exit == toward(corners.exit(entry))
+}
+
+test "a saddle's step is far only where it leaves the band" {
+  from_right = partings[toward(:left)]
+  expect from_right[0] == Parting { exit: toward(:top) + far, other: toward(:bottom) }
+  expect from_right[1] == Parting { exit: toward(:top), other: toward(:bottom) }
+  expect from_right[7] == Parting { exit: toward(:top), other: toward(:bottom) + far }
 }
 
 test "only a square whose corners are all alike is blank" {
