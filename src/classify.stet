@@ -2,6 +2,7 @@
 //
 // A vector compares one corner of 16 squares with the level. Each lane gathers the answers for its
 // column into a byte for each square, and a table then turns those cases into steps.
+import hint
 import masks
 import ./grid { View }
 import ./step
@@ -23,11 +24,7 @@ pub data Slot { x: Size = 0, y: Size = 0, jumps: [Int; 2] = [0, 0] }
 pub data Squares { slots: List<Slot>, steps: List<u8>, pieces: Size }
 
 pub fn Squares.new(grid: View, level: F32) -> Squares {
-  slots = link(grid.tiles.crossed_by(level), grid.columns.ceil_div(width))
-  var steps = List.filled(slots.size * tile_size, step.blank)
-  write_cases(grid, level, slots, edit steps)
-  pieces = turn_into_steps(edit steps)
-  Squares { slots, steps, pieces }
+  classify(grid, level, link(grid.tiles.crossed_by(level), grid.columns.ceil_div(width)))
 }
 
 fn link(tiles: [Size], across: Size) -> List<Slot> {
@@ -53,50 +50,92 @@ fn link(tiles: [Size], across: Size) -> List<Slot> {
   slots
 }
 
-const prefetch_distance = 4
+// A case for each of a tile's squares, a column at a time, as `step.corners_of` reads them.
+type Cases = [u8; tile_size]
 
-simd fn write_cases(grid: View, level: F32, slots: [Slot], edit cases: [u8]) {
+// The time goes on waiting for soundings, so they're asked for this many tiles ahead.
+const prefetch_distance = 8
+
+simd fn classify(grid: View, level: F32, take slots: List<Slot>) -> Squares {
+  View { columns, rows, depths, .. } = grid
+  var steps = List<u8>(), pieces: Size = 0
+  steps.reserve_exact(slots.size * tile_size)
+  steps.grow_by(tile_size, step.blank)
   for at in 1..slots.size {
     ahead = slots[min(at + prefetch_distance, slots.size - 1)]
-    for row in 0..height + 1 {
-      grid.depths.prefetch((ahead.y + row) * grid.columns + ahead.x)
-    }
+    prefetch_tile(depths, ahead.y * columns + ahead.x, columns)
 
     Slot { x, y, .. } = slots[at]
-    from_corner = grid.depths[y * grid.columns + x..]
-    edit tile = cases.chunk(at, tile_size)
-    if x + width < grid.columns and y + height < grid.rows {
-      classify_whole(from_corner, grid.columns, level, edit tile)
+    from_corner = depths[y * columns + x..]
+    var cases: Cases = [0; tile_size]
+    if x + width < columns and y + height < rows {
+      next = slots[min(at + 1, slots.size - 1)]
+      is_next_crossed = (next.x == x + width) & (next.y == y)
+      classify_whole(from_corner, columns, is_next_crossed, level, edit cases)
     } else {
-      (across, down) = (min(grid.columns - 1 - x, width), min(grid.rows - 1 - y, height))
-      classify_part(from_corner, grid.columns, across, down, level, edit tile)
+      (across, down) = (min(columns - 1 - x, width), min(rows - 1 - y, height))
+      classify_part(from_corner, columns, across, down, level, edit cases)
     }
+
+    pieces += add_steps(cases, edit steps)
   }
+
+  Squares { slots, steps, pieces }
+}
+
+inline fn prefetch_tile(depths: [F32], corner: Size, columns: Size) {
+  for row in 0..height + 1 { depths.prefetch(corner + row * columns) }
+  depths.prefetch(corner + width)
 }
 
 // Classifies the tile whose top left sounding is `depths[0]`.
-inline fn classify_whole(depths: [F32], columns: Size, level: F32, edit cases: [u8]) {
-  require depths.size > height * columns + width, cases.size == tile_size
+inline fn classify_whole(
+  depths: [F32],
+  columns: Size,
+  is_next_crossed: Bool,
+  level: F32,
+  edit cases: Cases,
+) {
+  require depths.size > height * columns + width
 
-  var upper = [u32(0); 16], lower = [u32(0); 16]
-  add_half(depths, columns, level, edit upper)
-  add_half(depths[4 * columns..], columns, level, edit lower)
+  // The last column of corners is the first of the next tile. If that tile isn't crossed, its top
+  // sounding stands for them all, which saves eight cache lines.
+  last_stride = if is_next_crossed { columns } else { 0 }
+  upper = classify_half(depths, columns, last_stride, level, 0)
+  lower = classify_half(depths, columns, last_stride, level, 4)
   for k in 0..width {
     cases.store_le64(height * k, u64(upper[k]) | (u64(lower[k]) << 32))
   }
 }
 
-// What a sounding in each of five rows adds to the four squares on its right.
-const corner_bits: [u32; 5] = [0x1, 0x102, 0x1_0200, 0x102_0000, 0x200_0000]
+// What a deep sounding in each of five rows adds to the cases of the four squares on its right.
+const left_corners: [u32; 5] = [0x0000_0001, 0x0000_0102, 0x0001_0200, 0x0102_0000, 0x0200_0000]
 
-inline fn add_half(depths: [F32], columns: Size, level: F32, edit cases: [u32; 16]) {
+// Returns the cases of four rows of squares, with a lane for each column and a byte for each row.
+inline fn classify_half(
+  depths: [F32],
+  columns: Size,
+  last_stride: Size,
+  level: F32,
+  top: Int,
+) -> [u32; width] {
+  var left = [u32(0); width], last: u32 = 0
   for row in 0..5 {
-    line = depths[row * columns..][..width + 1]
+    line = depths[(top + row) * columns..][..width]
     for k in 0..width {
-      cases[k] |= if line[k] > level { corner_bits[row] } else { 0 }
-      cases[k] |= if line[k + 1] > level { corner_bits[row] << 2 } else { 0 }
+      left[k] |= if line[k] > level { left_corners[row] } else { 0 }
     }
+
+    last |= if depths[(top + row) * last_stride + width] > level { left_corners[row] } else { 0 }
   }
+
+  var right = [u32(0); width]
+  for k in 0..width {
+    right[k] = if k < width - 1 { left[k + 1] } else { last }
+  }
+
+  for k in 0..width { left[k] |= right[k] << 2 }
+  left
 }
 
 // Classifies a tile that the grid's edge cuts down to `across` by `down` squares.
@@ -106,8 +145,11 @@ fn classify_part(
   across: Size,
   down: Size,
   level: F32,
-  edit cases: [u8],
+  edit cases: Cases,
 ) {
+  // Inlined, this would take registers from the vector code.
+  hint.no_inline()
+
   for row in 0..down {
     (top, bottom) = (depths[row * columns..], depths[(row + 1) * columns..])
     var left = u8(top[0] > level) + 2 * u8(bottom[0] > level)
@@ -121,18 +163,19 @@ fn classify_part(
 
 const leaving: [u8; 64] = copy List.filled_by(64, k => step.leaving(k % height))
 
-// Returns the number of pieces.
-simd fn turn_into_steps(edit cases: [u8]) -> Size {
+// Appends a tile's steps, and returns its number of pieces.
+inline fn add_steps(cases: Cases, edit steps: List<u8>) -> Size {
   var pieces: Size = 0
-  for at in 0..cases.size / 64 {
-    edit half = cases.chunk(at, 64)
+  for half in 0..2 {
     var row = [u8(0); 64]
-    for k in 0..64 { row[k] = step.by_case[half[k] & 15] }
+    for k in 0..64 { row[k] = step.by_case[cases[64 * half + k] & 15] }
     pieces += masks.bitmask_x64(k => row[k] != step.blank).count_ones()
     pieces += masks.bitmask_x64(k => row[k] == step.saddle).count_ones()
     for k in 0..64 {
-      half[k] = row[k] | if row[k] == leaving[k] { step.far } else { 0 }
+      row[k] |= if row[k] == leaving[k] { step.far } else { 0 }
     }
+
+    steps.extend(row)
   }
 
   pieces
