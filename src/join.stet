@@ -94,26 +94,28 @@ const first_row: u64 = 0x0101_0101_0101_0101
 // one. That can't reach the square above or the one to the left, which come earlier, so it joins
 // this square's bottom and right sides.
 simd fn Tracer.add_closed_outlines(edit self, edit found: List<Outline>) {
-  var first = 1
-  while first < @slots.size {
+  var first = 2
+  while @pieces > 0 {
+    // `first` and `end` count halves of tiles, and cover what's left of one band.
+    while @unfollowed(first) == 0 { first += 1 }
     var end = first, pending: u64 = 0
-    while end < @slots.size and @slots[end].y == @slots[first].y {
-      pending |= @unfollowed(2 * end) | @unfollowed(2 * end + 1)
+    while end < 2 * @slots.size and @slots[end / 2].y == @slots[first / 2].y {
+      pending |= @unfollowed(end)
       end += 1
     }
 
-    for row in 0..height {
-      if pending & (first_row << row) == 0 { continue }
-      for half in 2 * first..2 * end {
-        loop {
-          starts = @unfollowed(half) & (first_row << row)
-          if starts == 0 { break }
-          at = 64 * half + masks.first_set_bit(starts)
-          slot = @slots[at / tile_size]
-          side: Side = if @steps[at] % step.far == step.toward(:right) { :bottom } else { :right }
-          entry = Entry { x: slot.x + at % tile_size / height, y: slot.y + row, side, at }
+    while pending != 0 {
+      row = top_row(pending)
+      pending = 0
+      for half in first..end {
+        var left = @unfollowed(half)
+        while left & (first_row << row) != 0 {
+          entry = @closed_entry(64 * half + masks.first_set_bit(left & (first_row << row)))
           found.push(Outline { points: @follow(entry), is_closed: true })
+          left = @unfollowed(half)
         }
+
+        pending |= left
       }
     }
 
@@ -121,6 +123,20 @@ simd fn Tracer.add_closed_outlines(edit self, edit found: List<Outline>) {
   }
 }
 
+inline fn Tracer.closed_entry(self, at: Size) -> Entry {
+  Slot { x, y, .. } = @slots[at / tile_size]
+  side: Side = if @steps[at] == step.toward(:right) { :bottom } else { :right }
+  Entry { x: x + at % tile_size / height, y: y + at % height, side, at }
+}
+
+// Returns the first row that has a bit set in any of eight columns.
+inline fn top_row(columns: u64) -> Int {
+  four = columns | (columns >> 32)
+  two = four | (four >> 16)
+  masks.first_set_bit(two | (two >> 8))
+}
+
+// Returns a bit for each square in half of a tile, which is set if it has a piece to be followed.
 inline fn Tracer.unfollowed(self, half: Size) -> u64 {
   steps = @steps.chunk(half, 64)
   masks.bitmask_x64(k => steps[k] != step.blank)

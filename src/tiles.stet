@@ -44,22 +44,31 @@ pub fn Tiles.are_finite(self) -> Bool {
 
 // Returns the tiles that have both a deep sounding and a shallow one, in order.
 pub simd fn Tiles.crossed_by(self, level: F32) -> List<Size> {
-  var found = List<Size>()
+  // The groups are listed first, so that the waits for their ranges overlap.
+  var groups = List<Size>()
   for number, block in @blocks {
-    var groups = block.summary.crossed_by(level)
-    while groups != 0 {
-      group = masks.first_set_bit(groups)
-      groups = masks.clear_first_set_bit(groups)
+    for_each_bit(block.summary.crossed_by(level), k => {
+      block.groups.prefetch(k)
+      groups.push(16 * number + k)
+    })
+  }
 
-      var tiles = block.groups[group].crossed_by(level)
-      while tiles != 0 {
-        found.push(block_size * number + 16 * group + masks.first_set_bit(tiles))
-        tiles = masks.clear_first_set_bit(tiles)
-      }
-    }
+  var found = List<Size>()
+  found.reserve(2 * groups.size)
+  for group in groups {
+    ranges = @blocks[group / 16].groups[group % 16]
+    for_each_bit(ranges.crossed_by(level), k => found.push(16 * group + k))
   }
 
   found
+}
+
+inline fn for_each_bit(mask: u64, visit: fn(Int)) {
+  var left = mask
+  while left != 0 {
+    visit(masks.first_set_bit(left))
+    left = masks.clear_first_set_bit(left)
+  }
 }
 
 inline fn Ranges.crossed_by(self, level: F32) -> u64 {
