@@ -9,13 +9,44 @@ const time_limit = 5s
 fn main() -> u8 {
   levels = List.filled_by(20, i => F32(2 * i))
 
-  // The first width is a whole number of words, the second is odd, and the third is a narrow canal.
-  var passed = true
-  for (columns, rows) in [(3968, 2521), (3163, 3163), (5, 100_000)] {
-    if not check(lake.survey(columns, rows), levels) { passed = false }
+  // The first width is a whole number of tiles, the second is odd, and the third is a narrow canal.
+  // Noise adds saddles and tiny rings, and the last bed is little else.
+  beds = [
+    (3968, 2521, 0.0),
+    (3163, 3163, 0.0),
+    (5, 100_000, 0.0),
+    (4000, 2500, 0.03),
+    (100_000, 5, 0.03),
+    (203, 150, 20.0),
+  ]
+
+  var passed = refuses_gaps()
+  for (columns, rows, noise) in beds {
+    grid = Grid.new(columns, rows, lake.soundings(columns, rows, noise))
+    if not check(grid, levels) { passed = false }
   }
 
   if passed { 0 } else { 1 }
+}
+
+// A vector's minimum or maximum can drop a NaN, so one is tried in every lane and row of a tile.
+fn refuses_gaps() -> Bool {
+  (columns, rows) = (50, 27)
+  for bad in [F32.nan(), F32.infinity(), -F32.infinity()] {
+    for at in 0..columns * rows {
+      var depths = List.filled(columns * rows, F32(1))
+      depths[at] = bad
+      _ = Grid.new(columns, rows, depths) catch e {
+        if e == :not_finite(at % columns, at / columns) { continue }
+        fail e
+      }
+
+      Log.line("a grid with {bad} at index {at} was accepted")
+      return false
+    }
+  }
+
+  true
 }
 
 fn check(grid: Grid, levels: [F32]) -> Bool {
