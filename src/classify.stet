@@ -119,6 +119,14 @@ inline fn classify_half(
   level: F32,
   top: Int,
 ) -> [u32; width] {
+  claim every k in 0..width {
+    every row in 0..4 {
+      (result[k] >> (8 * row)) & 255
+        == side_bits(depths, columns, last_stride, level, k, top + row)
+          + 4 * side_bits(depths, columns, last_stride, level, k + 1, top + row)
+    }
+  }
+
   var left = [u32(0); width], last: u32 = 0
   for row in 0..5 {
     line = depths[(top + row) * columns..][..width]
@@ -136,6 +144,19 @@ inline fn classify_half(
 
   for k in 0..width { left[k] |= right[k] << 2 }
   left
+}
+
+// Which ends of a square's left side are deep: 1 for the top one, and 2 for the bottom one.
+spec fn side_bits(
+  depths: [F32],
+  columns: Int,
+  last_stride: Int,
+  level: F32,
+  x: Int,
+  y: Int,
+) -> Int {
+  stride = if x == width { last_stride } else { columns }
+  Int(depths[y * stride + x] > level) + 2 * Int(depths[(y + 1) * stride + x] > level)
 }
 
 // Classifies a tile that the grid's edge cuts down to `across` by `down` squares.

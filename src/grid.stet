@@ -41,11 +41,12 @@ GridError is Shown {
 // Makes a grid from its soundings, row by row. A greater number is deeper, so give land a depth of
 // zero or less. A NaN is refused, since an outline would have to stop short at such a gap.
 pub inline fn Grid.new(columns: Int, rows: Int, take depths: List<F32>) -> Grid fails GridError {
-  tested claim succeeds
-    == (0 <= columns <= 1 << 56
-      and 0 <= rows <= 1 << 56
-      and columns * rows == (old depths).size
-      and (old depths).all(depth => depth.is_finite()))
+  spec fits =
+    0 <= columns <= 1 << 56 and 0 <= rows <= 1 << 56 and columns * rows == (old depths).size
+
+  claim if fits and (old depths).all(depth => depth.is_finite()) { succeeds }
+  claim if succeeds { fits }
+  tested claim if succeeds { (old depths).all(depth => depth.is_finite()) }
   claim if succeeds {
     result.columns == columns and result.rows == rows and identical(result.depths, old depths)
   }
@@ -54,6 +55,7 @@ pub inline fn Grid.new(columns: Int, rows: Int, take depths: List<F32>) -> Grid 
     fail :wrong_size(columns, rows, depths.size)
   }
 
+  // The tiles only tell that some sounding isn't finite, so a second pass finds the first.
   tiles = Tiles.new(depths, columns, rows)
   if not tiles.are_finite() and depths.find_where(depth => not depth.is_finite()) is some(at) {
     fail :not_finite(at % columns, at / columns)

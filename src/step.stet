@@ -77,3 +77,29 @@ fn parting(entry: Side, row: Int) -> Parting {
 fn in_row(step: u8, row: Int) -> u8 {
   if step == leaving(row) { step + far } else { step }
 }
+
+// The tables give the way out that the rules for a square do, by whichever side it's entered.
+pub proof fn steps_follow_the_rules(case: Int, entry: Side, row: Int) {
+  require 0 <= case < 16, 0 <= row < height, corners_of(case).is_entry(entry)
+
+  spec exit = toward(corners_of(case).exit(entry))
+
+  claim if by_case[case] == saddle {
+    partings[reversed(toward(entry))][row].exit == in_row(exit, row)
+  } else {
+    by_case[case] == exit
+  }
+}
+
+// Once one of a saddle's pieces has been followed, the step that's left is the other piece's.
+pub proof fn saddles_keep_their_other_piece(case: Int, first: Side, second: Side, row: Int) {
+  require 0 <= case < 16, 0 <= row < height, first != second
+  require corners_of(case).is_entry(first), corners_of(case).is_entry(second)
+
+  claim by_case[case] == saddle
+  claim partings[reversed(toward(first))][row].other
+    == in_row(toward(corners_of(case).exit(second)), row)
+}
+
+// A square is blank just if its corners are all shallow or all deep.
+claim every case in 0..16 { (by_case[case] == blank) == (case is 0 | 15) }
