@@ -2,7 +2,6 @@
 //
 // A vector compares one corner of 16 squares with the level. Each lane gathers the answers for its
 // column into a byte for each square, and a table then turns those cases into steps.
-import hint
 import masks
 import ./grid { View }
 import ./step
@@ -168,9 +167,6 @@ fn classify_part(
   level: F32,
   edit cases: Cases,
 ) {
-  // Inlined, this would take registers from the vector code.
-  hint.no_inline()
-
   for row in 0..down {
     (top, bottom) = (depths[row * columns..], depths[(row + 1) * columns..])
     var left = u8(top[0] > level) + 2 * u8(bottom[0] > level)

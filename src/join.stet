@@ -1,5 +1,4 @@
 // Walks from one crossed square to the next, to join their crossings into outlines.
-import hint
 import masks
 import ./classify { Slot, Squares, tile_size }
 import ./grid { View }
@@ -181,7 +180,6 @@ simd fn walk(
   loop {
     var exit = steps[at], other = step.blank
     if exit == step.saddle {
-      hint.cold_path()
       parting = step.partings[previous][at % height]
       (exit, other) = (parting.exit, parting.other)
     }
@@ -189,7 +187,6 @@ simd fn walk(
     if exit == step.blank { return }
     steps[at] = other
     if exit >= step.far {
-      hint.cold_path()
       at += slots[at / tile_size].jumps[at % 2]  // The top row is even, and the bottom one odd.
       exit -= step.far
     } else {
