@@ -1,8 +1,9 @@
 # contours
 
 Turns a lake's gridded soundings into depth contours, for a boating app to draw. It uses marching
-squares: vector instructions find the few squares that a level crosses, and ordinary code joins them
-into outlines.
+squares. A grid keeps the range of depths in each tile of 16 by 8 squares, vector instructions
+classify the squares of the few tiles that a level crosses, and ordinary code joins them into
+outlines.
 
 ## Using it
 Add this folder to your project with `stet add DIR lake/contours`. Then:
@@ -32,7 +33,10 @@ fn main() {
 | `Grid.new(columns, rows, depths)` | A grid, to trace as often as you like | `GridError`, unless both sizes are from 0 to 2^56, their product is the number of soundings, and every sounding is finite |
 | `trace_levels(grid, levels)` | A `Contour` for each level, in the order given | `LevelNotFinite`, for a NaN or an infinity |
 
-Soundings and levels are F32s, in any one unit. demo/main.stet draws a made-up lake:
+Soundings and levels are F32s, in any one unit. You can read a grid's `columns`, `rows` and `depths`.
+It has a private field too, so end a pattern for it with `..`.
+
+demo/main.stet draws a made-up lake:
 
     stet build demo/main.stet -o tmp/demo && tmp/demo > tmp/lake.svg
 
@@ -47,35 +51,49 @@ Soundings and levels are F32s, in any one unit. demo/main.stet draws a made-up l
   never shows a channel that nobody sounded.
 
 ## Speed
-Ten million soundings at twenty levels, on an AMD EPYC with AVX-512. The lake's times are for repeated
-calls, and a first call takes about half as long again.
+Make a grid once and keep it. `Grid.new` reads every sounding, and tracing then reads only those
+near a contour. Both use all cores, though each level is traced on just one.
 
-| Bed | Points | Time |
-|-|-:|-:|
-| The made-up lake, by the plain version | 170,000 | 340 ms |
-| The same by this package, on one core | 170,000 | 27 ms |
-| The same on four cores | 170,000 | 9 ms |
-| Pure noise, on four cores | 148,000,000 | 1.1 s |
+These times are for twenty levels and repeated calls, on four cores of a shared Intel Xeon. They vary
+by a quarter with its load, and are much the same without AVX-512.
 
-Each point takes 16 bytes, and each level that's being traced needs two bits for each sounding. To
-time the lake yourself:
+| Load | Bed | Points | `Grid.new` | `trace_levels` |
+|-|-|-:|-:|-:|
+| `lake` | 4,000 by 2,500, with 3 cm of sonar noise | 274,000 | 0.6 ms | 0.7 ms |
+| `smooth` | The same with no noise | 179,000 | 0.6 ms | 0.4 ms |
+| `tiny` | 4 by 4 | 134 | under 1 us | 3 us |
+| `canal` | 3 by 1,000,000 | 12,600,000 | 1.6 ms | 37 ms |
+| `static` | 1,000 by 1,000, of little but noise | 14,000,000 | 0.2 ms | 55 ms |
 
-    stet build test/full_size.stet -o tmp/full_size && tmp/full_size
+On one core, tracing the lake takes 2.4 ms, and the plain version takes 590 ms. To time a load:
+
+    stet build bench/main.stet -o tmp/bench && tmp/bench lake
+
+A grid keeps the list that it's given, and adds about 2% to it for the tiles, or more if it's only a
+few soundings wide or high. Each point takes 16 bytes, and a long outline's list may have room for up
+to twice its points. A level that's being traced needs about 170 bytes for each tile that it crosses,
+and room for a copy of its points. The `lake` load peaks at 62 MB, of which 40 are the soundings.
 
 ## What's proved, and what's tested
 Proved:
-- A grid or a list of levels is refused exactly when the table above says. Otherwise the grid keeps
-  your soundings, and you get one contour for each level, in order.
-- The vector comparison marks exactly the soundings that are deeper than the level. Given those
-  marks, the next step picks exactly the squares whose four corners differ. Leaving out the false
-  square at the end of each row, and reading the marks back, are only tested.
+- A list of levels is refused exactly when the table above says. Otherwise you get one contour for
+  each level, in order.
+- A grid of the wrong size is refused. One of the right size with finite soundings never is, and it
+  keeps your soundings.
+- The vector comparison gives each square of a whole tile a bit for each corner that's deeper than
+  the level. Where it stands one sounding in for a tile's whole last column, that's only tested, as is
+  storing those bits.
 - Within one square, every way in leads to a way out, each way out has just one way in, and no piece
-  of outline passes between two shallow corners on a diagonal.
+  of outline passes between two shallow corners on a diagonal. The tables that tracing looks its
+  steps up in follow those rules, for both pieces of a square that could be joined two ways.
 
-Only tested, since placing the crossings and joining them aren't proved:
+Only tested, since measuring the tiles, classifying those at the grid's edge, placing the crossings
+and joining them aren't proved:
+- A sounding that isn't finite is refused. That's tried at every place in some small grids.
+- A level's tiles are exactly those that have both a deep sounding and a shallow one.
 - The contours are exactly those of the plain version in tests/plain.stet. That's tried on every 4
-  by 4 pattern, every 3 by 3 grid with soundings above, on and below the level, generated beds, and
-  the lake at full size.
+  by 4 pattern, every 3 by 3 grid with soundings above, on and below the level, sizes on either side
+  of a whole tile, generated beds, and the lake at full size, with and without noise.
 - Every outline closes or ends at the edge, no crossing is missing or doubled, deep water is on the
   right, and no two lines cross.
 - Tracing ends, and takes under five seconds for the full-size lake.
