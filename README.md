@@ -33,8 +33,8 @@ fn main() {
 | `Grid.new(columns, rows, depths)` | A grid, to trace as often as you like | `GridError`, unless both sizes are from 0 to 2^56, their product is the number of soundings, and every sounding is finite |
 | `trace_levels(grid, levels)` | A `Contour` for each level, in the order given | `LevelNotFinite`, for a NaN or an infinity |
 
-Soundings and levels are F32s, in any one unit. You can read a grid's `columns`, `rows` and `depths`.
-It has a private field too, so end a pattern for it with `..`.
+Soundings and levels are F32s, in any one unit. You can read a grid's `columns`, `rows` and
+`depths`. It has a private field too, so end a pattern for it with `..`.
 
 demo/main.stet draws a made-up lake:
 
@@ -54,8 +54,8 @@ demo/main.stet draws a made-up lake:
 Make a grid once and keep it. `Grid.new` reads every sounding, and tracing then reads only those
 near a contour. Both use all cores, though each level is traced on just one.
 
-These times are for twenty levels and repeated calls, on four cores of a shared Intel Xeon. They vary
-by a quarter with its load, and are much the same without AVX-512.
+These times are for twenty levels and repeated calls, on four cores of a shared Intel Xeon. They
+vary by a quarter with its load, and are much the same without AVX-512.
 
 | Load | Bed | Points | `Grid.new` | `trace_levels` |
 |-|-|-:|-:|-:|
@@ -70,9 +70,10 @@ On one core, tracing the lake takes 2.4 ms, and the plain version takes 590 ms. 
     stet build bench/main.stet -o tmp/bench && tmp/bench lake
 
 A grid keeps the list that it's given, and adds about 2% to it for the tiles, or more if it's only a
-few soundings wide or high. Each point takes 16 bytes, and a long outline's list may have room for up
-to twice its points. A level that's being traced needs about 170 bytes for each tile that it crosses,
-and room for a copy of its points. The `lake` load peaks at 62 MB, of which 40 are the soundings.
+few soundings wide or high. Each point takes 16 bytes, and a long outline's list may have room for
+up to twice its points. A level that's being traced needs about 170 bytes for each tile that it
+crosses, and room for a copy of its points. The `lake` load peaks at 62 MB, of which 40 are the
+soundings.
 
 ## What's proved, and what's tested
 Proved:
@@ -80,9 +81,9 @@ Proved:
   each level, in order.
 - A grid of the wrong size is refused. One of the right size with finite soundings never is, and it
   keeps your soundings.
-- The vector comparison gives each square of a whole tile a bit for each corner that's deeper than
-  the level. Where it stands one sounding in for a tile's whole last column, that's only tested, as is
-  storing those bits.
+- The vector comparison marks exactly the corners that are deeper than the level, among the
+  soundings that it's given. Choosing those, which includes letting one stand for a tile's last
+  column, and storing the marks are only tested.
 - Within one square, every way in leads to a way out, each way out has just one way in, and no piece
   of outline passes between two shallow corners on a diagonal. The tables that tracing looks its
   steps up in follow those rules, for both pieces of a square that could be joined two ways.
