@@ -1,5 +1,5 @@
 // A lake's soundings, checked once so that tracing can trust them.
-import ./tiles { Tiles }
+import ./tiles { Tiles, gaps_are_noticed }
 
 // `depths` holds the top row from left to right, then the row below it, and so on.
 pub type Grid {
@@ -9,7 +9,8 @@ pub type Grid {
   tiles: Tiles,
 }
   claim @depths.size == @columns * @rows
-  tested claim @depths.all(depth => depth.is_finite())
+  claim @depths.all(depth => depth.is_finite())
+  claim @tiles.measure(@depths, @columns, @rows)
   claim identical(@tiles, Tiles.new(@depths, @columns, @rows))
 
 pub Grid is Equal
@@ -46,7 +47,7 @@ pub inline fn Grid.new(columns: Int, rows: Int, take depths: List<F32>) -> Grid 
 
   claim if fits and (old depths).all(depth => depth.is_finite()) { succeeds }
   claim if succeeds { fits }
-  tested claim if succeeds { (old depths).all(depth => depth.is_finite()) }
+  claim if succeeds { (old depths).all(depth => depth.is_finite()) }
   claim if succeeds {
     result.columns == columns and result.rows == rows and identical(result.depths, old depths)
   }
@@ -59,6 +60,10 @@ pub inline fn Grid.new(columns: Int, rows: Int, take depths: List<F32>) -> Grid 
   tiles = Tiles.new(depths, columns, rows)
   if not tiles.are_finite() and depths.find_where(depth => not depth.is_finite()) is some(at) {
     fail :not_finite(at % columns, at / columns)
+  }
+
+  prove if tiles.are_finite() { depths.all(depth => depth.is_finite()) } by {
+    gaps_are_noticed(tiles, depths, columns, rows)
   }
 
   Grid { columns, rows, depths, tiles }

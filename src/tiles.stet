@@ -3,8 +3,11 @@
 //
 // Tiles are numbered row by row, and a row of them is a band. A tile's range covers every corner of
 // its squares, so it overlaps the next tile by a column and the next band by a row.
+part proofs/tiles
+
 import masks
 import parallel
+import ./bed { all_finite, sounding }
 
 // A tile's size in squares. One of its rows is as long as a cache line.
 pub const width = 16
@@ -28,6 +31,7 @@ pub Tiles is Equal
 // Reads every sounding, on all cores.
 pub fn Tiles.new(depths: [F32], columns: Size, rows: Size) -> Tiles {
   require depths.size == columns * rows
+  claim result.measure(depths, columns, rows)
 
   count = columns.ceil_div(width) * rows.ceil_div(height)
   blocks = parallel.filled_by(count.ceil_div(block_size), block => {
@@ -39,6 +43,10 @@ pub fn Tiles.new(depths: [F32], columns: Size, rows: Size) -> Tiles {
 }
 
 pub fn Tiles.are_finite(self) -> Bool {
+  claim result == every block in @blocks {
+    every high in block.summary.highs { high < F32.infinity() }
+  }
+
   @blocks.all(block => block.summary.highs.all(high => high < F32.infinity()))
 }
 
@@ -80,38 +88,94 @@ inline fn Ranges.set(edit self, lane: Size, range: Range) {
 }
 
 inline fn Ranges.merged(self) -> Range {
+  claim if @are_ordered() {
+    not result.high.is_nan() and every high in @highs { high <= result.high }
+  }
+
+  claim if every low in @lows { not low.is_nan() } {
+    every low in @lows { result.low <= low }
+  }
+
   Range { low: fold_lanes(@lows, lesser), high: fold_lanes(@highs, greater) }
 }
 
 simd fn measure_block(depths: [F32], columns: Size, rows: Size, first: Size, count: Size) -> Block {
+  proved require depths.size == columns * rows
+  proved require 0 < count <= block_size and first + count <= tile_count(columns, rows)
+  claim result.measures(depths, columns, rows, first, count)
+
   across = columns.ceil_div(width)
   var block = Block {}, x = first % across * width, y = first / across * height
   for tile in 0..count {
+    invariant x == tile_x(columns, first + tile) and y == tile_y(columns, first + tile)
+    invariant every k in 0..tile {
+      block.range(k)
+        .measures(depths, columns, rows, tile_x(columns, first + k), tile_y(columns, first + k))
+    }
+
+    invariant every k in tile..block_size { identical(block.range(k), Range {}) }
+
+    proof tile_is_inside(columns, rows, first + tile)
+    proof bed.index_is_inside(columns, rows, x, y)
+    proof bed.counts_from_corner(depths, columns, x, y)
     from_corner = depths[y * columns + x..]
+    prove if all_finite(depths) { all_finite(from_corner) }
     range = if x + width < columns and y + height < rows {
       measure_whole(from_corner, columns)
     } else {
       measure_part(from_corner, columns, min(columns - x, width + 1), min(rows - y, height + 1))
     }
 
+    prove range.measures(depths, columns, rows, x, y)
+    proof next_tile(columns, first + tile)
     block.groups[tile / 16].set(tile % 16, range)
     (x, y) = if x + width < columns { (x + width, y) } else { (0, y + height) }
   }
 
-  for k in 0..16 { block.summary.set(k, block.groups[k].merged()) }
+  spec groups = block.groups
+  prove every k in 0..16 {
+    every lane in 0..16 { identical(groups[k].range(lane), block.range(16 * k + lane)) }
+  }
+
+  prove every k in 0..16 { groups[k].are_ordered() }
+  prove if all_finite(depths) {
+    every k in 0..16 {
+      every low in groups[k].lows { not low.is_nan() }
+    }
+  }
+
+  for k in 0..16 {
+    invariant identical(block.groups, groups)
+    invariant every done in 0..k {
+      block.summary.range(done).sums_up(groups[done], all_finite(depths))
+    }
+
+    block.summary.set(k, block.groups[k].merged())
+  }
+
   block
 }
 
 // Measures the tile whose top left sounding is `depths[0]`.
 inline fn measure_whole(depths: [F32], columns: Size) -> Range {
   require depths.size > height * columns + width
+  claim result.notices_gaps(depths, columns, width, height + 1)
+  claim if all_finite(depths) { result.covers(depths, columns, width + 1, height + 1) }
 
   // Zero times a NaN or an infinity is a NaN, which then stays in the sum. The last column needs no
   // such test, since it's the first of the next tile.
   var ranges = Ranges {}, zeros = [F32(0); 16], last = Range {}
   for row in 0..height + 1 {
+    invariant every k in 0..width { is_tally(ranges.range(k), zeros[k], depths, columns, k, row) }
+    invariant if all_finite(depths) { last.covers_column(depths, columns, width, row) }
+
     line = depths[row * columns..][..width + 1]
+    prove every k in 0..width + 1 { identical(line[k], sounding(depths, columns, k, row)) }
     for k in 0..width {
+      invariant every j in 0..width {
+        is_tally(ranges.range(j), zeros[j], depths, columns, j, row + Int(j < k))
+      }
+
       ranges.lows[k] = lesser(ranges.lows[k], line[k])
       ranges.highs[k] = greater(ranges.highs[k], line[k])
       zeros[k] += 0.0 * line[k]
@@ -120,7 +184,16 @@ inline fn measure_whole(depths: [F32], columns: Size) -> Range {
     last = Range { low: lesser(last.low, line[width]), high: greater(last.high, line[width]) }
   }
 
+  spec before = ranges
   for k in 0..width {
+    invariant identical(ranges.lows, before.lows)
+    invariant every j in 0..width {
+      identical(
+        ranges.highs[j],
+        if j >= k or zeros[j] == 0.0 { before.highs[j] } else { F32.infinity() },
+      )
+    }
+
     ranges.highs[k] = if zeros[k] == 0.0 { ranges.highs[k] } else { F32.infinity() }
   }
 
@@ -130,9 +203,24 @@ inline fn measure_whole(depths: [F32], columns: Size) -> Range {
 
 // Measures a tile that the grid's edge cuts down to `across` by `down` soundings.
 fn measure_part(depths: [F32], columns: Size, across: Size, down: Size) -> Range {
+  proved require 0 < down and (down - 1) * columns + across <= depths.size
+  claim result.notices_gaps(depths, columns, across, down)
+  claim if all_finite(depths) { result.covers(depths, columns, across, down) }
+
   var range = Range {}
   for row in 0..down {
-    for depth in depths[row * columns..][..across] {
+    invariant range.notices_gaps(depths, columns, across, row)
+    invariant if all_finite(depths) { range.covers(depths, columns, across, row) }
+
+    for column, depth in depths[row * columns..][..across] {
+      invariant range.notices_gaps(depths, columns, across, row)
+      invariant if all_finite(depths) { range.covers(depths, columns, across, row) }
+      invariant every x in 0..column { range.notices(sounding(depths, columns, x, row)) }
+      invariant if all_finite(depths) {
+        every x in 0..column { range.has(sounding(depths, columns, x, row)) }
+      }
+
+      prove identical(depth, sounding(depths, columns, column, row))
       range.low = lesser(range.low, depth)
       range.high = greater(range.high, if depth.is_finite() { depth } else { F32.infinity() })
     }

@@ -1,0 +1,29 @@
+// The words in which claims speak of a grid's soundings. None of this is ever run.
+
+// The sounding in column `x` of row `y`.
+pub spec fn sounding(depths: [F32], columns: Int, x: Int, y: Int) -> F32 {
+  depths.get(y * columns + x) else 0.0
+}
+
+pub spec fn all_finite(depths: [F32]) -> Bool {
+  every depth in depths { depth.is_finite() }
+}
+
+pub proof fn index_is_inside(columns: Int, rows: Int, x: Int, y: Int) {
+  require 0 <= x < columns, 0 <= y < rows
+  claim 0 <= y * columns and y * columns + x < columns * rows
+}
+
+// Code that's given the soundings from one corner on can count from that corner.
+pub proof fn counts_from_corner(depths: [F32], columns: Int, x: Int, y: Int) {
+  require 0 <= x, 0 <= y, 0 <= columns, y * columns + x <= depths.size
+
+  claim every row in y..y + 9 {
+    every column in x..x + 17 {
+      identical(
+        sounding(depths, columns, column, row),
+        sounding(depths[y * columns + x..], columns, column - x, row - y),
+      )
+    }
+  }
+}

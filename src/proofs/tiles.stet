@@ -1,0 +1,184 @@
+// What the tiles' ranges mean.
+part of tiles
+
+pub spec fn tiles_across(columns: Int) -> Int { (columns + width - 1) / width }
+
+pub spec fn tile_count(columns: Int, rows: Int) -> Int {
+  tiles_across(columns) * ((rows + height - 1) / height)
+}
+
+// The place of a tile's top left sounding.
+pub spec fn tile_x(columns: Int, tile: Int) -> Int { tile % max(tiles_across(columns), 1) * width }
+
+pub spec fn tile_y(columns: Int, tile: Int) -> Int { tile / max(tiles_across(columns), 1) * height }
+
+pub proof fn tile_is_inside(columns: Int, rows: Int, tile: Int) {
+  require 0 <= columns, 0 <= rows, 0 <= tile < tile_count(columns, rows)
+  claim 0 <= tile_x(columns, tile) < columns and 0 <= tile_y(columns, tile) < rows
+}
+
+// The tile whose own soundings include this one.
+pub spec fn tile_at(columns: Int, x: Int, y: Int) -> Int {
+  y / height * tiles_across(columns) + x / width
+}
+
+pub proof fn sounding_has_a_tile(columns: Int, rows: Int, x: Int, y: Int) {
+  require 0 <= x < columns, 0 <= y < rows
+
+  spec tile = tile_at(columns, x, y)
+  claim 0 <= tile < tile_count(columns, rows)
+  claim tile_x(columns, tile) == x - x % width and tile_y(columns, tile) == y - y % height
+
+  index_splits(y / height, x / width, tiles_across(columns))
+  bed.index_is_inside(tiles_across(columns), (rows + height - 1) / height, x / width, y / height)
+}
+
+proof fn next_tile(columns: Int, tile: Int) {
+  require 0 < columns, 0 <= tile
+
+  spec x = tile_x(columns, tile)
+  spec y = tile_y(columns, tile)
+  claim tile_x(columns, tile + 1) == if x + width < columns { x + width } else { 0 }
+  claim tile_y(columns, tile + 1) == if x + width < columns { y } else { y + height }
+
+  across = tiles_across(columns)
+  if x + width < columns {
+    division_is_unique(tile + 1, across, tile / across, tile % across + 1)
+  } else {
+    division_is_unique(tile + 1, across, tile / across + 1, 0)
+  }
+}
+
+spec fn Range.has(self, depth: F32) -> Bool { @low <= depth <= @high }
+
+spec fn Range.notices(self, depth: F32) -> Bool { depth.is_finite() or @high == F32.infinity() }
+
+// These three are about the soundings that start at `depths[0]`.
+spec fn Range.covers(self, depths: [F32], columns: Int, across: Int, down: Int) -> Bool {
+  not @low.is_nan() and every y in 0..down {
+    every x in 0..across { @has(sounding(depths, columns, x, y)) }
+  }
+}
+
+spec fn Range.covers_column(self, depths: [F32], columns: Int, x: Int, down: Int) -> Bool {
+  not @low.is_nan()
+    and not @high.is_nan()
+    and every y in 0..down { @has(sounding(depths, columns, x, y)) }
+}
+
+spec fn Range.notices_gaps(self, depths: [F32], columns: Int, across: Int, down: Int) -> Bool {
+  not @high.is_nan() and every y in 0..down {
+    every x in 0..across { @notices(sounding(depths, columns, x, y)) }
+  }
+}
+
+// What one lane knows once it has seen the top `down` soundings of its column.
+spec fn is_tally(range: Range, zero: F32, depths: [F32], columns: Int, x: Int, down: Int) -> Bool {
+  (zero == 0.0 or zero.is_nan())
+    and (if zero == 0.0 {
+      not range.high.is_nan() and every y in 0..down { sounding(depths, columns, x, y).is_finite() }
+    })
+    and (if all_finite(depths) {
+      zero == 0.0 and range.covers_column(depths, columns, x, down)
+    })
+}
+
+// Whether this is a range for the tile whose top left sounding is at `left` and `top`.
+spec fn Range.measures(self, depths: [F32], columns: Int, rows: Int, left: Int, top: Int) -> Bool {
+  opaque
+
+  not @high.is_nan()
+    and (every y in top..min(top + height, rows) {
+      every x in left..min(left + width, columns) { @notices(sounding(depths, columns, x, y)) }
+    })
+    and (if all_finite(depths) {
+      not @low.is_nan() and every y in top..min(top + height + 1, rows) {
+        every x in left..min(left + width + 1, columns) { @has(sounding(depths, columns, x, y)) }
+      }
+    })
+}
+
+spec fn Ranges.range(self, lane: Int) -> Range {
+  require 0 <= lane < 16
+
+  Range { low: @lows[lane], high: @highs[lane] }
+}
+
+spec fn Ranges.are_ordered(self) -> Bool {
+  every high in @highs { not high.is_nan() }
+}
+
+// A NaN can spoil the lows, so they only count if the soundings are finite.
+spec fn Range.sums_up(self, group: Ranges, is_finite: Bool) -> Bool {
+  every lane in 0..16 {
+    group.highs[lane] <= @high and (if is_finite { @low <= group.lows[lane] })
+  }
+}
+
+spec fn Block.range(self, tile: Int) -> Range {
+  require 0 <= tile < block_size
+
+  @groups[tile / 16].range(tile % 16)
+}
+
+spec fn Block.measures(
+  self,
+  depths: [F32],
+  columns: Int,
+  rows: Int,
+  first: Int,
+  count: Int,
+) -> Bool {
+  opaque
+
+  (every k in 0..block_size {
+    if k < count {
+      @range(k)
+        .measures(depths, columns, rows, tile_x(columns, first + k), tile_y(columns, first + k))
+    } else {
+      identical(@range(k), Range {})
+    }
+  }) and every k in 0..16 { @summary.range(k).sums_up(@groups[k], all_finite(depths)) }
+}
+
+// Whether these are the tiles of those soundings.
+pub spec fn Tiles.measure(self, depths: [F32], columns: Int, rows: Int) -> Bool {
+  opaque
+
+  count = tile_count(columns, rows)
+  @blocks.size == (count + block_size - 1) / block_size and every number, block in @blocks {
+    block.measures(
+      depths,
+      columns,
+      rows,
+      number * block_size,
+      min(block_size, count - number * block_size),
+    )
+  }
+}
+
+proof fn tile_is_measured(tiles: Tiles, depths: [F32], columns: Int, rows: Int, tile: Int) {
+  require tiles.measure(depths, columns, rows), 0 <= tile < tile_count(columns, rows)
+
+  spec block = tiles.blocks[tile / block_size]
+  spec range = block.range(tile % block_size)
+  spec summary = block.summary.range(tile % block_size / 16)
+  claim tile / block_size < tiles.blocks.size
+  claim range.measures(depths, columns, rows, tile_x(columns, tile), tile_y(columns, tile))
+  claim range.high <= summary.high and (if all_finite(depths) { summary.low <= range.low })
+}
+
+// No NaN or infinity gets past the tiles, wherever it is.
+pub proof fn gaps_are_noticed(tiles: Tiles, depths: [F32], columns: Int, rows: Int) {
+  require 0 <= columns, 0 <= rows, depths.size == columns * rows
+  require tiles.measure(depths, columns, rows), tiles.are_finite()
+  claim all_finite(depths)
+
+  prove every at in 0..depths.size { depths[at].is_finite() } by {
+    (x, y) = (at % columns, at / columns)
+    prove 0 <= x < columns and 0 <= y < rows
+    prove identical(depths[at], sounding(depths, columns, x, y))
+    sounding_has_a_tile(columns, rows, x, y)
+    tile_is_measured(tiles, depths, columns, rows, tile_at(columns, x, y))
+  }
+}
