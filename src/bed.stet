@@ -9,6 +9,20 @@ pub spec fn all_finite(depths: [F32]) -> Bool {
   every depth in depths { depth.is_finite() }
 }
 
+// A grid's soundings, as they stand to one level.
+pub spec data Bed { depths: List<F32>, columns: Int, rows: Int, level: F32 }
+
+pub spec fn Bed.is_valid(self) -> Bool {
+  0 <= @columns
+    and 0 <= @rows
+    and @depths.size == @columns * @rows
+    and all_finite(@depths)
+    and @level.is_finite()
+}
+
+// A sounding that's exactly on the level is shallow.
+pub spec fn Bed.is_deep(self, x: Int, y: Int) -> Bool { sounding(@depths, @columns, x, y) > @level }
+
 pub proof fn index_is_inside(columns: Int, rows: Int, x: Int, y: Int) {
   require 0 <= x < columns, 0 <= y < rows
   claim 0 <= y * columns and y * columns + x < columns * rows

@@ -7,7 +7,7 @@ part proofs/tiles
 
 import masks
 import parallel
-import ./bed { all_finite, sounding }
+import ./bed { Bed, all_finite, sounding }
 
 // A tile's size in squares. One of its rows is as long as a cache line.
 pub const width = 16
@@ -52,34 +52,68 @@ pub fn Tiles.are_finite(self) -> Bool {
 
 // Returns the tiles that have both a deep sounding and a shallow one, in order.
 pub simd fn Tiles.crossed_by(self, level: F32) -> List<Size> {
+  claim @lists(level, result)
+
   // The groups are listed first, so that the waits for their ranges overlap.
   var groups = List<Size>()
   for number, block in @blocks {
-    for_each_bit(block.summary.crossed_by(level), k => {
-      block.groups.prefetch(k)
-      groups.push(16 * number + k)
-    })
+    invariant is_rising(groups, 16 * number)
+    invariant every group in 0..16 * number {
+      if @is_group_crossed(group, level) { groups.has(group) }
+    }
+
+    block.summary.add_crossed(level, 16 * number, edit groups, k => block.groups.prefetch(k))
   }
 
   var found = List<Size>()
   found.reserve(2 * groups.size)
-  for group in groups {
-    ranges = @blocks[group / 16].groups[group % 16]
-    for_each_bit(ranges.crossed_by(level), k => found.push(16 * group + k))
+  for at, group in groups {
+    invariant is_rising(found, if at == 0 { 0 } else { 16 * groups[at - 1] + 16 })
+    invariant every tile in found { @is_crossed(tile, level) }
+    invariant every done in groups[..at] {
+      every tile in 16 * done..16 * done + 16 {
+        if @is_crossed(tile, level) { found.has(tile) }
+      }
+    }
+
+    @blocks[group / 16].groups[group % 16].add_crossed(level, 16 * group, edit found, _ => {})
   }
 
   found
 }
 
-inline fn for_each_bit(mask: u64, visit: fn(Int)) {
-  var left = mask
+// Numbers the lanes from `first`, and appends those that the level crosses. Each is visited too.
+inline fn Ranges.add_crossed(self, level: F32, first: Size, edit to: List<Size>, visit: fn(Int)) {
+  proved require is_rising(to, first) and first + 16 <= 1 << 56
+  claim is_rising(to, first + 16)
+  claim every n: Size {
+    to.has(n) == ((old to).has(n) or (first <= n < first + 16 and @range(n - first).spans(level)))
+  }
+
+  var left = @crossed_by(level)
+  spec var from = 0
   while left != 0 {
-    visit(masks.first_set_bit(left))
+    invariant 0 <= from <= 16 and is_rising(to, first + from)
+    invariant every k in 0..64 {
+      has_bit(left, k) == (from <= k < 16 and @range(k).spans(level))
+    }
+
+    invariant every n: Size {
+      to.has(n)
+        == ((old to).has(n) or (first <= n < first + from and @range(n - first).spans(level)))
+    }
+
+    lane = masks.first_set_bit(left)
+    visit(lane)
+    to.push(first + lane)
     left = masks.clear_first_set_bit(left)
+    spec from = lane + 1
   }
 }
 
 inline fn Ranges.crossed_by(self, level: F32) -> u64 {
+  claim every k in 0..64 { has_bit(result, k) == (k < 16 and @range(k).spans(level)) }
+
   masks.bitmask_x16(k => (@lows[k] <= level) & (level < @highs[k]))
 }
 

@@ -182,3 +182,68 @@ pub proof fn gaps_are_noticed(tiles: Tiles, depths: [F32], columns: Int, rows: I
     tile_is_measured(tiles, depths, columns, rows, tile_at(columns, x, y))
   }
 }
+
+spec fn Range.spans(self, level: F32) -> Bool { @low <= level < @high }
+
+spec fn Tiles.is_group_crossed(self, group: Int, level: F32) -> Bool {
+  0 <= group < 16 * @blocks.size and @blocks[group / 16].summary.range(group % 16).spans(level)
+}
+
+spec fn Tiles.is_crossed(self, tile: Int, level: F32) -> Bool {
+  0 <= tile < block_size * @blocks.size
+    and @blocks[tile / block_size].range(tile % block_size).spans(level)
+}
+
+// Whether the numbers rise, and stay below `end`.
+pub spec fn is_rising(numbers: [Size], end: Int) -> Bool {
+  every j in 0..numbers.size {
+    numbers[j] < end and every i in 0..j { numbers[i] < numbers[j] }
+  }
+}
+
+// Whether `found` has the tiles whose ranges the level lies in, as do those of their groups.
+pub spec fn Tiles.lists(self, level: F32, found: [Size]) -> Bool {
+  opaque
+
+  is_rising(found, block_size * @blocks.size)
+    and (every tile in found { @is_crossed(tile, level) })
+    and every tile in 0..block_size * @blocks.size {
+      if @is_group_crossed(tile / 16, level) and @is_crossed(tile, level) { found.has(tile) }
+    }
+}
+
+// Whether the tile at this place has only deep corners, or only shallow ones.
+pub spec fn is_flat(bed: Bed, left: Int, top: Int) -> Bool {
+  opaque
+
+  every y in top..min(top + height + 1, bed.rows) {
+    every x in left..min(left + width + 1, bed.columns) {
+      bed.is_deep(x, y) == bed.is_deep(left, top)
+    }
+  }
+}
+
+// Whether these are tiles of the grid, in order, and any other tile is flat.
+pub spec fn has_crossed_tiles(bed: Bed, found: [Size]) -> Bool {
+  count = tile_count(bed.columns, bed.rows)
+  is_rising(found, count) and every tile in 0..count {
+    found.has(tile) or is_flat(bed, tile_x(bed.columns, tile), tile_y(bed.columns, tile))
+  }
+}
+
+// No shoal can hide in a tile that's passed over.
+pub proof fn no_crossed_tile_is_missed(tiles: Tiles, bed: Bed, found: [Size]) {
+  require bed.is_valid(), tiles.measure(bed.depths, bed.columns, bed.rows)
+  require tiles.lists(bed.level, found)
+  claim has_crossed_tiles(bed, found)
+
+  count = tile_count(bed.columns, bed.rows)
+  prove every tile in found { tile < count }
+  prove every tile in 0..count {
+    found.has(tile) or is_flat(bed, tile_x(bed.columns, tile), tile_y(bed.columns, tile))
+  } by {
+    tile_is_inside(bed.columns, bed.rows, tile)
+    tile_is_measured(tiles, bed.depths, bed.columns, bed.rows, tile)
+    prove if tiles.is_crossed(tile, bed.level) { tiles.is_group_crossed(tile / 16, bed.level) }
+  }
+}
