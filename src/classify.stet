@@ -2,10 +2,13 @@
 //
 // A vector compares one corner of 16 squares with the level. Each lane gathers the answers for its
 // column into a byte for each square, and a table then turns those cases into steps.
+part proofs/slots
+
 import masks
+import ./bed { Bed }
 import ./grid { View }
 import ./step
-import ./tiles { height, width }
+import ./tiles { height, is_flat, tile_count, tile_x, tile_y, width }
 
 pub const tile_size = width * height
 
@@ -23,29 +26,60 @@ pub data Slot { x: Size = 0, y: Size = 0, jumps: [Int; 2] = [0, 0] }
 pub data Squares { slots: List<Slot>, steps: List<u8>, pieces: Size }
 
 pub fn Squares.new(grid: View, level: F32) -> Squares {
-  classify(grid, level, link(grid.tiles.crossed_by(level), grid.columns.ceil_div(width)))
+  proved require level.is_finite()
+
+  classify(grid, level, link(grid, level))
 }
 
-fn link(tiles: [Size], across: Size) -> List<Slot> {
+// Returns the slots of the tiles that a level crosses.
+fn link(grid: View, level: F32) -> List<Slot> {
+  spec bed = grid.bed(level)
+
+  proved require level.is_finite()
+  claim are_laid_out(bed, result)
+
+  (crossed, across) = (grid.tiles.crossed_by(level), grid.columns.ceil_div(width))
+  proof tiles.no_crossed_tile_is_missed(grid.tiles, bed, crossed)
+
   var slots = List<Slot>(), lowest = List<Size>.filled(across, 0), previous = -1
-  slots.reserve_exact(tiles.size + 1)
+  slots.reserve_exact(crossed.size + 1)
   slots.push(Slot {})
-  for tile in tiles {
+  for done, tile in crossed {
+    invariant previous == if done == 0 { -1 } else { crossed[done - 1] }
+    invariant are_linked_through(bed, slots, lowest, previous)
+
+    proof tiles.tile_is_inside(bed.columns, bed.rows, tile)
     (column, band) = (tile % across, tile / across)
+    prove column * width == tile_x(bed.columns, tile) and band * height == tile_y(bed.columns, tile)
+    prove every skipped in previous + 1..tile { not crossed.has(skipped) }
+    prove are_flat(bed, previous + 1, tile)
+    spec before = slots
 
     // An outline that leaves by the grid's left edge runs on into the slot before. The tile at the
     // end of the band above makes that safe, since its last column is blank.
     if column == 0 and previous != tile - 1 {
       slots.push(Slot { x: (across - 1) * width, y: (band - 1) * height })
+      proof padding_is_linked(bed, before, slots, lowest, previous, tile)
     }
 
+    spec last = if column == 0 { tile - 1 } else { previous }
+    spec padded = slots
+    spec lowest_before = lowest
+    prove are_linked_through(bed, slots, lowest, last)
+    proof lowest_is_a_slot(bed, slots, lowest, last, column)
     above = replace(edit lowest[column], slots.size)
     down = (slots.size - above) * tile_size - (height - 1)
     slots[above].jumps[1] = down
     slots.push(Slot { x: column * width, y: band * height, jumps: [-down, 0] })
+    proof tile_is_linked(bed, padded, slots, lowest_before, last, tile)
     previous = tile
   }
 
+  prove every skipped in previous + 1..tile_count(bed.columns, bed.rows) {
+    not crossed.has(skipped)
+  }
+
+  proof all_are_linked(bed, slots, lowest, previous)
   slots
 }
 

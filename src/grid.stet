@@ -1,4 +1,5 @@
 // A lake's soundings, checked once so that tracing can trust them.
+import ./bed { Bed, all_finite }
 import ./tiles { Tiles, gaps_are_noticed }
 
 // `depths` holds the top row from left to right, then the row below it, and so on.
@@ -19,7 +20,18 @@ pub Grid is Equal
 // inlined, so that no call is ever passed a whole Grid. If a caller keeps its soundings after
 // making a grid of them, the compiler can then leave out the copy, which costs more than tracing
 // does.
-pub data View { columns: Size, rows: Size, depths: [F32], tiles: read Tiles }
+pub type View {
+  pub readonly columns: Size,
+  pub readonly rows: Size,
+  pub readonly depths: [F32],
+  pub readonly tiles: read Tiles,
+}
+  claim @depths.size == @columns * @rows and all_finite(@depths)
+  claim @tiles.measure(@depths, @columns, @rows)
+
+pub spec fn View.bed(self, level: F32) -> Bed {
+  Bed { depths: @depths, columns: @columns, rows: @rows, level }
+}
 
 pub inline fn view(grid: Grid) -> View {
   View { columns: grid.columns, rows: grid.rows, depths: grid.depths, tiles: grid.tiles }

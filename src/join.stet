@@ -26,6 +26,8 @@ type Tracer {
 
 // Returns the open outlines and then the closed ones, each in the order of their first squares.
 pub fn outlines(grid: View, level: F32) -> List<Outline> {
+  proved require level.is_finite()
+
   var found = List<Outline>()
   if grid.columns < 2 or grid.rows < 2 { return found }
 

@@ -33,7 +33,15 @@ pub proof fn sounding_has_a_tile(columns: Int, rows: Int, x: Int, y: Int) {
   bed.index_is_inside(tiles_across(columns), (rows + height - 1) / height, x / width, y / height)
 }
 
-proof fn next_tile(columns: Int, tile: Int) {
+pub proof fn tiles_are_in_order(columns: Int, earlier: Int, later: Int) {
+  require 0 < columns, 0 <= earlier < later
+
+  claim tile_y(columns, earlier) < tile_y(columns, later)
+    or (tile_y(columns, earlier) == tile_y(columns, later)
+      and tile_x(columns, earlier) < tile_x(columns, later))
+}
+
+pub proof fn next_tile(columns: Int, tile: Int) {
   require 0 < columns, 0 <= tile
 
   spec x = tile_x(columns, tile)
