@@ -1,4 +1,5 @@
 // The words in which claims speak of a grid's soundings. None of this is ever run.
+import ./square { Corners }
 
 // The sounding in column `x` of row `y`.
 pub spec fn sounding(depths: [F32], columns: Int, x: Int, y: Int) -> F32 {
@@ -22,6 +23,20 @@ pub spec fn Bed.is_valid(self) -> Bool {
 
 // A sounding that's exactly on the level is shallow.
 pub spec fn Bed.is_deep(self, x: Int, y: Int) -> Bool { sounding(@depths, @columns, x, y) > @level }
+
+// A square is named by its top left sounding.
+pub spec fn Bed.has_square(self, x: Int, y: Int) -> Bool {
+  0 <= x < @columns - 1 and 0 <= y < @rows - 1
+}
+
+pub spec fn Bed.corners(self, x: Int, y: Int) -> Corners {
+  Corners {
+    top_left: @is_deep(x, y),
+    top_right: @is_deep(x + 1, y),
+    bottom_right: @is_deep(x + 1, y + 1),
+    bottom_left: @is_deep(x, y + 1),
+  }
+}
 
 pub proof fn index_is_inside(columns: Int, rows: Int, x: Int, y: Int) {
   require 0 <= x < columns, 0 <= y < rows

@@ -2,10 +2,10 @@
 //
 // A vector compares one corner of 16 squares with the level. Each lane gathers the answers for its
 // column into a byte for each square, and a table then turns those cases into steps.
-part proofs/slots
+part proofs/slots, proofs/steps
 
 import masks
-import ./bed { Bed }
+import ./bed { Bed, counts_from_corner, index_is_inside, sounding }
 import ./grid { View }
 import ./step
 import ./tiles { height, is_flat, tile_count, tile_x, tile_y, width }
@@ -25,8 +25,17 @@ pub data Slot { x: Size = 0, y: Size = 0, jumps: [Int; 2] = [0, 0] }
 // counts the pieces of outline in all the squares.
 pub data Squares { slots: List<Slot>, steps: List<u8>, pieces: Size }
 
+// Whether every square in every slot has the step that its four corners call for.
+pub spec fn Squares.describe(self, bed: Bed) -> Bool {
+  are_laid_out(bed, @slots)
+    and @steps.size == @slots.size * tile_size
+    and (every at, byte in @steps { byte == stored_step(bed, @slots, at) })
+    and @pieces == @steps.sum(step.pieces_in)
+}
+
 pub fn Squares.new(grid: View, level: F32) -> Squares {
   proved require level.is_finite()
+  claim result.describe(grid.bed(level))
 
   classify(grid, level, link(grid, level))
 }
@@ -90,26 +99,43 @@ type Cases = [u8; tile_size]
 const prefetch_distance = 8
 
 simd fn classify(grid: View, level: F32, take slots: List<Slot>) -> Squares {
+  spec bed = grid.bed(level)
+
+  proved require level.is_finite() and are_laid_out(bed, slots)
+  claim result.describe(bed)
+
   View { columns, rows, depths, .. } = grid
   var steps = List<u8>(), pieces: Size = 0
   steps.reserve_exact(slots.size * tile_size)
   steps.grow_by(tile_size, step.blank)
+  prove are_in_order(bed, slots)
   for at in 1..slots.size {
+    invariant steps.size == at * tile_size and pieces == steps.sum(step.pieces_in)
+    invariant every i, byte in steps { byte == stored_step(bed, slots, i) }
+
     ahead = slots[min(at + prefetch_distance, slots.size - 1)]
     prefetch_tile(depths, ahead.y * columns + ahead.x, columns)
 
     Slot { x, y, .. } = slots[at]
+    proof index_is_inside(columns, rows, x, y)
     from_corner = depths[y * columns + x..]
     var cases: Cases = [0; tile_size]
     if x + width < columns and y + height < rows {
       next = slots[min(at + 1, slots.size - 1)]
       is_next_crossed = (next.x == x + width) & (next.y == y)
+      prove if not is_next_crossed { is_last_column_even(from_corner, columns, level) } by {
+        next_tile_is_flat(bed, slots, at)
+      }
+
+      proof index_is_inside(columns, rows, x + width, y + height)
       classify_whole(from_corner, columns, is_next_crossed, level, edit cases)
     } else {
       (across, down) = (min(columns - 1 - x, width), min(rows - 1 - y, height))
+      proof index_is_inside(columns, rows, x + across, y + down)
       classify_part(from_corner, columns, across, down, level, edit cases)
     }
 
+    proof cases_give_steps(bed, slots, at, cases)
     pieces += add_steps(cases, edit steps)
   }
 
@@ -130,14 +156,39 @@ inline fn classify_whole(
   edit cases: Cases,
 ) {
   require depths.size > height * columns + width
+  proved require is_next_crossed or is_last_column_even(depths, columns, level)
+  claim are_cases(cases, depths, columns, level, width, height)
 
   // The last column of corners is the first of the next tile. If that tile isn't crossed, its top
   // sounding stands for them all, which saves eight cache lines.
   last_stride = if is_next_crossed { columns } else { 0 }
   upper = classify_half(depths, columns, last_stride, level, 0)
   lower = classify_half(depths, columns, last_stride, level, 4)
+  prove every k in 0..width {
+    every row in 0..4 {
+      (upper[k] >> (8 * row)) & 255 == case_at(depths, columns, level, k, row)
+    }
+  }
+
+  prove every k in 0..width {
+    every row in 0..4 {
+      (lower[k] >> (8 * row)) & 255 == case_at(depths, columns, level, k, 4 + row)
+    }
+  }
+
   for k in 0..width {
+    invariant every at in 0..height * k {
+      cases[at] == case_at(depths, columns, level, at / height, at % height)
+    }
+
     cases.store_le64(height * k, u64(upper[k]) | (u64(lower[k]) << 32))
+    prove every row in 0..4 { cases[height * k + row] == (upper[k] >> (8 * row)) & 255 }
+    prove every row in 0..4 { cases[height * k + 4 + row] == (lower[k] >> (8 * row)) & 255 }
+    prove every at in height * k..height * k + height {
+      cases[at] == case_at(depths, columns, level, k, at - height * k)
+    } by {
+      cases at - height * k
+    }
   }
 }
 
@@ -201,10 +252,23 @@ fn classify_part(
   level: F32,
   edit cases: Cases,
 ) {
+  proved require across <= width and down <= height and down * columns + across < depths.size
+  proved require every case in cases { case == 0 }
+  claim are_cases(cases, depths, columns, level, across, down)
+
   for row in 0..down {
+    invariant are_cases(cases, depths, columns, level, across, row)
+
     (top, bottom) = (depths[row * columns..], depths[(row + 1) * columns..])
     var left = u8(top[0] > level) + 2 * u8(bottom[0] > level)
     for column in 0..across {
+      invariant left == ends_at(depths, columns, level, column, row)
+      invariant every at in 0..tile_size {
+        (x, y) = (at / height, at % height)
+        is_done = (x < across and y < row) or (x < column and y == row)
+        cases[at] == if is_done { case_at(depths, columns, level, x, y) } else { 0 }
+      }
+
       right = u8(top[column + 1] > level) + 2 * u8(bottom[column + 1] > level)
       cases[height * column + row] = left + 4 * right
       left = right
@@ -216,16 +280,41 @@ const leaving: [u8; 64] = copy List.filled_by(64, k => step.leaving(k % height))
 
 // Appends a tile's steps, and returns its number of pieces.
 inline fn add_steps(cases: Cases, edit steps: List<u8>) -> Size {
+  claim steps.size == (old steps).size + tile_size and steps[..(old steps).size] == old steps
+  claim every at in 0..tile_size {
+    steps[(old steps).size + at] == step_of_case(cases[at], at % height)
+  }
+
+  claim steps.sum(step.pieces_in) == (old steps).sum(step.pieces_in) + result
+    and result <= 2 * tile_size
+
   var pieces: Size = 0
   for half in 0..2 {
+    invariant steps.size == (old steps).size + 64 * half and steps[..(old steps).size] == old steps
+    invariant every at in 0..64 * half {
+      steps[(old steps).size + at] == step_of_case(cases[at], at % height)
+    }
+
+    invariant steps.sum(step.pieces_in) == (old steps).sum(step.pieces_in) + pieces
+      and pieces <= 128 * half
+
     var row = [u8(0); 64]
     for k in 0..64 { row[k] = step.by_case[cases[64 * half + k] & 15] }
-    pieces += masks.bitmask_x64(k => row[k] != step.blank).count_ones()
-    pieces += masks.bitmask_x64(k => row[k] == step.saddle).count_ones()
+    crossed = masks.bitmask_x64(k => row[k] != step.blank)
+    saddles = masks.bitmask_x64(k => row[k] == step.saddle)
+    pieces += crossed.count_ones() + saddles.count_ones()
+
+    spec near = row
     for k in 0..64 {
+      invariant every j in 0..64 {
+        row[j] == if j < k { step.in_row(near[j], j % height) } else { near[j] }
+      }
+
+      prove leaving[k] == step.leaving(k % height) by { cases k }
       row[k] |= if row[k] == leaving[k] { step.far } else { 0 }
     }
 
+    proof bits_count_pieces(row, crossed, saddles, 64)
     steps.extend(row)
   }
 

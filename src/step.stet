@@ -74,9 +74,12 @@ fn parting(entry: Side, row: Int) -> Parting {
   Parting { exit: in_row(exit, row), other: in_row(reversed(exit), row) }
 }
 
-fn in_row(step: u8, row: Int) -> u8 {
+pub fn in_row(step: u8, row: Int) -> u8 {
   if step == leaving(row) { step + far } else { step }
 }
+
+// How many pieces of outline a square with this step has.
+pub spec fn pieces_in(step: u8) -> Int { Int(step != blank) + Int(step == saddle) }
 
 // The tables give the way out that the rules for a square do, by whichever side it's entered.
 pub proof fn steps_follow_the_rules(case: Int, entry: Side, row: Int) {
