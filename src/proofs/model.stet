@@ -1,0 +1,249 @@
+// Why following the pieces that are left always makes a whole route.
+part of model
+
+// The piece that leads to this one, which may be outside the grid.
+pub spec fn previous(bed: Bed, piece: Piece) -> Piece {
+  opaque
+
+  from = beyond(piece.x, piece.y, piece.entry)
+  corners = bed.corners(from.x, from.y)
+  entry: Side = if corners.is_entry(:top) and corners.exit(:top) == from.entry {
+    :top
+  } else if corners.is_entry(:right) and corners.exit(:right) == from.entry {
+    :right
+  } else if corners.is_entry(:bottom) and corners.exit(:bottom) == from.entry {
+    :bottom
+  } else {
+    :left
+  }
+
+  Piece { x: from.x, y: from.y, entry }
+}
+
+// Neighboring squares agree, so a piece leads to another unless it leaves the grid.
+pub proof fn leads_on(bed: Bed, piece: Piece) {
+  require is_piece(bed, piece)
+
+  spec after = next(bed, piece)
+  claim is_piece(bed, after) == is_inside(bed, after)
+  claim previous(bed, after) == piece and not starts_at_edge(bed, after)
+
+  prove after == beyond(piece.x, piece.y, exit(bed, piece))
+  prove bed.corners(after.x, after.y).is_entry(after.entry) by { cases exit(bed, piece) }
+  prove previous(bed, after) == piece by { cases exit(bed, piece) }
+}
+
+pub proof fn is_led_to(bed: Bed, piece: Piece) {
+  require is_piece(bed, piece), not starts_at_edge(bed, piece)
+
+  spec before = previous(bed, piece)
+  spec from = beyond(piece.x, piece.y, piece.entry)
+  claim before.x == from.x and before.y == from.y
+  claim is_piece(bed, before) and next(bed, before) == piece by { cases piece.entry }
+}
+
+// Whether the drawn pieces make whole outlines, with no loose end inside the grid.
+pub spec fn has_no_loose_end(bed: Bed, drawn: [Piece]) -> Bool {
+  opaque
+
+  every piece: Piece {
+    if is_piece(bed, piece) and is_inside(bed, next(bed, piece)) {
+      drawn.has(piece) == drawn.has(next(bed, piece))
+    }
+  }
+}
+
+pub proof fn route_leaves_no_loose_end(bed: Bed, drawn: [Piece], route: [Piece]) {
+  require has_no_loose_end(bed, drawn), is_next_route(bed, drawn, route)
+  claim has_no_loose_end(bed, drawn + route)
+
+  prove every piece: Piece {
+    if is_piece(bed, piece) and is_inside(bed, next(bed, piece)) {
+      route.has(piece) == route.has(next(bed, piece))
+    }
+  } by {
+    leads_on(bed, piece)
+    if route.find(piece) is some(i) {
+      prove next(bed, piece) == route[if i + 1 < route.size { i + 1 } else { 0 }]
+    }
+
+    if route.find(next(bed, piece)) is some(i) {
+      before = route[if i > 0 { i - 1 } else { route.size - 1 }]
+      leads_on(bed, before)
+      prove before == piece
+    }
+  }
+}
+
+// A number for each piece, in their order.
+pub spec fn rank(bed: Bed, piece: Piece) -> Int {
+  4 * (piece.y * bed.columns + piece.x) + Int(piece.entry)
+}
+
+pub proof fn ranks_are_in_order(bed: Bed, a: Piece, b: Piece) {
+  require is_inside(bed, a), is_inside(bed, b)
+  claim is_earlier(a, b) == (rank(bed, a) < rank(bed, b))
+  claim (a == b) == (rank(bed, a) == rank(bed, b))
+
+  prove if a.y < b.y { a.y * bed.columns + bed.columns <= b.y * bed.columns }
+  prove if b.y < a.y { b.y * bed.columns + bed.columns <= a.y * bed.columns }
+}
+
+pub proof fn chains_are_finite(bed: Bed, drawn: [Piece], route: [Piece]) {
+  require is_chain(bed, drawn, route), route.size > 0
+  claim route.size <= 4 * (bed.columns * bed.rows)
+
+  prove every piece in route { 0 <= rank(bed, piece) < 4 * (bed.columns * bed.rows) } by {
+    index_is_inside(bed.columns, bed.rows, piece.x, piece.y)
+  }
+
+  prove every j in 0..route.size {
+    every i in 0..j { rank(bed, route[i]) != rank(bed, route[j]) }
+  } by {
+    ranks_are_in_order(bed, route[i], route[j])
+  }
+
+  prove is_inside(bed, route[0])
+
+  pigeonhole_in_range(route, piece => rank(bed, piece), 0, 4 * (bed.columns * bed.rows))
+}
+
+pub spec fn is_edge_done(bed: Bed, drawn: [Piece]) -> Bool {
+  opaque
+
+  every piece: Piece {
+    not (is_left(bed, drawn, piece) and starts_at_edge(bed, piece))
+  }
+}
+
+// Once the outlines that come in at the edge are drawn, no other can leave the grid. If one did, it
+// could be followed backward for ever, and there are only so many pieces.
+pub proof fn stays_inside(bed: Bed, drawn: [Piece], route: [Piece]) {
+  require has_no_loose_end(bed, drawn), is_edge_done(bed, drawn)
+  require is_chain(bed, drawn, route), route.size > 0
+  claim is_inside(bed, next(bed, route[route.size - 1]))
+  decreases max(0, 4 * (bed.columns * bed.rows) + 1 - route.size)
+
+  if not is_inside(bed, next(bed, route[route.size - 1])) {
+    chains_are_finite(bed, drawn, route)
+    is_led_to(bed, route[0])
+    before = previous(bed, route[0])
+    prove is_left(bed, drawn, before)
+    prove every i in 0..route.size { route[i] != before } by {
+      prove if i + 1 < route.size { next(bed, route[i]) == route[i + 1] }
+    }
+
+    stays_inside(bed, drawn, [before] + route)
+  }
+}
+
+// Whether `route` is the first part of the next route, and leads to `reached`.
+pub spec fn is_under_way(
+  bed: Bed,
+  drawn: [Piece],
+  start: Piece,
+  route: [Piece],
+  reached: Piece,
+) -> Bool {
+  opaque
+
+  has_no_loose_end(bed, drawn)
+    and is_next_start(bed, drawn, start)
+    and is_chain(bed, drawn, route)
+    and if route.size == 0 {
+      reached == start
+    } else {
+      route[0] == start and reached == next(bed, route[route.size - 1])
+    }
+}
+
+pub proof fn goes_on(bed: Bed, drawn: [Piece], start: Piece, route: [Piece], reached: Piece) {
+  require is_under_way(bed, drawn, start, route, reached), is_left(bed, drawn + route, reached)
+  claim is_under_way(bed, drawn, start, route + [reached], next(bed, reached))
+
+  prove is_chain(bed, drawn, route + [reached])
+}
+
+// A route can only run out of pieces by leaving the grid, or by coming back to its start.
+pub proof fn ends_well(bed: Bed, drawn: [Piece], start: Piece, route: [Piece], reached: Piece) {
+  require is_under_way(bed, drawn, start, route, reached), not is_left(bed, drawn + route, reached)
+  claim route.size > 0 and route[0] == start and is_next_route(bed, drawn, route)
+  claim if starts_at_edge(bed, start) { not is_inside(bed, reached) } else { reached == start }
+
+  prove route.size > 0
+
+  last = route[route.size - 1]
+  leads_on(bed, last)
+  if is_inside(bed, reached) {
+    prove not drawn.has(reached)
+    prove every i in 1..route.size { route[i] != reached } by { leads_on(bed, route[i - 1]) }
+    prove reached == start
+  } else if not starts_at_edge(bed, start) {
+    prove is_edge_done(bed, drawn)
+    stays_inside(bed, drawn, route)
+  }
+}
+
+// Whether no piece is left in an earlier square than this one.
+pub spec fn is_first_square(bed: Bed, drawn: [Piece], x: Int, y: Int) -> Bool {
+  every other: Piece {
+    if is_left(bed, drawn, other) { y < other.y or (y == other.y and x <= other.x) }
+  }
+}
+
+// In the first square of a closed outline, what's left can only join the bottom and right sides.
+pub proof fn first_square_is_a_corner(bed: Bed, drawn: [Piece], piece: Piece) {
+  require has_no_loose_end(bed, drawn), is_edge_done(bed, drawn)
+  require is_left(bed, drawn, piece), is_first_square(bed, drawn, piece.x, piece.y)
+  claim (piece.entry, exit(bed, piece)) is (:bottom, :right) | (:right, :bottom)
+
+  stays_inside(bed, drawn, [piece])
+  leads_on(bed, piece)
+  is_led_to(bed, piece)
+  prove is_left(bed, drawn, next(bed, piece)) and is_left(bed, drawn, previous(bed, piece))
+  prove next(bed, piece) == beyond(piece.x, piece.y, exit(bed, piece))
+}
+
+pub proof fn first_square_has_one_piece(bed: Bed, drawn: [Piece], piece: Piece) {
+  require has_no_loose_end(bed, drawn), is_edge_done(bed, drawn)
+  require is_left(bed, drawn, piece), is_first_square(bed, drawn, piece.x, piece.y)
+  claim every entry: Side {
+    if is_left(bed, drawn, Piece { ..piece, entry }) { entry == piece.entry }
+  } by {
+    first_square_is_a_corner(bed, drawn, piece)
+    first_square_is_a_corner(bed, drawn, Piece { ..piece, entry })
+  }
+}
+
+// Whether `after` is `before` and the next route, which has this start and these points.
+pub spec fn adds_route(
+  bed: Bed,
+  before: [Piece],
+  after: [Piece],
+  start: Piece,
+  points: [Point],
+) -> Bool {
+  before.size < after.size
+    and after[..before.size] == before
+    and after[before.size] == start
+    and is_next_route(bed, before, after[before.size..])
+    and are_points(bed, start, after[before.size..], points)
+}
+
+pub proof fn one_more_outline(
+  bed: Bed,
+  before: [Piece],
+  after: [Piece],
+  start: Piece,
+  outlines: [Outline],
+) {
+  require outlines.size > 0, are_traced(bed, before, outlines[..outlines.size - 1])
+  require adds_route(bed, before, after, start, outlines[outlines.size - 1].points)
+  require outlines[outlines.size - 1].is_closed == not starts_at_edge(bed, start)
+  claim are_traced(bed, after, outlines)
+}
+
+pub proof fn contour_is_done(bed: Bed, drawing: Drawing, outlines: [Outline]) {
+  require are_traced(bed, drawing.pieces, outlines), is_all_drawn(bed, drawing.pieces)
+  claim is_contour(bed, outlines)
+}
