@@ -17,6 +17,7 @@ pub spec fn Bed.is_valid(self) -> Bool {
   0 <= @columns
     and 0 <= @rows
     and @depths.size == @columns * @rows
+    and @depths.size <= 1 << 48
     and all_finite(@depths)
     and @level.is_finite()
 }

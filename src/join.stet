@@ -1,12 +1,19 @@
 // Walks from one crossed square to the next, to join their crossings into outlines.
+part proofs/walk
+
 import masks
-import ./classify { Slot, Squares, tile_size }
+import ./bed { Bed }
+import ./classify { Slot, Squares, are_in_order, are_laid_out, is_square, tile_size, x_at, y_at }
 import ./grid { View }
+import ./model {
+  Piece, beyond, has_no_loose_end, is_edge_done, is_inside, is_left, is_next_start, is_piece, next,
+  starts_at_edge,
+}
 import ./outline { Outline, Point }
 import ./pen { Moves, Pen, moves_in }
 import ./square { Corners, Side }
 import ./step
-import ./tiles { height, width }
+import ./tiles { height, is_flat, width }
 
 // The place where an outline comes into a square. `at` is the index of the square's step.
 data Entry { x: Int, y: Int, side: Side, at: Int }

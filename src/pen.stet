@@ -1,4 +1,8 @@
 // Places an outline's points as it moves from square to square, without a branch on its direction.
+part proofs/pen
+
+import ./bed { Bed, index_is_inside }
+import ./model { Piece, beyond, coordinate, entry_point }
 import ./outline { Point }
 import ./square { Side }
 import ./step
@@ -25,9 +29,37 @@ pub type Move {
 // The move for each step.
 pub type Moves = [Move; 18]
 
+spec fn Move.leaves_by(self, side: Side, columns: Int) -> Bool {
+  (x, y) = (Int(side is :right), Int(side is :bottom))
+  (along_x, along_y) = if side is :top | :bottom { (1, 0) } else { (0, 1) }
+  onward = beyond(0, 0, side)
+  @from == y * columns + x
+    and @to == @from + along_y * columns + along_x
+    and @next == onward.y * columns + onward.x
+    and is_pair(@start, x, y)
+    and is_pair(@along, along_x, along_y)
+    and is_pair(@onward, onward.x, onward.y)
+}
+
+spec fn is_pair(pair: Pair, x: Int, y: Int) -> Bool {
+  identical(pair[0], coordinate(x)) and identical(pair[1], coordinate(y))
+}
+
+pub spec fn are_moves(moves: Moves, columns: Int) -> Bool {
+  opaque
+
+  every side: Side { moves[step.toward(side)].leaves_by(side, columns) }
+}
+
 pub fn moves_in(columns: Size) -> Moves {
+  claim are_moves(result, columns)
+
   var moves = [Move {}; 18]
-  for side in Side.all {
+  for at, side in Side.all {
+    invariant every done: Side {
+      if Int(done) < at { moves[step.toward(done)].leaves_by(done, columns) }
+    }
+
     (x, y) = (Int(side is :right), Int(side is :bottom))
     (along_x, along_y) = if side is :top | :bottom { (1, 0) } else { (0, 1) }
     (next_x, next_y) = (x - Int(side is :left), y - Int(side is :top))
@@ -47,12 +79,22 @@ pub fn moves_in(columns: Size) -> Moves {
 // The top left sounding of the square that an outline has reached, by its index and its place.
 pub type Pen { sounding: Int, place: Pair }
 
+pub spec fn Pen.is_at(self, x: Int, y: Int, columns: Int) -> Bool {
+  opaque
+
+  @sounding == y * columns + x and is_pair(@place, x, y)
+}
+
 pub inline fn Pen.new(x: Int, y: Int, columns: Size) -> Pen {
+  claim if 0 <= x <= 1 << 48 and 0 <= y <= 1 << 48 { result.is_at(x, y, columns) }
+
   Pen { sounding: y * columns + x, place: [F64(x), F64(y)] }
 }
 
 // Returns where the level crosses a side. The difference of two soundings could overflow an F32.
 pub inline fn Pen.crossing(self, move: Move, depths: [F32], level: F64) -> Point {
+  claim @has_placed(result, move, depths, level)
+
   from = F64(depths[@sounding + move.from])
   share = (level - from) / (F64(depths[@sounding + move.to]) - from)
 
@@ -62,6 +104,8 @@ pub inline fn Pen.crossing(self, move: Move, depths: [F32], level: F64) -> Point
 }
 
 pub inline fn Pen.advance(edit self, move: Move) {
+  claim @has_made(move, old self)
+
   @sounding += move.next
   for k in 0..2 { @place[k] += move.onward[k] }
 }

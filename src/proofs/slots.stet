@@ -202,3 +202,19 @@ proof fn all_are_linked(bed: Bed, slots: [Slot], lowest: [Size], last: Int) {
   require are_flat(bed, last + 1, tile_count(bed.columns, bed.rows))
   claim are_laid_out(bed, slots)
 }
+
+pub proof fn jumps_join_neighbors(bed: Bed, slots: [Slot], upper: Int, lower: Int) {
+  require are_laid_out(bed, slots), 1 <= upper < slots.size, 1 <= lower < slots.size
+  require slots[lower].is_at(slots[upper].x, slots[upper].y + height)
+  require is_crossed(bed, slots[upper]), is_crossed(bed, slots[lower])
+  claim slots[upper].jumps[1] == jump(upper, lower) and slots[lower].jumps[0] == -jump(upper, lower)
+
+  prove are_in_order(bed, slots) and jumps_are_right(bed, slots)
+  prove upper < lower
+}
+
+pub proof fn top_jumps_to_the_blank_slot(bed: Bed, slots: [Slot], slot: Int) {
+  require are_laid_out(bed, slots), 1 <= slot < slots.size
+  require slots[slot].y == 0, is_crossed(bed, slots[slot])
+  claim slots[slot].jumps[0] == -jump(0, slot)
+}
