@@ -1,16 +1,18 @@
 // Walks from one crossed square to the next, to join their crossings into outlines.
-part proofs/walk
+part proofs/closed, proofs/starts, proofs/walk
 
 import masks
 import ./bed { Bed }
 import ./classify { Slot, Squares, are_in_order, are_laid_out, is_square, tile_size, x_at, y_at }
 import ./grid { View }
 import ./model {
-  Piece, beyond, has_no_loose_end, is_edge_done, is_inside, is_left, is_next_start, is_piece, next,
-  starts_at_edge,
+  adds_route, are_points, are_traced, is_under_way, Piece, beyond, has_no_loose_end, is_edge_done,
+  is_inside, is_left, is_next_start, is_piece, next, starts_at_edge,
 }
 import ./outline { Outline, Point }
-import ./pen { Moves, Pen, moves_in }
+import ./pen {
+  Moves, Pen, are_moves, moves_are_right, moves_in, sides_are_shared, square_is_in_reach,
+}
 import ./square { Corners, Side }
 import ./step
 import ./tiles { height, is_flat, width }
@@ -29,60 +31,150 @@ type Tracer {
   pieces: Size,
   points: List<Point> = [],
   room: Size = 0,
+  drawn: ProofOnly<List<Piece>> = proof_only([]),
 }
+  claim @level.is_finite()
+    and @grid.columns >= 2
+    and @grid.rows >= 2
+    and are_moves(@moves, @grid.columns)
+  claim are_laid_out(@grid.bed(@level), @slots) and has_no_loose_end(@grid.bed(@level), @drawn)
+  claim are_steps_left(@grid.bed(@level), @slots, @drawn, @steps)
+  claim @pieces == @steps.sum(step.pieces_in)
+
+spec fn Tracer.bed(self) -> Bed { @grid.bed(@level) }
+
+spec fn Entry.piece(self) -> Piece { Piece { x: @x, y: @y, entry: @side } }
 
 // Returns the open outlines and then the closed ones, each in the order of their first squares.
 pub fn outlines(grid: View, level: F32) -> List<Outline> {
+  spec bed = grid.bed(level)
+
   proved require level.is_finite()
+  claim model.is_contour(bed, result)
 
   var found = List<Outline>()
+  prove if model.is_all_drawn(bed, []) { model.is_contour(bed, found) } by {
+    model.contour_is_done(bed, model.Drawing { pieces: [] }, found)
+  }
+
   if grid.columns < 2 or grid.rows < 2 { return found }
 
   Squares { slots, steps, pieces } = Squares.new(grid, level)
+  proof all_is_left_at_first(bed, slots, steps)
+  proof no_steps_means_all_drawn(bed, slots, [], steps)
   if pieces == 0 { return found }
 
   var tracer = Tracer { grid, level, moves: moves_in(grid.columns), slots, steps, pieces }
-  for entry in tracer.edge_entries() {
+  entries = tracer.edge_entries()
+  for at, entry in entries {
+    invariant identical(tracer.bed(), bed) and are_edge_entries(bed, tracer.slots, entries)
+    invariant are_traced(bed, tracer.drawn, found)
+    invariant are_first_entries_drawn(tracer.drawn, entries, at)
+
+    spec before = tracer.drawn
+    proof edge_entry_is_next(bed, tracer.slots, before, entries, at)
     found.push(Outline { points: tracer.follow(entry), is_closed: false })
+    proof model.one_more_outline(bed, before, tracer.drawn, entry.piece(), found)
+    proof edge_entry_is_drawn(
+      bed,
+      tracer.slots,
+      before,
+      tracer.drawn,
+      entries,
+      at,
+      found[found.size - 1].points,
+    )
   }
 
+  proof edge_is_done(bed, tracer.slots, tracer.drawn, entries)
   tracer.add_closed_outlines(edit found)
+  proof model.contour_is_done(bed, model.Drawing { pieces: tracer.drawn }, found)
   found
 }
 
 // Returns each place where an outline comes in across the edge of the grid, in order.
 fn Tracer.edge_entries(self) -> List<Entry> {
+  claim are_edge_entries(@bed(), @slots, result)
+
   (last_x, last_y) = (@grid.columns - 2, @grid.rows - 2)
   var found = List<Entry>()
+  prove are_in_order(@bed(), @slots)
+  proof none_are_listed(@bed(), @slots)
   for number in 1..@slots.size {
+    invariant are_listed(@bed(), @slots, found, number, 0, 0)
+
     Slot { x: left, y: top, .. } = @slots[number]
     (right, bottom) = (min(left + width - 1, last_x), min(top + height - 1, last_y))
-    if left > right or top > bottom { continue }
-
-    if top == 0 {
-      for x in left..=right { @add_entry(number, x, top, :top, edit found) }
+    if left > right or top > bottom {
+      proof slot_is_listed(@bed(), @slots, found, number, 0)
+      continue
     }
 
-    if right == last_x {
-      for y in top..=bottom { @add_entry(number, right, y, :right, edit found) }
-    }
-
-    if bottom == last_y {
-      for x in left..=right { @add_entry(number, x, bottom, :bottom, edit found) }
-    }
-
-    if left == 0 {
-      for y in top..=bottom { @add_entry(number, left, y, :left, edit found) }
-    }
+    (across, down) = (right - left + 1, bottom - top + 1)
+    @add_entries(number, left, top, :top, if top == 0 { across } else { 0 }, edit found)
+    @add_entries(number, right, top, :right, if right == last_x { down } else { 0 }, edit found)
+    @add_entries(
+      number,
+      left,
+      bottom,
+      :bottom,
+      if bottom == last_y { across } else { 0 },
+      edit found,
+    )
+    @add_entries(number, left, top, :left, if left == 0 { down } else { 0 }, edit found)
+    proof slot_is_listed(@bed(), @slots, found, number, 4)
   }
 
-  // The sort is stable, so a square's sides stay in clockwise order.
-  found.sort_by_int(entry => entry.y * @grid.columns + entry.x)
+  spec unsorted = found
+  prove every entry in found { 0 <= model.rank(@bed(), entry.piece()) < 1 << 51 } by {
+    square_is_in_reach(@bed(), entry.x, entry.y)
+  }
+
+  found.sort_by_int(entry => 4 * (entry.y * @grid.columns + entry.x) + Int(entry.side))
+  proof all_are_listed(@bed(), @slots, unsorted, found)
   found
+}
+
+// Adds the entries along one side of a slot's tile, where `count` squares are on the grid's edge.
+inline fn Tracer.add_entries(
+  self,
+  slot: Size,
+  x: Size,
+  y: Size,
+  side: Side,
+  count: Size,
+  edit to: List<Entry>,
+) {
+  proved require is_edge_of_tile(@bed(), @slots, slot, x, y, side, count)
+  proved require are_listed(@bed(), @slots, to, slot, Int(side), 0)
+  claim are_listed(@bed(), @slots, to, slot, Int(side) + 1, 0)
+
+  (along_x, along_y) = if side is :top | :bottom { (1, 0) } else { (0, 1) }
+  for k in 0..count {
+    invariant are_listed(@bed(), @slots, to, slot, Int(side), k)
+
+    spec before = to
+    @add_entry(slot, x + k * along_x, y + k * along_y, side, edit to)
+    proof square_is_listed(
+      @bed(),
+      @slots,
+      before,
+      to,
+      slot,
+      Piece { x: x + k * along_x, y: y + k * along_y, entry: side },
+      k,
+    )
+  }
+
+  proof side_is_listed(@bed(), @slots, to, slot, x, y, side, count)
 }
 
 // Adds a side of a square in the given slot, if an outline comes in there.
 inline fn Tracer.add_entry(self, slot: Size, x: Size, y: Size, side: Side, edit to: List<Entry>) {
+  proved require @bed().has_square(x, y) and slot < @slots.size
+  claim adds_entry(@bed(), old to, to, slot, Piece { x, y, entry: side })
+
+  proof square_is_in_reach(@bed(), x, y)
   depths = @grid.depths[y * @grid.columns + x..]
   corners = Corners {
     top_left: depths[0] > @level,
@@ -91,6 +183,7 @@ inline fn Tracer.add_entry(self, slot: Size, x: Size, y: Size, side: Side, edit 
     bottom_left: depths[@grid.columns] > @level,
   }
 
+  prove corners == @bed().corners(x, y)
   if corners.is_entry(side) {
     to.push(Entry { x, y, side, at: slot * tile_size + x % width * height + y % height })
   }
@@ -102,36 +195,99 @@ const first_row: u64 = 0x0101_0101_0101_0101
 // one. That can't reach the square above or the one to the left, which come earlier, so it joins
 // this square's bottom and right sides.
 simd fn Tracer.add_closed_outlines(edit self, edit found: List<Outline>) {
+  proved require are_traced(@bed(), @drawn, found) and is_edge_done(@bed(), @drawn)
+  claim identical(@bed(), (old self).bed())
+  claim are_traced(@bed(), @drawn, found) and model.is_all_drawn(@bed(), @drawn)
+
+  spec bed = @bed()
+  spec slots = @slots
+  prove are_in_order(bed, slots)
+  prove every at in 0..tile_size { @steps[at] == step.blank } by {
+    blank_means_done(bed, slots, @drawn, @steps, at)
+  }
+
   var first = 2
   while @pieces > 0 {
+    invariant @is_closing(bed, slots, found)
+      and 2 <= first <= 2 * slots.size
+      and is_blank_before(@steps, first)
+    decreases 2 * slots.size - first
+
     // `first` and `end` count halves of tiles, and cover what's left of one band.
-    while @unfollowed(first) == 0 { first += 1 }
+    spec at_first = first
+    proof some_step_is_left(@steps, first)
+    while @unfollowed(first) == 0 {
+      invariant at_first <= first < 2 * slots.size and is_blank_before(@steps, first)
+      decreases 2 * slots.size - first
+
+      first += 1
+      proof some_step_is_left(@steps, first)
+    }
+
     var end = first, pending: u64 = 0
     while end < 2 * @slots.size and @slots[end / 2].y == @slots[first / 2].y {
+      invariant first <= end <= 2 * slots.size and are_pending(@steps, first, end, pending)
+      invariant every half in first..end { slots[half / 2].y == slots[first / 2].y }
+
       pending |= @unfollowed(end)
       end += 1
     }
 
+    prove is_rest_of_band(slots, first, end)
+    spec var rows_done = 0
     while pending != 0 {
+      invariant @is_closing(bed, slots, found) and is_blank_before(@steps, first)
+      invariant are_pending(@steps, first, end, pending)
+        and 0 <= rows_done <= height
+        and is_below(pending, rows_done)
+      decreases height - rows_done
+
       row = top_row(pending)
+      proof row_has_a_bit(pending, row)
+      prove rows_done <= row
+      prove are_rows_done(@steps, first, end, row)
       pending = 0
       for half in first..end {
+        invariant @is_closing(bed, slots, found) and is_blank_before(@steps, first)
+        invariant are_rows_done(@steps, first, end, row)
+        invariant are_pending(@steps, first, half, pending) and is_below(pending, row + 1)
+
         var left = @unfollowed(half)
         while left & (first_row << row) != 0 {
-          entry = @closed_entry(64 * half + masks.first_set_bit(left & (first_row << row)))
+          invariant @is_closing(bed, slots, found) and is_blank_before(@steps, first)
+          invariant are_rows_done(@steps, first, end, row)
+          invariant are_pending(@steps, first, half, pending) and is_mask_of(@steps, half, left)
+          decreases @pieces
+
+          at = 64 * half + masks.first_set_bit(left & (first_row << row))
+          proof step_is_first(bed, slots, @steps, first, end, half, row, pending, left)
+          entry = @closed_entry(at)
+
+          spec before = @drawn
           found.push(Outline { points: @follow(entry), is_closed: true })
+          proof model.one_more_outline(bed, before, @drawn, entry.piece(), found)
           left = @unfollowed(half)
         }
 
+        proof half_is_done(@steps, first, end, half, row, pending, left)
         pending |= left
       }
+
+      spec rows_done = row + 1
     }
 
     first = end
   }
+
+  proof no_steps_means_all_drawn(bed, slots, @drawn, @steps)
 }
 
 inline fn Tracer.closed_entry(self, at: Size) -> Entry {
+  proved require is_edge_done(@bed(), @drawn) and is_first_step(@slots, @steps, at)
+  claim is_next_start(@bed(), @drawn, result.piece()) and not starts_at_edge(@bed(), result.piece())
+  claim is_index_of(@bed(), @slots, result.at, result.piece())
+
+  proof first_step_is_next(@bed(), @slots, @drawn, @steps, at)
   Slot { x, y, .. } = @slots[at / tile_size]
   side: Side = if @steps[at] == step.toward(:right) { :bottom } else { :right }
   Entry { x: x + at % tile_size / height, y: y + at % height, side, at }
@@ -139,6 +295,10 @@ inline fn Tracer.closed_entry(self, at: Size) -> Entry {
 
 // Returns the first row that has a bit set in any of eight columns.
 inline fn top_row(columns: u64) -> Int {
+  proved require columns != 0
+  claim 0 <= result < height and columns & (first_row << result) != 0
+  claim is_below(columns, result)
+
   four = columns | (columns >> 32)
   two = four | (four >> 16)
   masks.first_set_bit(two | (two >> 8))
@@ -146,6 +306,9 @@ inline fn top_row(columns: u64) -> Int {
 
 // Returns a bit for each square in half of a tile, which is set if it has a piece to be followed.
 inline fn Tracer.unfollowed(self, half: Size) -> u64 {
+  proved require half < 2 * @slots.size
+  claim is_mask_of(@steps, half, result)
+
   steps = @steps.chunk(half, 64)
   masks.bitmask_x64(k => steps[k] != step.blank)
 }
@@ -154,13 +317,21 @@ inline fn Tracer.unfollowed(self, half: Size) -> u64 {
 // points. It then keeps the list that they were written to, since a copy would add a third to the
 // time. Any other is copied to a list of its own size.
 simd fn Tracer.follow(edit self, start: Entry) -> List<Point> {
+  proved require is_next_start(@bed(), @drawn, start.piece())
+  proved require is_index_of(@bed(), @slots, start.at, start.piece())
+  claim identical(@bed(), (old self).bed()) and @slots == old @slots
+  claim adds_route(@bed(), old @drawn, @drawn, start.piece(), result)
+  claim are_fewer(@steps, old @steps) and @pieces < old @pieces
+  claim if is_edge_done(@bed(), old @drawn) { is_edge_done(@bed(), @drawn) }
+
+  spec bed = @bed()
   if @room == 0 {
     @room = @pieces + 1
     @points.reserve_exact(@room)
   }
 
   @points.clear()
-  walk(@grid, F64(@level), @moves, @slots, start, edit @steps, edit @points)
+  walk(@grid, @level, @moves, @slots, start, edit @steps, edit @points, edit @drawn)
   @pieces -= @points.size - 1
   if @points.size <= @room / 2 { return copy @points }
 
@@ -172,28 +343,80 @@ simd fn Tracer.follow(edit self, start: Entry) -> List<Point> {
 // Only steps decide where it goes, never coordinates, so points that coincide can't mislead it.
 simd fn walk(
   grid: View,
-  level: F64,
+  level: F32,
   moves: Moves,
   slots: [Slot],
   start: Entry,
   edit steps: [u8],
   edit points: List<Point>,
+  edit drawn: ProofOnly<List<Piece>>,
 ) {
-  depths = grid.depths
+  spec bed = grid.bed(level)
+
+  proved require level.is_finite() and are_moves(moves, grid.columns) and are_laid_out(bed, slots)
+  proved require are_steps_left(bed, slots, drawn, steps) and has_no_loose_end(bed, drawn)
+  proved require is_next_start(bed, drawn, start.piece())
+    and is_index_of(bed, slots, start.at, start.piece())
+  proved require points.is_empty()
+  claim adds_route(bed, old drawn, drawn, start.piece(), points)
+  claim are_steps_left(bed, slots, drawn, steps) and has_no_loose_end(bed, drawn)
+  claim steps.sum(step.pieces_in) == (old steps).sum(step.pieces_in) - (points.size - 1)
+  claim are_fewer(steps, old steps)
+
+  spec var route: List<Piece> = []
+  spec var reached = start.piece()
+  prove is_left(bed, drawn, reached)
+  proof square_is_in_reach(bed, start.x, start.y)
+
+  (depths, wide_level) = (grid.depths, F64(level))
   var at = start.at, previous = step.reversed(step.toward(start.side))
   var pen = Pen.new(start.x, start.y, grid.columns)
-  points.push(pen.crossing(moves[step.toward(start.side)], depths, level))
+  proof moves_are_right(bed, moves, pen, start.x, start.y, start.side)
+  proof sides_are_shared(bed, reached)
+  points.push(pen.crossing(moves[step.toward(start.side)], depths, wide_level))
 
   // The two rare cases are tested one after the other, and not together, so that each costs just
   // one mispredicted branch.
   loop {
+    invariant drawn == old drawn and is_under_way(bed, drawn, start.piece(), route, reached)
+    invariant are_steps_left(bed, slots, drawn + route, steps) and are_fewer(steps, old steps)
+    invariant is_index_of(bed, slots, at, reached) and pen.is_at(reached.x, reached.y, grid.columns)
+    invariant previous == step.reversed(step.toward(reached.entry))
+    invariant are_points(bed, start.piece(), route, points)
+    invariant steps.sum(step.pieces_in) == (old steps).sum(step.pieces_in) - route.size
+    decreases steps.sum(step.pieces_in)
+
+    prove if not is_left(bed, drawn + route, reached) { steps[at] == step.blank } by {
+      walk_stops(bed, slots, drawn, start.piece(), route, reached, steps, at)
+    }
+
+    spec side = model.exit(bed, reached)
+    prove if is_left(bed, drawn + route, reached) {
+      is_taken(bed, slots, drawn + route, steps, at, reached)
+    } by {
+      piece_is_taken(bed, slots, drawn + route, steps, at, reached)
+    }
+
     var exit = steps[at], other = step.blank
     if exit == step.saddle {
       parting = step.partings[previous][at % height]
       (exit, other) = (parting.exit, parting.other)
     }
 
-    if exit == step.blank { return }
+    prove step.Parting { exit, other } == parting_of(steps[at], reached.entry, at % height)
+    if exit == step.blank {
+      prove not is_left(bed, drawn + route, reached)
+      proof model.ends_well(bed, drawn, start.piece(), route, reached)
+      proof model.route_leaves_no_loose_end(bed, drawn, route)
+      drawn = proof_only(drawn + route)
+      prove drawn[(old drawn).size..] == route
+      return
+    }
+
+    prove is_left(bed, drawn + route, reached)
+    prove exit == step.in_row(step.toward(side), at % height)
+    proof steps_lead_next_door(bed, slots, at, reached)
+    spec following = index_beyond(slots, at, side)
     steps[at] = other
     if exit >= step.far {
       at += slots[at / tile_size].jumps[at % 2]  // The top row is even, and the bottom one odd.
@@ -202,8 +425,16 @@ simd fn walk(
       at += Int(exit) - step.bias
     }
 
-    points.push(pen.crossing(moves[exit], depths, level))
+    prove at == following and exit == step.toward(side) by { cases side }
+    prove next(bed, reached) == beyond(reached.x, reached.y, side)
+    proof moves_are_right(bed, moves, pen, reached.x, reached.y, side)
+    points.push(pen.crossing(moves[exit], depths, wide_level))
     pen.advance(moves[exit])
     previous = exit
+
+    proof model.goes_on(bed, drawn, start.piece(), route, reached)
+    prove (drawn + route) + [reached] == drawn + (route + [reached])
+    spec route = route + [reached]
+    spec reached = next(bed, reached)
   }
 }

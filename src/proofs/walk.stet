@@ -269,6 +269,22 @@ proof fn step_is_parted(corners: Corners, entries: Entries, entry: Side, row: In
 }
 
 // Taking one piece out of its square's step gives its way out, and leaves the other pieces alone.
+spec fn is_taken(
+  bed: Bed,
+  slots: [Slot],
+  drawn: [Piece],
+  steps: [u8],
+  at: Int,
+  piece: Piece,
+) -> Bool {
+  require 0 <= at < steps.size
+
+  parting = parting_of(steps[at], piece.entry, at % height)
+  parting.exit == step.in_row(step.toward(model.exit(bed, piece)), at % height)
+    and step.pieces_in(steps[at]) == step.pieces_in(parting.other) + 1
+    and are_steps_left(bed, slots, drawn + [piece], steps.with_item_at(at, parting.other))
+}
+
 proof fn piece_is_taken(
   bed: Bed,
   slots: [Slot],
@@ -280,11 +296,9 @@ proof fn piece_is_taken(
   require are_laid_out(bed, slots), are_steps_left(bed, slots, drawn, steps)
   require is_left(bed, drawn, piece), is_index_of(bed, slots, at, piece)
 
-  spec parting = parting_of(steps[at], piece.entry, at % height)
-  claim parting.exit == step.in_row(step.toward(model.exit(bed, piece)), at % height)
-  claim step.pieces_in(steps[at]) == step.pieces_in(parting.other) + 1
-  claim are_steps_left(bed, slots, drawn + [piece], steps.with_item_at(at, parting.other))
+  claim is_taken(bed, slots, drawn, steps, at, piece)
 
+  parting = parting_of(steps[at], piece.entry, at % height)
   entries = entries_left(bed, drawn, piece.x, piece.y)
   prove steps[at] == step_for(bed.corners(piece.x, piece.y), entries, at % height)
   step_is_parted(bed.corners(piece.x, piece.y), entries, piece.entry, at % height)
@@ -339,5 +353,12 @@ proof fn walk_stops(
     prove model.is_first_square(bed, drawn, start.x, start.y)
     model.first_square_has_one_piece(bed, drawn, start)
     prove every entry: Side { not is_left(bed, drawn + route, Piece { ..start, entry }) }
+  }
+}
+
+// Whether each step that was blank still is.
+spec fn are_fewer(steps: [u8], before: [u8]) -> Bool {
+  steps.size == before.size and every at, byte in before {
+    if byte == step.blank { steps[at] == step.blank }
   }
 }
