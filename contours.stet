@@ -8,8 +8,10 @@
 pub module
 
 import parallel
+import ./src/chart { is_whole }
 import ./src/grid
 import ./src/join
+import ./src/model { is_contour }
 import ./src/outline
 
 pub type Grid = grid.Grid
@@ -35,8 +37,18 @@ pub inline fn trace_levels(soundings: Grid, levels: [F32]) -> List<Contour> fail
     result.size == levels.size and every i, level in levels { identical(result[i].level, level) }
   }
 
-  tested claim if succeeds {
-    result.all(contour => contour.outlines.all(line => is_whole(line, soundings)))
+  // The outlines are those that src/model.stet describes, one square at a time.
+  claim if succeeds {
+    every i, level in levels {
+      is_contour(grid.view(soundings).bed(level), result[i].outlines)
+    }
+  }
+
+  // Every outline closes on itself, or has both ends at the edge of the grid.
+  claim if succeeds {
+    result.all(
+      contour => contour.outlines.all(line => is_whole(line, soundings.columns, soundings.rows))
+    )
   }
 
   if levels.find_where(level => not level.is_finite()) is some(index) {
@@ -44,18 +56,12 @@ pub inline fn trace_levels(soundings: Grid, levels: [F32]) -> List<Contour> fail
   }
 
   view = grid.view(soundings)
-  parallel.map(levels, level => Contour { level, outlines: join.outlines(view, level) })
-}
+  found = parallel.map(levels, level => Contour { level, outlines: join.outlines(view, level) })
+  prove every i, level in levels {
+    found[i].outlines.all(line => is_whole(line, soundings.columns, soundings.rows))
+  } by {
+    chart.outlines_are_whole(grid.view(soundings).bed(level), found[i].outlines)
+  }
 
-// Whether an outline closes on itself, or has both ends at the edge of the grid.
-spec fn is_whole(line: Outline, grid: Grid) -> Bool {
-  [first, .., last] = line.points else return false
-  if line.is_closed { first == last } else { is_on_edge(first, grid) and is_on_edge(last, grid) }
-}
-
-spec fn is_on_edge(point: Point, grid: Grid) -> Bool {
-  point.x == 0.0
-    or point.y == 0.0
-    or point.x == F64(grid.columns - 1)
-    or point.y == F64(grid.rows - 1)
+  found
 }
