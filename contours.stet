@@ -7,6 +7,8 @@
 
 pub module
 
+must only panic explicitly
+
 import parallel
 import ./src/chart { is_whole }
 import ./src/grid
@@ -32,6 +34,8 @@ LevelNotFinite is Shown {
 //
 // The levels are shared out among the cores, which makes no difference to the result.
 pub inline fn trace_levels(soundings: Grid, levels: [F32]) -> List<Contour> fails LevelNotFinite {
+  claim never panics
+  claim terminates
   claim fails == levels.any(level => not level.is_finite())
   claim if succeeds {
     result.size == levels.size and every i, level in levels { identical(result[i].level, level) }

@@ -19,7 +19,6 @@ pub spec fn Bed.is_valid(self) -> Bool {
     and @depths.size == @columns * @rows
     and @depths.size <= 1 << 48
     and all_finite(@depths)
-    and @level.is_finite()
 }
 
 // A sounding that's exactly on the level is shallow.

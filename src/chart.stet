@@ -34,7 +34,7 @@ proof fn gap_is_not_zero(from: F64, to: F64) {
 }
 
 proof fn share_is_a_fraction(level: F32, from: F32, to: F32) {
-  require level.is_finite(), from.is_finite(), to.is_finite(), (from > level) != (to > level)
+  require from.is_finite(), to.is_finite(), (from > level) != (to > level)
   claim 0.0 <= share(level, from, to) <= 1.0
 
   (part, whole) = (F64(level) - F64(from), F64(to) - F64(from))

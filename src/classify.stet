@@ -34,7 +34,6 @@ pub spec fn Squares.describe(self, bed: Bed) -> Bool {
 }
 
 pub fn Squares.new(grid: View, level: F32) -> Squares {
-  proved require level.is_finite()
   claim result.describe(grid.bed(level))
 
   classify(grid, level, link(grid, level))
@@ -44,7 +43,6 @@ pub fn Squares.new(grid: View, level: F32) -> Squares {
 fn link(grid: View, level: F32) -> List<Slot> {
   spec bed = grid.bed(level)
 
-  proved require level.is_finite()
   claim are_laid_out(bed, result)
 
   (crossed, across) = (grid.tiles.crossed_by(level), grid.columns.ceil_div(width))
@@ -101,7 +99,7 @@ const prefetch_distance = 8
 simd fn classify(grid: View, level: F32, take slots: List<Slot>) -> Squares {
   spec bed = grid.bed(level)
 
-  proved require level.is_finite() and are_laid_out(bed, slots)
+  proved require are_laid_out(bed, slots)
   claim result.describe(bed)
 
   View { columns, rows, depths, .. } = grid

@@ -57,6 +57,8 @@ pub inline fn Grid.new(columns: Int, rows: Int, take depths: List<F32>) -> Grid 
   spec fits =
     0 <= columns <= 1 << 56 and 0 <= rows <= 1 << 56 and columns * rows == (old depths).size
 
+  claim never panics
+  claim terminates
   claim if fits and (old depths).all(depth => depth.is_finite()) { succeeds }
   claim if succeeds { fits }
   claim if succeeds { (old depths).all(depth => depth.is_finite()) }

@@ -33,10 +33,7 @@ type Tracer {
   room: Size = 0,
   drawn: ProofOnly<List<Piece>> = proof_only([]),
 }
-  claim @level.is_finite()
-    and @grid.columns >= 2
-    and @grid.rows >= 2
-    and are_moves(@moves, @grid.columns)
+  claim @grid.columns >= 2 and @grid.rows >= 2 and are_moves(@moves, @grid.columns)
   claim are_laid_out(@grid.bed(@level), @slots) and has_no_loose_end(@grid.bed(@level), @drawn)
   claim are_steps_left(@grid.bed(@level), @slots, @drawn, @steps)
   claim @pieces == @steps.sum(step.pieces_in)
@@ -49,7 +46,6 @@ spec fn Entry.piece(self) -> Piece { Piece { x: @x, y: @y, entry: @side } }
 pub fn outlines(grid: View, level: F32) -> List<Outline> {
   spec bed = grid.bed(level)
 
-  proved require level.is_finite()
   claim model.is_contour(bed, result)
 
   var found = List<Outline>()
@@ -353,7 +349,7 @@ simd fn walk(
 ) {
   spec bed = grid.bed(level)
 
-  proved require level.is_finite() and are_moves(moves, grid.columns) and are_laid_out(bed, slots)
+  proved require are_moves(moves, grid.columns) and are_laid_out(bed, slots)
   proved require are_steps_left(bed, slots, drawn, steps) and has_no_loose_end(bed, drawn)
   proved require is_next_start(bed, drawn, start.piece())
     and is_index_of(bed, slots, start.at, start.piece())

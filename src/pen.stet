@@ -86,13 +86,15 @@ pub spec fn Pen.is_at(self, x: Int, y: Int, columns: Int) -> Bool {
 }
 
 pub inline fn Pen.new(x: Int, y: Int, columns: Size) -> Pen {
-  claim if 0 <= x <= 1 << 48 and 0 <= y <= 1 << 48 { result.is_at(x, y, columns) }
+  proved require 0 <= x <= 1 << 48 and 0 <= y <= 1 << 48 and y * columns <= 1 << 48
+  claim result.is_at(x, y, columns)
 
   Pen { sounding: y * columns + x, place: [F64(x), F64(y)] }
 }
 
 // Returns where the level crosses a side. The difference of two soundings could overflow an F32.
 pub inline fn Pen.crossing(self, move: Move, depths: [F32], level: F64) -> Point {
+  proved require @can_reach(move, depths)
   claim @has_placed(result, move, depths, level)
 
   from = F64(depths[@sounding + move.from])
@@ -104,6 +106,7 @@ pub inline fn Pen.crossing(self, move: Move, depths: [F32], level: F64) -> Point
 }
 
 pub inline fn Pen.advance(edit self, move: Move) {
+  proved require 0 <= @sounding <= 1 << 48
   claim @has_made(move, old self)
 
   @sounding += move.next

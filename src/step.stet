@@ -23,7 +23,11 @@ pub table toward(exit: Side) -> u8 {
   :right  => 17
 }
 
-pub inline fn reversed(step: u8) -> u8 { 2 * bias - step }
+pub inline fn reversed(step: u8) -> u8 {
+  proved require step <= 2 * bias
+
+  2 * bias - step
+}
 
 // The step for each case. A case has a bit for each deep corner, as `corners_of` reads them.
 pub const by_case: [u8; 16] = copy List.filled_by(16, case => of_corners(corners_of(case)))
@@ -75,7 +79,7 @@ fn parting(entry: Side, row: Int) -> Parting {
 }
 
 pub fn in_row(step: u8, row: Int) -> u8 {
-  if step == leaving(row) { step + far } else { step }
+  if step == leaving(row) { step | far } else { step }
 }
 
 // How many pieces of outline a square with this step has.
