@@ -106,18 +106,10 @@ fn Tracer.edge_entries(self) -> List<Entry> {
       continue
     }
 
-    (across, down) = (right - left + 1, bottom - top + 1)
-    @add_entries(number, left, top, :top, if top == 0 { across } else { 0 }, edit found)
-    @add_entries(number, right, top, :right, if right == last_x { down } else { 0 }, edit found)
-    @add_entries(
-      number,
-      left,
-      bottom,
-      :bottom,
-      if bottom == last_y { across } else { 0 },
-      edit found,
-    )
-    @add_entries(number, left, top, :left, if left == 0 { down } else { 0 }, edit found)
+    @add_entries(number, :top, top == 0, left, top, right - left + 1, edit found)
+    @add_entries(number, :right, right == last_x, right, top, bottom - top + 1, edit found)
+    @add_entries(number, :bottom, bottom == last_y, left, bottom, right - left + 1, edit found)
+    @add_entries(number, :left, left == 0, left, top, bottom - top + 1, edit found)
     proof slot_is_listed(@bed(), @slots, found, number, 4)
   }
 
@@ -131,19 +123,25 @@ fn Tracer.edge_entries(self) -> List<Entry> {
   found
 }
 
-// Adds the entries along one side of a slot's tile, where `count` squares are on the grid's edge.
+// Adds the entries along one side of a slot's tile, which has `count` squares from `x` and `y` on.
 inline fn Tracer.add_entries(
   self,
   slot: Size,
+  side: Side,
+  is_edge: Bool,
   x: Size,
   y: Size,
-  side: Side,
   count: Size,
   edit to: List<Entry>,
 ) {
-  proved require is_edge_of_tile(@bed(), @slots, slot, x, y, side, count)
+  proved require is_edge_of_tile(@bed(), @slots, slot, x, y, side, if is_edge { count } else { 0 })
   proved require are_listed(@bed(), @slots, to, slot, Int(side), 0)
   claim are_listed(@bed(), @slots, to, slot, Int(side) + 1, 0)
+
+  if not is_edge {
+    proof side_is_listed(@bed(), @slots, to, slot, x, y, side, 0)
+    return
+  }
 
   (along_x, along_y) = if side is :top | :bottom { (1, 0) } else { (0, 1) }
   for k in 0..count {
