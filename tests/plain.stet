@@ -22,6 +22,17 @@ pub fn trace_levels(grid: Grid, levels: [F32]) -> List<Contour> {
   levels.map(level => Contour { level, outlines: outlines(grid, level) })
 }
 
+// The package gives these very contours, for any grid and any levels that it accepts.
+pub proof fn package_agrees(grid: Grid, levels: [F32]) {
+  require levels.all(level => level.is_finite())
+  claim identical(contours.trace_levels(grid, levels), trace_levels(grid, levels))
+
+  (found, expected) = (contours.trace_levels(grid, levels), trace_levels(grid, levels))
+  prove every i, level in levels { identical(found[i], expected[i]) } by {
+    model.contour_is_unique(view(grid).bed(level), found[i].outlines, expected[i].outlines)
+  }
+}
+
 fn outlines(grid: Grid, level: F32) -> List<Outline> {
   spec bed = view(grid).bed(level)
 

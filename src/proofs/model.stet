@@ -247,3 +247,86 @@ pub proof fn contour_is_done(bed: Bed, drawing: Drawing, outlines: [Outline]) {
   require are_traced(bed, drawing.pieces, outlines), is_all_drawn(bed, drawing.pieces)
   claim is_contour(bed, outlines)
 }
+
+proof fn next_route_is_unique(bed: Bed, drawn: [Piece], a: [Piece], b: [Piece]) {
+  require is_next_route(bed, drawn, a), is_next_route(bed, drawn, b), a.size <= b.size
+  claim a == b
+
+  prove is_next_start(bed, drawn, a[0]) and is_next_start(bed, drawn, b[0])
+  prove a[0] == b[0]
+  prove is_chain(bed, drawn, a) and is_chain(bed, drawn, b)
+  prove every i in 0..a.size { a[i] == b[i] }
+  prove if a.size < b.size {
+    b[a.size] == next(bed, a[a.size - 1]) and is_inside(bed, b[a.size]) and b[a.size] != a[0]
+  }
+}
+
+proof fn first_outlines_are_unique(
+  bed: Bed,
+  drawn_a: [Piece],
+  a: [Outline],
+  drawn_b: [Piece],
+  b: [Outline],
+) {
+  require are_traced(bed, drawn_a, a), are_traced(bed, drawn_b, b), a.size == b.size
+  claim drawn_a == drawn_b and identical(a, b)
+  decreases a.size
+
+  if a.size > 0 {
+    last = a.size - 1
+    start = drawn_a.size - (a[last].points.size - 1)
+    start_b = drawn_b.size - (b[last].points.size - 1)
+    first_outlines_are_unique(bed, drawn_a[..start], a[..last], drawn_b[..start_b], b[..last])
+    if drawn_a.size <= drawn_b.size {
+      next_route_is_unique(bed, drawn_a[..start], drawn_a[start..], drawn_b[start..])
+    } else {
+      next_route_is_unique(bed, drawn_a[..start], drawn_b[start..], drawn_a[start..])
+    }
+
+    prove drawn_a == drawn_b
+    prove identical(a[last].points, b[last].points)
+    prove identical(a[last], b[last])
+  }
+}
+
+// Once every piece is drawn, there can't be another outline.
+proof fn no_outline_follows(
+  bed: Bed,
+  drawn_a: [Piece],
+  a: [Outline],
+  drawn_b: [Piece],
+  b: [Outline],
+) {
+  require are_traced(bed, drawn_a, a), is_all_drawn(bed, drawn_a), are_traced(bed, drawn_b, b)
+  claim b.size <= a.size
+  decreases b.size
+
+  if b.size > a.size {
+    last = b.size - 1
+    start = drawn_b.size - (b[last].points.size - 1)
+    no_outline_follows(bed, drawn_a, a, drawn_b[..start], b[..last])
+    first_outlines_are_unique(bed, drawn_a, a, drawn_b[..start], b[..last])
+    prove is_next_start(bed, drawn_a, drawn_b[start..][0])
+  }
+}
+
+// The model allows just one answer, down to the order of the outlines and the bits of each point.
+pub proof fn contour_is_unique(bed: Bed, a: [Outline], b: [Outline]) {
+  require is_contour(bed, a), is_contour(bed, b)
+  claim identical(a, b)
+
+  prove every one: Drawing {
+    every other: Drawing {
+      if are_traced(bed, one.pieces, a)
+          and is_all_drawn(bed, one.pieces)
+          and are_traced(bed, other.pieces, b)
+          and is_all_drawn(bed, other.pieces) {
+        identical(a, b)
+      }
+    }
+  } by {
+    no_outline_follows(bed, one.pieces, a, other.pieces, b)
+    no_outline_follows(bed, other.pieces, b, one.pieces, a)
+    first_outlines_are_unique(bed, one.pieces, a, other.pieces, b)
+  }
+}
