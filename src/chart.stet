@@ -1,4 +1,6 @@
 // What the model means for someone who reads the chart. None of this is ever run.
+part proofs/chart
+
 import ./bed { Bed, index_is_inside, sounding }
 import ./model {
   Drawing, Piece, are_traced, beyond, coordinate, entry_point, is_all_drawn, is_contour, is_inside,
@@ -23,71 +25,11 @@ spec fn is_on_edge(point: Point, columns: Int, rows: Int) -> Bool {
     or point.y == coordinate(rows - 1)
 }
 
-proof fn quotient_is_a_fraction(part: F64, whole: F64) {
-  require whole.is_finite(), whole != 0.0, 0.0 <= part <= whole or whole <= part <= 0.0
-  claim 0.0 <= part / whole <= 1.0 by { cases whole > 0.0 }
-}
-
-proof fn gap_is_not_zero(from: F64, to: F64) {
-  require from.is_finite(), to.is_finite(), from != to
-  claim to - from != 0.0
-}
-
-proof fn share_is_a_fraction(level: F32, from: F32, to: F32) {
-  require from.is_finite(), to.is_finite(), (from > level) != (to > level)
-  claim 0.0 <= share(level, from, to) <= 1.0
-
-  (part, whole) = (F64(level) - F64(from), F64(to) - F64(from))
-  gap_is_not_zero(F64(from), F64(to))
-  prove whole.is_finite() and whole != 0.0
-  prove 0.0 <= part <= whole or whole <= part <= 0.0
-  quotient_is_a_fraction(part, whole)
-}
-
-proof fn fraction_stays_between(n: Int, part: F64) {
-  require 0 <= n <= 1 << 48, 0.0 <= part <= 1.0
-  claim coordinate(n) + part * coordinate(0) == coordinate(n)
-  claim coordinate(n) <= coordinate(n) + part * coordinate(1) <= coordinate(n + 1)
-
-  prove coordinate(n) + part * coordinate(0) == F64(n) + part * 0.0
-  prove F64(n) + 1.0 == F64(n + 1)
-  prove part * 1.0 == part
-  prove F64(n) + part <= F64(n) + 1.0
-  prove F64(n) <= F64(n) + part
-}
-
-// Whether a piece comes in between two of the grid's soundings that are on opposite sides of the
-// level.
-spec fn is_crossing(bed: Bed, piece: Piece) -> Bool {
-  (x, y) = (piece.x + Int(piece.entry is :right), piece.y + Int(piece.entry is :bottom))
-  (end_x, end_y) = (piece.x + Int(piece.entry is not :left), piece.y + Int(piece.entry is not :top))
-  0 <= x
-    and end_x < bed.columns
-    and 0 <= y
-    and end_y < bed.rows
-    and bed.is_deep(x, y) != bed.is_deep(end_x, end_y)
-}
-
 // Whether a point is on the side by which a piece comes in.
 pub spec fn is_on_side(point: Point, piece: Piece) -> Bool {
   (x, y) = (piece.x + Int(piece.entry is :right), piece.y + Int(piece.entry is :bottom))
   (end_x, end_y) = (piece.x + Int(piece.entry is not :left), piece.y + Int(piece.entry is not :top))
   coordinate(x) <= point.x <= coordinate(end_x) and coordinate(y) <= point.y <= coordinate(end_y)
-}
-
-proof fn crossing_is_on_its_side(bed: Bed, piece: Piece) {
-  require bed.is_valid(), is_crossing(bed, piece)
-  claim is_on_side(entry_point(bed, piece), piece) by { cases piece.entry }
-
-  (x, y) = (piece.x + Int(piece.entry is :right), piece.y + Int(piece.entry is :bottom))
-  (end_x, end_y) = (piece.x + Int(piece.entry is not :left), piece.y + Int(piece.entry is not :top))
-  index_is_inside(bed.columns, bed.rows, end_x, end_y)
-  prove x <= 1 << 48 and y <= 1 << 48
-  (from, to) =
-    (sounding(bed.depths, bed.columns, x, y), sounding(bed.depths, bed.columns, end_x, end_y))
-  share_is_a_fraction(bed.level, from, to)
-  fraction_stays_between(x, share(bed.level, from, to))
-  fraction_stays_between(y, share(bed.level, from, to))
 }
 
 // Both ends of a piece are on its square, between the right soundings, however the sums round.
@@ -102,37 +44,7 @@ pub proof fn pieces_stay_in_their_squares(bed: Bed, piece: Piece) {
   crossing_is_on_its_side(bed, next(bed, piece))
 }
 
-proof fn traced_outlines_are_whole(bed: Bed, drawn: [Piece], outlines: [Outline]) {
-  require bed.is_valid(), are_traced(bed, drawn, outlines)
-  claim every line in outlines { is_whole(line, bed.columns, bed.rows) }
-  decreases outlines.size
-
-  if outlines.last() is some(line) {
-    start = drawn.size - (line.points.size - 1)
-    traced_outlines_are_whole(bed, drawn[..start], outlines[..outlines.size - 1])
-
-    route = drawn[start..]
-    (first, last) = (route[0], route[route.size - 1])
-    prove model.is_chain(bed, drawn[..start], route)
-    pieces_stay_in_their_squares(bed, first)
-    pieces_stay_in_their_squares(bed, last)
-    prove identical(line.points[0], entry_point(bed, first))
-    prove identical(line.points[line.points.size - 1], entry_point(bed, next(bed, last)))
-    if starts_at_edge(bed, first) {
-      prove next(bed, last) == beyond(last.x, last.y, model.exit(bed, last))
-        and not is_inside(bed, next(bed, last))
-      prove is_on_edge(entry_point(bed, first), bed.columns, bed.rows) by { cases first.entry }
-      prove is_on_edge(entry_point(bed, next(bed, last)), bed.columns, bed.rows) by {
-        cases model.exit(bed, last)
-      }
-    } else {
-      prove next(bed, last) == first
-    }
-
-    prove is_whole(line, bed.columns, bed.rows)
-  }
-}
-
+// Every outline closes on itself or ends at the edge, even if a sounding is exactly on the level.
 pub proof fn outlines_are_whole(bed: Bed, outlines: [Outline]) {
   require bed.is_valid(), is_contour(bed, outlines)
   claim every line in outlines { is_whole(line, bed.columns, bed.rows) }
@@ -143,5 +55,61 @@ pub proof fn outlines_are_whole(bed: Bed, outlines: [Outline]) {
     }
   } by {
     traced_outlines_are_whole(bed, drawing.pieces, outlines)
+  }
+}
+
+// The line from one sounding to its neighbor on the right, or to the one below.
+pub spec data Gap { x: Int, y: Int, is_down: Bool }
+
+pub spec data Gaps { gaps: List<Gap> }
+
+spec fn Gap.is_crossed(self, bed: Bed) -> Bool {
+  (end_x, end_y) = (@x + Int(not @is_down), @y + Int(@is_down))
+  0 <= @x
+    and end_x < bed.columns
+    and 0 <= @y
+    and end_y < bed.rows
+    and bed.is_deep(@x, @y) != bed.is_deep(end_x, end_y)
+}
+
+spec fn Gap.has(self, point: Point) -> Bool {
+  coordinate(@x) <= point.x <= coordinate(@x + Int(not @is_down))
+    and coordinate(@y) <= point.y <= coordinate(@y + Int(@is_down))
+}
+
+// A closed outline's last point only repeats its first, so it's left out.
+spec fn points_of(outlines: [Outline]) -> [Point] {
+  last = outlines.last() else return []
+  points_of(outlines[..outlines.size - 1])
+    + last.points[..max(0, last.points.size - Int(last.is_closed))]
+}
+
+// Whether each point is in its gap, and those are the gaps that the level crosses, once each.
+spec fn fill_the_gaps(bed: Bed, points: [Point], gaps: [Gap]) -> Bool {
+  opaque
+
+  gaps.size == points.size
+    and (every i, gap in gaps { gap.has(points[i]) })
+    and (every gap: Gap { gaps.has(gap) == gap.is_crossed(bed) })
+    and every j in 0..gaps.size {
+      every i in 0..j { gaps[i] != gaps[j] }
+    }
+}
+
+// Wherever two neighbors lie on opposite sides of the level, one outline passes between them, once.
+// None passes anywhere else.
+pub proof fn each_gap_is_crossed_once(bed: Bed, outlines: [Outline]) {
+  require bed.is_valid(), bed.has_square(0, 0), is_contour(bed, outlines)
+  claim any found: Gaps { fill_the_gaps(bed, points_of(outlines), found.gaps) }
+
+  prove every drawing: Drawing {
+    if are_traced(bed, drawing.pieces, outlines) and is_all_drawn(bed, drawing.pieces) {
+      any found: Gaps { fill_the_gaps(bed, points_of(outlines), found.gaps) }
+    }
+  } by {
+    gates_fill_the_gaps(bed, drawing.pieces, outlines)
+    gaps_exist(bed, points_of(outlines), Gaps {
+      gaps: gates(bed, drawing.pieces, outlines).map(gap_of),
+    })
   }
 }

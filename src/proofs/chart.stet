@@ -1,0 +1,228 @@
+// Why the model keeps the chart's rules.
+part of chart
+
+proof fn quotient_is_a_fraction(part: F64, whole: F64) {
+  require whole.is_finite(), whole != 0.0, 0.0 <= part <= whole or whole <= part <= 0.0
+  claim 0.0 <= part / whole <= 1.0 by { cases whole > 0.0 }
+}
+
+proof fn gap_is_not_zero(from: F64, to: F64) {
+  require from.is_finite(), to.is_finite(), from != to
+  claim to - from != 0.0
+}
+
+proof fn share_is_a_fraction(level: F32, from: F32, to: F32) {
+  require from.is_finite(), to.is_finite(), (from > level) != (to > level)
+  claim 0.0 <= share(level, from, to) <= 1.0
+
+  (part, whole) = (F64(level) - F64(from), F64(to) - F64(from))
+  gap_is_not_zero(F64(from), F64(to))
+  prove whole.is_finite() and whole != 0.0
+  prove 0.0 <= part <= whole or whole <= part <= 0.0
+  quotient_is_a_fraction(part, whole)
+}
+
+proof fn fraction_stays_between(n: Int, part: F64) {
+  require 0 <= n <= 1 << 48, 0.0 <= part <= 1.0
+  claim coordinate(n) + part * coordinate(0) == coordinate(n)
+  claim coordinate(n) <= coordinate(n) + part * coordinate(1) <= coordinate(n + 1)
+
+  prove coordinate(n) + part * coordinate(0) == F64(n) + part * 0.0
+  prove F64(n) + 1.0 == F64(n + 1)
+  prove part * 1.0 == part
+  prove F64(n) + part <= F64(n) + 1.0
+  prove F64(n) <= F64(n) + part
+}
+
+// Whether a piece comes in between two of the grid's soundings that are on opposite sides of the
+// level.
+spec fn is_crossing(bed: Bed, piece: Piece) -> Bool {
+  (x, y) = (piece.x + Int(piece.entry is :right), piece.y + Int(piece.entry is :bottom))
+  (end_x, end_y) = (piece.x + Int(piece.entry is not :left), piece.y + Int(piece.entry is not :top))
+  0 <= x
+    and end_x < bed.columns
+    and 0 <= y
+    and end_y < bed.rows
+    and bed.is_deep(x, y) != bed.is_deep(end_x, end_y)
+}
+
+proof fn crossing_is_on_its_side(bed: Bed, piece: Piece) {
+  require bed.is_valid(), is_crossing(bed, piece)
+  claim is_on_side(entry_point(bed, piece), piece) by { cases piece.entry }
+
+  (x, y) = (piece.x + Int(piece.entry is :right), piece.y + Int(piece.entry is :bottom))
+  (end_x, end_y) = (piece.x + Int(piece.entry is not :left), piece.y + Int(piece.entry is not :top))
+  index_is_inside(bed.columns, bed.rows, end_x, end_y)
+  prove x <= 1 << 48 and y <= 1 << 48
+  (from, to) =
+    (sounding(bed.depths, bed.columns, x, y), sounding(bed.depths, bed.columns, end_x, end_y))
+  share_is_a_fraction(bed.level, from, to)
+  fraction_stays_between(x, share(bed.level, from, to))
+  fraction_stays_between(y, share(bed.level, from, to))
+}
+
+proof fn traced_outlines_are_whole(bed: Bed, drawn: [Piece], outlines: [Outline]) {
+  require bed.is_valid(), are_traced(bed, drawn, outlines)
+  claim every line in outlines { is_whole(line, bed.columns, bed.rows) }
+  decreases outlines.size
+
+  if outlines.last() is some(line) {
+    start = drawn.size - (line.points.size - 1)
+    traced_outlines_are_whole(bed, drawn[..start], outlines[..outlines.size - 1])
+
+    route = drawn[start..]
+    (first, last) = (route[0], route[route.size - 1])
+    prove model.is_chain(bed, drawn[..start], route)
+    pieces_stay_in_their_squares(bed, first)
+    pieces_stay_in_their_squares(bed, last)
+    prove identical(line.points[0], entry_point(bed, first))
+    prove identical(line.points[line.points.size - 1], entry_point(bed, next(bed, last)))
+    if starts_at_edge(bed, first) {
+      prove next(bed, last) == beyond(last.x, last.y, model.exit(bed, last))
+        and not is_inside(bed, next(bed, last))
+      prove is_on_edge(entry_point(bed, first), bed.columns, bed.rows) by { cases first.entry }
+      prove is_on_edge(entry_point(bed, next(bed, last)), bed.columns, bed.rows) by {
+        cases model.exit(bed, last)
+      }
+    } else {
+      prove next(bed, last) == first
+    }
+
+    prove is_whole(line, bed.columns, bed.rows)
+  }
+}
+
+spec fn gap_of(piece: Piece) -> Gap {
+  Gap {
+    x: piece.x + Int(piece.entry is :right),
+    y: piece.y + Int(piece.entry is :bottom),
+    is_down: piece.entry is :left | :right,
+  }
+}
+
+// The one way in which an outline can cross a gap, as what comes into the square beyond it.
+spec fn gate_of(bed: Bed, gap: Gap) -> Piece {
+  (x, y) = (gap.x, gap.y)
+  match (gap.is_down, bed.is_deep(x, y)) {
+    (false, true) => Piece { x, y, entry: :top }
+    (false, false) => Piece { x, y: y - 1, entry: :bottom }
+    (true, true) => Piece { x: x - 1, y, entry: :right }
+    (true, false) => Piece { x, y, entry: :left }
+  }
+}
+
+// Each route's pieces, and after an open one, what it leads to outside the grid.
+spec fn gates(bed: Bed, drawn: [Piece], outlines: [Outline]) -> [Piece] {
+  last = outlines.last() else return []
+  start = drawn.size - (last.points.size - 1)
+  if not 0 <= start < drawn.size { return [] }
+  gates(bed, drawn[..start], outlines[..outlines.size - 1]) + route_gates(bed, drawn[start..])
+}
+
+spec fn route_gates(bed: Bed, route: [Piece]) -> [Piece] {
+  require route.size > 0
+
+  if starts_at_edge(bed, route[0]) { route + [next(bed, route[route.size - 1])] } else { route }
+}
+
+// The piece that a gate is drawn with: itself, or else the one that leaves the grid by it.
+spec fn owner(bed: Bed, gate: Piece) -> Piece {
+  if is_inside(bed, gate) { gate } else { model.previous(bed, gate) }
+}
+
+spec fn is_gate(bed: Bed, gate: Piece) -> Bool {
+  is_piece(bed, owner(bed, gate)) and (is_inside(bed, gate) or next(bed, owner(bed, gate)) == gate)
+}
+
+spec fn are_gates_of(bed: Bed, found: [Piece], drawn: [Piece]) -> Bool {
+  (every gate: Piece {
+    found.has(gate) == (is_gate(bed, gate) and drawn.has(owner(bed, gate)))
+  })
+    and every j in 0..found.size {
+      every i in 0..j { found[i] != found[j] }
+    }
+}
+
+proof fn route_has_its_gates(bed: Bed, drawn: [Piece], route: [Piece]) {
+  require model.is_next_route(bed, drawn, route), route.size > 0
+  claim are_gates_of(bed, route_gates(bed, route), route)
+
+  prove model.is_chain(bed, drawn, route)
+
+  model.leads_on(bed, route[route.size - 1])
+  prove every i in 0..route.size - 1 { is_inside(bed, next(bed, route[i])) } by {
+    prove next(bed, route[i]) == route[i + 1]
+  }
+}
+
+proof fn gates_have_the_points(bed: Bed, drawn: [Piece], outlines: [Outline]) {
+  require are_traced(bed, drawn, outlines)
+
+  spec found = gates(bed, drawn, outlines)
+  claim are_gates_of(bed, found, drawn)
+  claim identical(points_of(outlines), found.map(gate => entry_point(bed, gate)))
+
+  decreases outlines.size
+
+  if outlines.last() is some(line) {
+    start = drawn.size - (line.points.size - 1)
+    (before, route) = (drawn[..start], drawn[start..])
+    (earlier, later) = (gates(bed, before, outlines[..outlines.size - 1]), route_gates(bed, route))
+    gates_have_the_points(bed, before, outlines[..outlines.size - 1])
+    route_has_its_gates(bed, before, route)
+    prove model.is_chain(bed, before, route)
+      and drawn == before + route
+      and found == earlier + later
+    prove every gate in later { not earlier.has(gate) }
+    prove identical(line.points[..later.size], later.map(gate => entry_point(bed, gate)))
+  }
+}
+
+proof fn gate_is_in_a_gap(bed: Bed, gate: Piece) {
+  require bed.is_valid(), is_gate(bed, gate)
+  claim gap_of(gate).is_crossed(bed) and gate_of(bed, gap_of(gate)) == gate by { cases gate.entry }
+  claim gap_of(gate).has(entry_point(bed, gate))
+
+  piece = owner(bed, gate)
+  pieces_stay_in_their_squares(bed, piece)
+  prove next(bed, piece) == beyond(piece.x, piece.y, model.exit(bed, piece))
+}
+
+proof fn gap_has_a_gate(bed: Bed, gap: Gap) {
+  require bed.has_square(0, 0), gap.is_crossed(bed)
+  claim is_gate(bed, gate_of(bed, gap)) and gap_of(gate_of(bed, gap)) == gap by {
+    cases gap.is_down
+    cases bed.is_deep(gap.x, gap.y)
+  }
+}
+
+proof fn gates_fill_the_gaps(bed: Bed, drawn: [Piece], outlines: [Outline]) {
+  require bed.is_valid(),
+    bed.has_square(0, 0),
+    are_traced(bed, drawn, outlines),
+    is_all_drawn(bed, drawn)
+
+  spec found = gates(bed, drawn, outlines)
+  claim fill_the_gaps(bed, points_of(outlines), found.map(gap_of))
+
+  gates_have_the_points(bed, drawn, outlines)
+  prove every gate in found {
+    gap_of(gate).is_crossed(bed)
+      and gate_of(bed, gap_of(gate)) == gate
+      and gap_of(gate).has(entry_point(bed, gate))
+  } by {
+    gate_is_in_a_gap(bed, gate)
+  }
+
+  prove every gap: Gap {
+    if gap.is_crossed(bed) { found.map(gap_of).has(gap) }
+  } by {
+    gap_has_a_gate(bed, gap)
+    prove found.has(gate_of(bed, gap))
+  }
+}
+
+proof fn gaps_exist(bed: Bed, points: [Point], these: Gaps) {
+  require fill_the_gaps(bed, points, these.gaps)
+  claim any found: Gaps { fill_the_gaps(bed, points, found.gaps) }
+}
