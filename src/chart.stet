@@ -1,5 +1,5 @@
 // What the model means for someone who reads the chart. None of this is ever run.
-part proofs/chart
+part proofs/chart, proofs/nesting
 
 import ./bed { Bed, index_is_inside, sounding }
 import ./model {
@@ -7,6 +7,8 @@ import ./model {
   is_piece, next, share, starts_at_edge,
 }
 import ./outline { Outline, Point }
+import ./pen
+import ./square { Side }
 
 // Whether an outline closes on itself, or has both ends at the edge of the grid.
 pub spec fn is_whole(line: Outline, columns: Int, rows: Int) -> Bool {
@@ -111,5 +113,103 @@ pub proof fn each_gap_is_crossed_once(bed: Bed, outlines: [Outline]) {
     gaps_exist(bed, points_of(outlines), Gaps {
       gaps: gates(bed, drawing.pieces, outlines).map(gap_of),
     })
+  }
+}
+
+// Whether the straight line from one point to the next is a piece, from its way in to its way out.
+spec fn is_stroke(bed: Bed, from: Point, to: Point) -> Bool {
+  opaque
+
+  any piece: Piece {
+    is_piece(bed, piece)
+      and identical(from, entry_point(bed, piece))
+      and identical(to, entry_point(bed, next(bed, piece)))
+  }
+}
+
+// Nothing is drawn but pieces, so the rules about pieces hold for every line on the chart.
+pub proof fn only_pieces_are_drawn(bed: Bed, outlines: [Outline]) {
+  require is_contour(bed, outlines)
+  claim are_strokes(bed, outlines)
+
+  prove every drawing: Drawing {
+    if are_traced(bed, drawing.pieces, outlines) { are_strokes(bed, outlines) }
+  } by {
+    traced_lines_are_pieces(bed, drawing.pieces, outlines)
+  }
+}
+
+spec fn are_strokes(bed: Bed, outlines: [Outline]) -> Bool {
+  every line in outlines {
+    every i in 1..line.points.size { is_stroke(bed, line.points[i - 1], line.points[i]) }
+  }
+}
+
+// The soundings to the right and to the left of a boat as it comes into a square, with row 0 on
+// top.
+spec fn has_deep_on_its_right(bed: Bed, boat: Piece) -> Bool {
+  (x, y) = (boat.x, boat.y)
+  (right, left) = match boat.entry {
+    :top => (bed.is_deep(x, y), bed.is_deep(x + 1, y))
+    :right => (bed.is_deep(x + 1, y), bed.is_deep(x + 1, y + 1))
+    :bottom => (bed.is_deep(x + 1, y + 1), bed.is_deep(x, y + 1))
+    :left => (bed.is_deep(x, y + 1), bed.is_deep(x, y))
+  }
+
+  right and not left
+}
+
+// At both ends of a piece, the sounding on its right is deeper than the level, and the other isn't.
+pub proof fn deep_water_is_on_the_right(bed: Bed, piece: Piece) {
+  require is_piece(bed, piece)
+  claim has_deep_on_its_right(bed, piece)
+  claim has_deep_on_its_right(bed, next(bed, piece)) by { cases model.exit(bed, piece) }
+}
+
+// A place on a square's border.
+spec data Mark { side: Side, point: Point }
+
+// Going clockwise from the top left corner.
+spec fn Mark.is_before(self, other: Mark) -> Bool {
+  if @side != other.side { return Int(@side) < Int(other.side) }
+  match @side {
+    :top => @point.x < other.point.x
+    :right => @point.y < other.point.y
+    :bottom => @point.x > other.point.x
+    :left => @point.y > other.point.y
+  }
+}
+
+spec fn ends_of(bed: Bed, piece: Piece) -> [Mark] {
+  [
+    Mark { side: piece.entry, point: entry_point(bed, piece) },
+    Mark { side: model.exit(bed, piece), point: entry_point(bed, next(bed, piece)) },
+  ]
+}
+
+// Two straight lines in a square can only cross if their ends take turns around its border.
+spec fn take_turns(a: [Mark], b: [Mark]) -> Bool {
+  require a.size == 2, b.size == 2
+
+  any i in 0..2 {
+    any j in 0..2 {
+      a[i].is_before(b[j]) and b[j].is_before(a[1 - i]) and a[1 - i].is_before(b[1 - j])
+    }
+  }
+}
+
+// No two pieces in a square cross, at one level or at two, however the sums round.
+pub proof fn pieces_never_cross(bed: Bed, piece: Piece, level: F32, entry: Side) {
+  spec other_bed = Bed { ..bed, level }
+  spec other = Piece { ..piece, entry }
+
+  require bed.is_valid(), is_piece(bed, piece), is_piece(other_bed, other)
+
+  claim not take_turns(ends_of(bed, piece), ends_of(other_bed, other))
+
+  if bed.level <= level {
+    pieces_nest(bed, piece, level, entry)
+  } else {
+    pieces_nest(other_bed, other, bed.level, piece.entry)
   }
 }

@@ -20,7 +20,7 @@ fn Corners.ends(self, side: Side) -> (Bool, Bool) {
 
 pub fn Corners.is_entry(self, side: Side) -> Bool { @ends(side) == (true, false) }
 
-spec fn Corners.is_exit(self, side: Side) -> Bool { @ends(side) == (false, true) }
+pub spec fn Corners.is_exit(self, side: Side) -> Bool { @ends(side) == (false, true) }
 
 // A saddle has its deep corners on one diagonal and its shallow ones on the other. It's the only
 // kind of square that holds two pieces of outline.

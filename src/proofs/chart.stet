@@ -8,7 +8,7 @@ proof fn quotient_is_a_fraction(part: F64, whole: F64) {
 
 proof fn gap_is_not_zero(from: F64, to: F64) {
   require from.is_finite(), to.is_finite(), from != to
-  claim to - from != 0.0
+  claim if from < to { to - from > 0.0 } else { to - from < 0.0 }
 }
 
 proof fn share_is_a_fraction(level: F32, from: F32, to: F32) {
@@ -225,4 +225,21 @@ proof fn gates_fill_the_gaps(bed: Bed, drawn: [Piece], outlines: [Outline]) {
 proof fn gaps_exist(bed: Bed, points: [Point], these: Gaps) {
   require fill_the_gaps(bed, points, these.gaps)
   claim any found: Gaps { fill_the_gaps(bed, points, found.gaps) }
+}
+
+proof fn traced_lines_are_pieces(bed: Bed, drawn: [Piece], outlines: [Outline]) {
+  require are_traced(bed, drawn, outlines)
+  claim are_strokes(bed, outlines)
+  decreases outlines.size
+
+  if outlines.last() is some(line) {
+    start = drawn.size - (line.points.size - 1)
+    route = drawn[start..]
+    traced_lines_are_pieces(bed, drawn[..start], outlines[..outlines.size - 1])
+    prove model.is_chain(bed, drawn[..start], route)
+    prove every i in 1..line.points.size { is_stroke(bed, line.points[i - 1], line.points[i]) } by {
+      prove is_piece(bed, route[i - 1])
+        and identical(line.points[i - 1], entry_point(bed, route[i - 1]))
+    }
+  }
 }
