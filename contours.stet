@@ -37,6 +37,10 @@ pub inline fn trace_levels(soundings: Grid, levels: [F32]) -> List<Contour> fail
   claim never panics
   claim terminates
   claim fails == levels.any(level => not level.is_finite())
+  claim if fails LevelNotFinite { index } {
+    levels.find_where(level => not level.is_finite()) == index
+  }
+
   claim if succeeds {
     result.size == levels.size and every i, level in levels { identical(result[i].level, level) }
   }

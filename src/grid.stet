@@ -61,6 +61,12 @@ pub inline fn Grid.new(columns: Int, rows: Int, take depths: List<F32>) -> Grid 
   claim terminates
   claim if fits and (old depths).all(depth => depth.is_finite()) { succeeds }
   claim if succeeds { fits }
+  claim (fails :wrong_size(_, _, _)) == not fits
+  claim if fails :not_finite(column, row) {
+    0 <= column < columns
+      and (old depths).find_where(depth => not depth.is_finite()) == row * columns + column
+  }
+
   claim if succeeds { (old depths).all(depth => depth.is_finite()) }
   claim if succeeds {
     result.columns == columns and result.rows == rows and identical(result.depths, old depths)

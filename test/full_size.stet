@@ -22,8 +22,7 @@ fn main() -> u8 {
 
   var passed = refuses_gaps()
   for (columns, rows, noise) in beds {
-    grid = Grid.new(columns, rows, lake.soundings(columns, rows, noise))
-    if not check(grid, levels) { passed = false }
+    if not check(columns, rows, lake.soundings(columns, rows, noise), levels) { passed = false }
   }
 
   if passed { 0 } else { 1 }
@@ -49,8 +48,10 @@ fn refuses_gaps() -> Bool {
   true
 }
 
-fn check(grid: Grid, levels: [F32]) -> Bool {
+// Making the grid is timed too, since that's what reads every sounding.
+fn check(columns: Size, rows: Size, take depths: List<F32>, levels: [F32]) -> Bool {
   start = Clock.monotonic()
+  grid = Grid.new(columns, rows, depths)
   found = contours.trace_levels(grid, levels)
   traced = Clock.monotonic()
   expected = plain.trace_levels(grid, levels)
