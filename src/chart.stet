@@ -41,9 +41,6 @@ pub proof fn pieces_stay_in_their_squares(bed: Bed, piece: Piece) {
   claim is_on_side(entry_point(bed, next(bed, piece)), next(bed, piece))
 
   crossing_is_on_its_side(bed, piece)
-  prove next(bed, piece) == beyond(piece.x, piece.y, model.exit(bed, piece))
-  prove is_crossing(bed, next(bed, piece)) by { cases model.exit(bed, piece) }
-  crossing_is_on_its_side(bed, next(bed, piece))
 }
 
 // Every outline closes on itself or ends at the edge, even if a sounding is exactly on the level.
@@ -110,9 +107,6 @@ pub proof fn each_gap_is_crossed_once(bed: Bed, outlines: [Outline]) {
     }
   } by {
     gates_fill_the_gaps(bed, drawing.pieces, outlines)
-    gaps_exist(bed, points_of(outlines), Gaps {
-      gaps: gates(bed, drawing.pieces, outlines).map(gap_of),
-    })
   }
 }
 
@@ -163,7 +157,7 @@ spec fn has_deep_on_its_right(bed: Bed, boat: Piece) -> Bool {
 pub proof fn deep_water_is_on_the_right(bed: Bed, piece: Piece) {
   require is_piece(bed, piece)
   claim has_deep_on_its_right(bed, piece)
-  claim has_deep_on_its_right(bed, next(bed, piece)) by { cases model.exit(bed, piece) }
+  claim has_deep_on_its_right(bed, next(bed, piece))
 }
 
 // A place on a square's border.
@@ -208,6 +202,7 @@ pub proof fn pieces_never_cross(bed: Bed, piece: Piece, level: F32, entry: Side)
   claim not take_turns(ends_of(bed, piece), ends_of(other_bed, other))
 
   if bed.level <= level {
+    // Whichever level is deeper keeps to the deep side of the other.
     pieces_nest(bed, piece, level, entry)
   } else {
     pieces_nest(other_bed, other, bed.level, piece.entry)

@@ -73,7 +73,6 @@ fn link(grid: View, level: F32) -> List<Slot> {
     spec padded = slots
     spec lowest_before = lowest
     prove are_linked_through(bed, slots, lowest, last)
-    proof lowest_is_a_slot(bed, slots, lowest, last, column)
     above = replace(edit lowest[column], slots.size)
     down = (slots.size - above) * tile_size - (height - 1)
     slots[above].jumps[1] = down
@@ -82,11 +81,6 @@ fn link(grid: View, level: F32) -> List<Slot> {
     previous = tile
   }
 
-  prove every skipped in previous + 1..tile_count(bed.columns, bed.rows) {
-    not crossed.has(skipped)
-  }
-
-  proof all_are_linked(bed, slots, lowest, previous)
   slots
 }
 
@@ -115,7 +109,6 @@ simd fn classify(grid: View, level: F32, take slots: List<Slot>) -> Squares {
     prefetch_tile(depths, ahead.y * columns + ahead.x, columns)
 
     Slot { x, y, .. } = slots[at]
-    proof index_is_inside(columns, rows, x, y)
     from_corner = depths[y * columns + x..]
     var cases: Cases = [0; tile_size]
     if x + width < columns and y + height < rows {
@@ -125,11 +118,9 @@ simd fn classify(grid: View, level: F32, take slots: List<Slot>) -> Squares {
         next_tile_is_flat(bed, slots, at)
       }
 
-      proof index_is_inside(columns, rows, x + width, y + height)
       classify_whole(from_corner, columns, is_next_crossed, level, edit cases)
     } else {
       (across, down) = (min(columns - 1 - x, width), min(rows - 1 - y, height))
-      proof index_is_inside(columns, rows, x + across, y + down)
       classify_part(from_corner, columns, across, down, level, edit cases)
     }
 
@@ -182,11 +173,6 @@ inline fn classify_whole(
     cases.store_le64(height * k, u64(upper[k]) | (u64(lower[k]) << 32))
     prove every row in 0..4 { cases[height * k + row] == (upper[k] >> (8 * row)) & 255 }
     prove every row in 0..4 { cases[height * k + 4 + row] == (lower[k] >> (8 * row)) & 255 }
-    prove every at in height * k..height * k + height {
-      cases[at] == case_at(depths, columns, level, k, at - height * k)
-    } by {
-      cases at - height * k
-    }
   }
 }
 
@@ -255,8 +241,6 @@ fn classify_part(
   claim are_cases(cases, depths, columns, level, across, down)
 
   for row in 0..down {
-    invariant are_cases(cases, depths, columns, level, across, row)
-
     (top, bottom) = (depths[row * columns..], depths[(row + 1) * columns..])
     var left = u8(top[0] > level) + 2 * u8(bottom[0] > level)
     for column in 0..across {
@@ -308,7 +292,6 @@ inline fn add_steps(cases: Cases, edit steps: List<u8>) -> Size {
         row[j] == if j < k { step.in_row(near[j], j % height) } else { near[j] }
       }
 
-      prove leaving[k] == step.leaving(k % height) by { cases k }
       row[k] |= if row[k] == leaving[k] { step.far } else { 0 }
     }
 

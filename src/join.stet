@@ -6,8 +6,8 @@ import ./bed { Bed }
 import ./classify { Slot, Squares, are_in_order, are_laid_out, is_square, tile_size, x_at, y_at }
 import ./grid { View }
 import ./model {
-  adds_route, are_points, are_traced, is_under_way, Piece, beyond, has_no_loose_end, is_edge_done,
-  is_inside, is_left, is_next_start, is_piece, next, starts_at_edge,
+  Piece, adds_route, are_points, are_traced, beyond, has_no_loose_end, is_edge_done, is_inside,
+  is_left, is_next_start, is_piece, is_under_way, next, starts_at_edge,
 }
 import ./outline { Outline, Point }
 import ./pen {
@@ -21,7 +21,7 @@ import ./tiles { height, is_flat, width }
 data Entry { x: Int, y: Int, side: Side, at: Int }
 
 // `points` has room for `room` points, which is enough for an outline of all the `pieces` that are
-// still to be followed.
+// still to be followed. `drawn` is only for the proofs, and has the pieces that have been.
 type Tracer {
   grid: View,
   level: F32,
@@ -49,10 +49,6 @@ pub fn outlines(grid: View, level: F32) -> List<Outline> {
   claim model.is_contour(bed, result)
 
   var found = List<Outline>()
-  prove if model.is_all_drawn(bed, []) { model.is_contour(bed, found) } by {
-    model.contour_is_done(bed, model.Drawing { pieces: [] }, found)
-  }
-
   if grid.columns < 2 or grid.rows < 2 { return found }
 
   Squares { slots, steps, pieces } = Squares.new(grid, level)
@@ -63,14 +59,13 @@ pub fn outlines(grid: View, level: F32) -> List<Outline> {
   var tracer = Tracer { grid, level, moves: moves_in(grid.columns), slots, steps, pieces }
   entries = tracer.edge_entries()
   for at, entry in entries {
-    invariant identical(tracer.bed(), bed) and are_edge_entries(bed, tracer.slots, entries)
+    // The outlines so far are the model's first ones, and each has used up one entry.
     invariant are_traced(bed, tracer.drawn, found)
-    invariant are_first_entries_drawn(tracer.drawn, entries, at)
+      and are_first_entries_drawn(tracer.drawn, entries, at)
 
     spec before = tracer.drawn
     proof edge_entry_is_next(bed, tracer.slots, before, entries, at)
     found.push(Outline { points: tracer.follow(entry), is_closed: false })
-    proof model.one_more_outline(bed, before, tracer.drawn, entry.piece(), found)
     proof edge_entry_is_drawn(
       bed,
       tracer.slots,
@@ -84,7 +79,6 @@ pub fn outlines(grid: View, level: F32) -> List<Outline> {
 
   proof edge_is_done(bed, tracer.slots, tracer.drawn, entries)
   tracer.add_closed_outlines(edit found)
-  proof model.contour_is_done(bed, model.Drawing { pieces: tracer.drawn }, found)
   found
 }
 
@@ -94,7 +88,6 @@ fn Tracer.edge_entries(self) -> List<Entry> {
 
   (last_x, last_y) = (@grid.columns - 2, @grid.rows - 2)
   var found = List<Entry>()
-  prove are_in_order(@bed(), @slots)
   proof none_are_listed(@bed(), @slots)
   for number in 1..@slots.size {
     invariant are_listed(@bed(), @slots, found, number, 0, 0)
@@ -110,7 +103,6 @@ fn Tracer.edge_entries(self) -> List<Entry> {
     @add_entries(number, :right, right == last_x, right, top, bottom - top + 1, edit found)
     @add_entries(number, :bottom, bottom == last_y, left, bottom, right - left + 1, edit found)
     @add_entries(number, :left, left == 0, left, top, bottom - top + 1, edit found)
-    proof slot_is_listed(@bed(), @slots, found, number, 4)
   }
 
   spec unsorted = found
@@ -168,7 +160,6 @@ inline fn Tracer.add_entry(self, slot: Size, x: Size, y: Size, side: Side, edit 
   proved require @bed().has_square(x, y) and slot < @slots.size
   claim adds_entry(@bed(), old to, to, slot, Piece { x, y, entry: side })
 
-  proof square_is_in_reach(@bed(), x, y)
   depths = @grid.depths[y * @grid.columns + x..]
   corners = Corners {
     top_left: depths[0] > @level,
@@ -177,7 +168,6 @@ inline fn Tracer.add_entry(self, slot: Size, x: Size, y: Size, side: Side, edit 
     bottom_left: depths[@grid.columns] > @level,
   }
 
-  prove corners == @bed().corners(x, y)
   if corners.is_entry(side) {
     to.push(Entry { x, y, side, at: slot * tile_size + x % width * height + y % height })
   }
@@ -250,7 +240,6 @@ simd fn Tracer.add_closed_outlines(edit self, edit found: List<Outline>) {
         while left & (first_row << row) != 0 {
           invariant @is_closing(bed, slots, found) and is_blank_before(@steps, first)
           invariant are_rows_done(@steps, first, end, row)
-          invariant are_pending(@steps, first, half, pending) and is_mask_of(@steps, half, left)
           decreases @pieces
 
           at = 64 * half + masks.first_set_bit(left & (first_row << row))
@@ -359,8 +348,6 @@ simd fn walk(
 
   spec var route: List<Piece> = []
   spec var reached = start.piece()
-  prove is_left(bed, drawn, reached)
-  proof square_is_in_reach(bed, start.x, start.y)
 
   (depths, wide_level) = (grid.depths, F64(level))
   var at = start.at, previous = step.reversed(step.toward(start.side))
@@ -372,7 +359,8 @@ simd fn walk(
   // The two rare cases are tested one after the other, and not together, so that each costs just
   // one mispredicted branch.
   loop {
-    invariant drawn == old drawn and is_under_way(bed, drawn, start.piece(), route, reached)
+    // `route` has the pieces that this outline has drawn, and `reached` is the one at `at`.
+    invariant is_under_way(bed, drawn, start.piece(), route, reached)
     invariant are_steps_left(bed, slots, drawn + route, steps) and are_fewer(steps, old steps)
     invariant is_index_of(bed, slots, at, reached) and pen.is_at(reached.x, reached.y, grid.columns)
     invariant previous == step.reversed(step.toward(reached.entry))
@@ -399,11 +387,9 @@ simd fn walk(
 
     prove step.Parting { exit, other } == parting_of(steps[at], reached.entry, at % height)
     if exit == step.blank {
-      prove not is_left(bed, drawn + route, reached)
       proof model.ends_well(bed, drawn, start.piece(), route, reached)
       proof model.route_leaves_no_loose_end(bed, drawn, route)
       drawn = proof_only(drawn + route)
-      prove drawn[(old drawn).size..] == route
       return
     }
 
@@ -419,15 +405,13 @@ simd fn walk(
       at += Int(exit) - step.bias
     }
 
-    prove at == following and exit == step.toward(side) by { cases side }
-    prove next(bed, reached) == beyond(reached.x, reached.y, side)
+    prove at == following and exit == step.toward(side)
     proof moves_are_right(bed, moves, pen, reached.x, reached.y, side)
     points.push(pen.crossing(moves[exit], depths, wide_level))
     pen.advance(moves[exit])
     previous = exit
 
     proof model.goes_on(bed, drawn, start.piece(), route, reached)
-    prove (drawn + route) + [reached] == drawn + (route + [reached])
     spec route = route + [reached]
     spec reached = next(bed, reached)
   }

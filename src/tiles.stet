@@ -57,7 +57,6 @@ pub simd fn Tiles.crossed_by(self, level: F32) -> List<Size> {
   // The groups are listed first, so that the waits for their ranges overlap.
   var groups = List<Size>()
   for number, block in @blocks {
-    invariant is_rising(groups, 16 * number)
     invariant every group in 0..16 * number {
       if @is_group_crossed(group, level) { groups.has(group) }
     }
@@ -150,10 +149,8 @@ simd fn measure_block(depths: [F32], columns: Size, rows: Size, first: Size, cou
     invariant every k in tile..block_size { identical(block.range(k), Range {}) }
 
     proof tile_is_inside(columns, rows, first + tile)
-    proof bed.index_is_inside(columns, rows, x, y)
     proof bed.counts_from_corner(depths, columns, x, y)
     from_corner = depths[y * columns + x..]
-    prove if all_finite(depths) { all_finite(from_corner) }
     range = if x + width < columns and y + height < rows {
       measure_whole(from_corner, columns)
     } else {
@@ -167,10 +164,6 @@ simd fn measure_block(depths: [F32], columns: Size, rows: Size, first: Size, cou
   }
 
   spec groups = block.groups
-  prove every k in 0..16 {
-    every lane in 0..16 { identical(groups[k].range(lane), block.range(16 * k + lane)) }
-  }
-
   prove every k in 0..16 { groups[k].are_ordered() }
   prove if all_finite(depths) {
     every k in 0..16 {
@@ -178,14 +171,7 @@ simd fn measure_block(depths: [F32], columns: Size, rows: Size, first: Size, cou
     }
   }
 
-  for k in 0..16 {
-    invariant identical(block.groups, groups)
-    invariant every done in 0..k {
-      block.summary.range(done).sums_up(groups[done], all_finite(depths))
-    }
-
-    block.summary.set(k, block.groups[k].merged())
-  }
+  for k in 0..16 { block.summary.set(k, block.groups[k].merged()) }
 
   block
 }
@@ -220,7 +206,6 @@ inline fn measure_whole(depths: [F32], columns: Size) -> Range {
 
   spec before = ranges
   for k in 0..width {
-    invariant identical(ranges.lows, before.lows)
     invariant every j in 0..width {
       identical(
         ranges.highs[j],
@@ -243,18 +228,13 @@ fn measure_part(depths: [F32], columns: Size, across: Size, down: Size) -> Range
 
   var range = Range {}
   for row in 0..down {
-    invariant range.notices_gaps(depths, columns, across, row)
-    invariant if all_finite(depths) { range.covers(depths, columns, across, row) }
-
     for column, depth in depths[row * columns..][..across] {
-      invariant range.notices_gaps(depths, columns, across, row)
       invariant if all_finite(depths) { range.covers(depths, columns, across, row) }
       invariant every x in 0..column { range.notices(sounding(depths, columns, x, row)) }
       invariant if all_finite(depths) {
         every x in 0..column { range.has(sounding(depths, columns, x, row)) }
       }
 
-      prove identical(depth, sounding(depths, columns, column, row))
       range.low = lesser(range.low, depth)
       range.high = greater(range.high, if depth.is_finite() { depth } else { F32.infinity() })
     }

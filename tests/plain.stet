@@ -169,8 +169,6 @@ fn crossing(grid: Grid, level: F32, edge: Edge) -> Point {
   proved require is_in_grid(bed, edge)
   claim identical(result, point_on(bed, edge))
 
-  proof index_is_inside(bed.columns, bed.rows, edge.from.0, edge.from.1)
-  proof index_is_inside(bed.columns, bed.rows, edge.to.0, edge.to.1)
   (from, to) = (F64(depth(grid, edge.from)), F64(depth(grid, edge.to)))
   share = (F64(level) - from) / (to - from)
   Point {

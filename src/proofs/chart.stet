@@ -3,7 +3,7 @@ part of chart
 
 proof fn quotient_is_a_fraction(part: F64, whole: F64) {
   require whole.is_finite(), whole != 0.0, 0.0 <= part <= whole or whole <= part <= 0.0
-  claim 0.0 <= part / whole <= 1.0 by { cases whole > 0.0 }
+  claim 0.0 <= part / whole <= 1.0
 }
 
 proof fn gap_is_not_zero(from: F64, to: F64) {
@@ -27,11 +27,7 @@ proof fn fraction_stays_between(n: Int, part: F64) {
   claim coordinate(n) + part * coordinate(0) == coordinate(n)
   claim coordinate(n) <= coordinate(n) + part * coordinate(1) <= coordinate(n + 1)
 
-  prove coordinate(n) + part * coordinate(0) == F64(n) + part * 0.0
   prove F64(n) + 1.0 == F64(n + 1)
-  prove part * 1.0 == part
-  prove F64(n) + part <= F64(n) + 1.0
-  prove F64(n) <= F64(n) + part
 }
 
 // Whether a piece comes in between two of the grid's soundings that are on opposite sides of the
@@ -48,12 +44,11 @@ spec fn is_crossing(bed: Bed, piece: Piece) -> Bool {
 
 proof fn crossing_is_on_its_side(bed: Bed, piece: Piece) {
   require bed.is_valid(), is_crossing(bed, piece)
-  claim is_on_side(entry_point(bed, piece), piece) by { cases piece.entry }
+  claim is_on_side(entry_point(bed, piece), piece)
 
   (x, y) = (piece.x + Int(piece.entry is :right), piece.y + Int(piece.entry is :bottom))
   (end_x, end_y) = (piece.x + Int(piece.entry is not :left), piece.y + Int(piece.entry is not :top))
   index_is_inside(bed.columns, bed.rows, end_x, end_y)
-  prove x <= 1 << 48 and y <= 1 << 48
   (from, to) =
     (sounding(bed.depths, bed.columns, x, y), sounding(bed.depths, bed.columns, end_x, end_y))
   share_is_a_fraction(bed.level, from, to)
@@ -72,7 +67,6 @@ proof fn traced_outlines_are_whole(bed: Bed, drawn: [Piece], outlines: [Outline]
 
     route = drawn[start..]
     (first, last) = (route[0], route[route.size - 1])
-    prove model.is_chain(bed, drawn[..start], route)
     pieces_stay_in_their_squares(bed, first)
     pieces_stay_in_their_squares(bed, last)
     prove identical(line.points[0], entry_point(bed, first))
@@ -80,15 +74,9 @@ proof fn traced_outlines_are_whole(bed: Bed, drawn: [Piece], outlines: [Outline]
     if starts_at_edge(bed, first) {
       prove next(bed, last) == beyond(last.x, last.y, model.exit(bed, last))
         and not is_inside(bed, next(bed, last))
-      prove is_on_edge(entry_point(bed, first), bed.columns, bed.rows) by { cases first.entry }
-      prove is_on_edge(entry_point(bed, next(bed, last)), bed.columns, bed.rows) by {
-        cases model.exit(bed, last)
-      }
     } else {
       prove next(bed, last) == first
     }
-
-    prove is_whole(line, bed.columns, bed.rows)
   }
 }
 
@@ -147,12 +135,7 @@ proof fn route_has_its_gates(bed: Bed, drawn: [Piece], route: [Piece]) {
   require model.is_next_route(bed, drawn, route), route.size > 0
   claim are_gates_of(bed, route_gates(bed, route), route)
 
-  prove model.is_chain(bed, drawn, route)
-
   model.leads_on(bed, route[route.size - 1])
-  prove every i in 0..route.size - 1 { is_inside(bed, next(bed, route[i])) } by {
-    prove next(bed, route[i]) == route[i + 1]
-  }
 }
 
 proof fn gates_have_the_points(bed: Bed, drawn: [Piece], outlines: [Outline]) {
@@ -180,20 +163,16 @@ proof fn gates_have_the_points(bed: Bed, drawn: [Piece], outlines: [Outline]) {
 
 proof fn gate_is_in_a_gap(bed: Bed, gate: Piece) {
   require bed.is_valid(), is_gate(bed, gate)
-  claim gap_of(gate).is_crossed(bed) and gate_of(bed, gap_of(gate)) == gate by { cases gate.entry }
+  claim gap_of(gate).is_crossed(bed) and gate_of(bed, gap_of(gate)) == gate
   claim gap_of(gate).has(entry_point(bed, gate))
 
   piece = owner(bed, gate)
   pieces_stay_in_their_squares(bed, piece)
-  prove next(bed, piece) == beyond(piece.x, piece.y, model.exit(bed, piece))
 }
 
 proof fn gap_has_a_gate(bed: Bed, gap: Gap) {
   require bed.has_square(0, 0), gap.is_crossed(bed)
-  claim is_gate(bed, gate_of(bed, gap)) and gap_of(gate_of(bed, gap)) == gap by {
-    cases gap.is_down
-    cases bed.is_deep(gap.x, gap.y)
-  }
+  claim is_gate(bed, gate_of(bed, gap)) and gap_of(gate_of(bed, gap)) == gap
 }
 
 proof fn gates_fill_the_gaps(bed: Bed, drawn: [Piece], outlines: [Outline]) {
@@ -222,11 +201,6 @@ proof fn gates_fill_the_gaps(bed: Bed, drawn: [Piece], outlines: [Outline]) {
   }
 }
 
-proof fn gaps_exist(bed: Bed, points: [Point], these: Gaps) {
-  require fill_the_gaps(bed, points, these.gaps)
-  claim any found: Gaps { fill_the_gaps(bed, points, found.gaps) }
-}
-
 proof fn traced_lines_are_pieces(bed: Bed, drawn: [Piece], outlines: [Outline]) {
   require are_traced(bed, drawn, outlines)
   claim are_strokes(bed, outlines)
@@ -234,12 +208,6 @@ proof fn traced_lines_are_pieces(bed: Bed, drawn: [Piece], outlines: [Outline]) 
 
   if outlines.last() is some(line) {
     start = drawn.size - (line.points.size - 1)
-    route = drawn[start..]
     traced_lines_are_pieces(bed, drawn[..start], outlines[..outlines.size - 1])
-    prove model.is_chain(bed, drawn[..start], route)
-    prove every i in 1..line.points.size { is_stroke(bed, line.points[i - 1], line.points[i]) } by {
-      prove is_piece(bed, route[i - 1])
-        and identical(line.points[i - 1], entry_point(bed, route[i - 1]))
-    }
   }
 }

@@ -64,8 +64,6 @@ proof fn row_masks_are_rows(mask: u64, row: Int) {
   require 0 <= row < height
   claim every k in 0..64 {
     has_bit(mask & (first_row << row), k) == (has_bit(mask, k) and k % height == row)
-  } by {
-    cases row
   }
 }
 
@@ -74,8 +72,6 @@ proof fn row_has_a_bit(mask: u64, row: Int) {
 
   spec k = masks.first_set_bit(mask & (first_row << row))
   claim k < 64 and has_bit(mask, k) and k % height == row
-
-  row_masks_are_rows(mask, row)
 }
 
 proof fn step_is_first(
@@ -100,7 +96,6 @@ proof fn step_is_first(
 
   row_masks_are_rows(left, row)
   row_has_a_bit(left, row)
-  prove at % height == row and at / 64 == half and not is_blank(steps, at)
   prove slots[at / tile_size].y == slots[first / 2].y by { prove at / tile_size == half / 2 }
   prove every other in 0..steps.size {
     if not is_blank(steps, other) {
@@ -109,16 +104,6 @@ proof fn step_is_first(
     }
   } by {
     prove other >= 64 * first and other / tile_size == other / 64 / 2
-    if other >= 64 * end {
-      prove slots[first / 2].y < slots[end / 2].y
-      prove slots[end / 2].y <= slots[other / tile_size].y
-    } else {
-      prove slots[other / tile_size].y == slots[first / 2].y
-      if other % height <= row {
-        prove other >= 64 * half
-        prove other >= at
-      }
-    }
   }
 }
 
@@ -135,11 +120,6 @@ proof fn half_is_done(
   require are_pending(steps, first, half, pending), is_below(pending, row + 1)
   require is_mask_of(steps, half, left), left & (first_row << row) == 0
   claim are_pending(steps, first, half + 1, pending | left) and is_below(pending | left, row + 1)
-
-  row_masks_are_rows(left, row)
-  prove every k in 0..64 {
-    has_bit(pending | left, k) == (has_bit(pending, k) or has_bit(left, k))
-  }
 
   prove every k in 0..64 {
     if has_bit(left, k) { k % height > row }
@@ -165,13 +145,11 @@ proof fn first_step_is_next(bed: Bed, slots: [Slot], drawn: [Piece], steps: [u8]
     and not starts_at_edge(bed, start)
 
   prove 0 <= at < steps.size and steps[at] != step.blank
-  blank_means_done(bed, slots, drawn, steps, at)
   prove every other: Piece {
     if is_left(bed, drawn, other) { y < other.y or (y == other.y and x <= other.x) }
   } by {
     piece_is_stored(bed, slots, other)
     blank_means_done(bed, slots, drawn, steps, index_of(slots, other))
-    prove not is_blank(steps, index_of(slots, other))
   }
 
   entries = entries_left(bed, drawn, x, y)
@@ -190,8 +168,5 @@ proof fn first_step_is_next(bed: Bed, slots: [Slot], drawn: [Piece], steps: [u8]
   }
 
   model.first_square_is_a_corner(bed, drawn, piece)
-  model.first_square_has_one_piece(bed, drawn, piece)
   prove steps[at] == step_for(bed.corners(x, y), entries, at % height)
-  prove steps[at] == step.in_row(step.toward(model.exit(bed, piece)), at % height)
-  prove piece == start
 }

@@ -27,10 +27,6 @@ pub proof fn leads_on(bed: Bed, piece: Piece) {
   spec after = next(bed, piece)
   claim is_piece(bed, after) == is_inside(bed, after)
   claim previous(bed, after) == piece and not starts_at_edge(bed, after)
-
-  prove after == beyond(piece.x, piece.y, exit(bed, piece))
-  prove bed.corners(after.x, after.y).is_entry(after.entry) by { cases exit(bed, piece) }
-  prove previous(bed, after) == piece by { cases exit(bed, piece) }
 }
 
 pub proof fn is_led_to(bed: Bed, piece: Piece) {
@@ -39,7 +35,7 @@ pub proof fn is_led_to(bed: Bed, piece: Piece) {
   spec before = previous(bed, piece)
   spec from = beyond(piece.x, piece.y, piece.entry)
   claim before.x == from.x and before.y == from.y
-  claim is_piece(bed, before) and next(bed, before) == piece by { cases piece.entry }
+  claim is_piece(bed, before) and next(bed, before) == piece
 }
 
 // Whether the drawn pieces make whole outlines, with no loose end inside the grid.
@@ -62,15 +58,9 @@ pub proof fn route_leaves_no_loose_end(bed: Bed, drawn: [Piece], route: [Piece])
       route.has(piece) == route.has(next(bed, piece))
     }
   } by {
-    leads_on(bed, piece)
-    if route.find(piece) is some(i) {
-      prove next(bed, piece) == route[if i + 1 < route.size { i + 1 } else { 0 }]
-    }
-
     if route.find(next(bed, piece)) is some(i) {
       before = route[if i > 0 { i - 1 } else { route.size - 1 }]
       leads_on(bed, before)
-      prove before == piece
     }
   }
 }
@@ -80,27 +70,14 @@ pub spec fn rank(bed: Bed, piece: Piece) -> Int {
   4 * (piece.y * bed.columns + piece.x) + Int(piece.entry)
 }
 
-pub proof fn ranks_are_in_order(bed: Bed, a: Piece, b: Piece) {
-  require is_inside(bed, a), is_inside(bed, b)
-  claim is_earlier(a, b) == (rank(bed, a) < rank(bed, b))
-  claim (a == b) == (rank(bed, a) == rank(bed, b))
-
-  prove if a.y < b.y { a.y * bed.columns + bed.columns <= b.y * bed.columns }
-  prove if b.y < a.y { b.y * bed.columns + bed.columns <= a.y * bed.columns }
-}
-
 pub proof fn chains_are_finite(bed: Bed, drawn: [Piece], route: [Piece]) {
   require is_chain(bed, drawn, route), route.size > 0
   claim route.size <= 4 * (bed.columns * bed.rows)
 
-  prove every piece in route { 0 <= rank(bed, piece) < 4 * (bed.columns * bed.rows) } by {
-    index_is_inside(bed.columns, bed.rows, piece.x, piece.y)
-  }
+  prove every piece in route { 0 <= rank(bed, piece) < 4 * (bed.columns * bed.rows) }
 
   prove every j in 0..route.size {
     every i in 0..j { rank(bed, route[i]) != rank(bed, route[j]) }
-  } by {
-    ranks_are_in_order(bed, route[i], route[j])
   }
 
   prove is_inside(bed, route[0])
@@ -128,11 +105,9 @@ pub proof fn stays_inside(bed: Bed, drawn: [Piece], route: [Piece]) {
     chains_are_finite(bed, drawn, route)
     is_led_to(bed, route[0])
     before = previous(bed, route[0])
-    prove is_left(bed, drawn, before)
-    prove every i in 0..route.size { route[i] != before } by {
-      prove if i + 1 < route.size { next(bed, route[i]) == route[i + 1] }
-    }
 
+    // The piece before the first is left too, and is new, so the chain can always be made longer.
+    prove is_left(bed, drawn, before) and not route.has(before)
     stays_inside(bed, drawn, [before] + route)
   }
 }
@@ -160,8 +135,6 @@ pub spec fn is_under_way(
 pub proof fn goes_on(bed: Bed, drawn: [Piece], start: Piece, route: [Piece], reached: Piece) {
   require is_under_way(bed, drawn, start, route, reached), is_left(bed, drawn + route, reached)
   claim is_under_way(bed, drawn, start, route + [reached], next(bed, reached))
-
-  prove is_chain(bed, drawn, route + [reached])
 }
 
 // A route can only run out of pieces by leaving the grid, or by coming back to its start.
@@ -170,16 +143,12 @@ pub proof fn ends_well(bed: Bed, drawn: [Piece], start: Piece, route: [Piece], r
   claim route.size > 0 and route[0] == start and is_next_route(bed, drawn, route)
   claim if starts_at_edge(bed, start) { not is_inside(bed, reached) } else { reached == start }
 
-  prove route.size > 0
-
   last = route[route.size - 1]
   leads_on(bed, last)
   if is_inside(bed, reached) {
     prove not drawn.has(reached)
     prove every i in 1..route.size { route[i] != reached } by { leads_on(bed, route[i - 1]) }
-    prove reached == start
   } else if not starts_at_edge(bed, start) {
-    prove is_edge_done(bed, drawn)
     stays_inside(bed, drawn, route)
   }
 }
@@ -198,10 +167,7 @@ pub proof fn first_square_is_a_corner(bed: Bed, drawn: [Piece], piece: Piece) {
   claim (piece.entry, exit(bed, piece)) is (:bottom, :right) | (:right, :bottom)
 
   stays_inside(bed, drawn, [piece])
-  leads_on(bed, piece)
   is_led_to(bed, piece)
-  prove is_left(bed, drawn, next(bed, piece)) and is_left(bed, drawn, previous(bed, piece))
-  prove next(bed, piece) == beyond(piece.x, piece.y, exit(bed, piece))
 }
 
 pub proof fn first_square_has_one_piece(bed: Bed, drawn: [Piece], piece: Piece) {
@@ -211,7 +177,6 @@ pub proof fn first_square_has_one_piece(bed: Bed, drawn: [Piece], piece: Piece) 
     if is_left(bed, drawn, Piece { ..piece, entry }) { entry == piece.entry }
   } by {
     first_square_is_a_corner(bed, drawn, piece)
-    first_square_is_a_corner(bed, drawn, Piece { ..piece, entry })
   }
 }
 
@@ -255,10 +220,9 @@ proof fn next_route_is_unique(bed: Bed, drawn: [Piece], a: [Piece], b: [Piece]) 
   prove is_next_start(bed, drawn, a[0]) and is_next_start(bed, drawn, b[0])
   prove a[0] == b[0]
   prove is_chain(bed, drawn, a) and is_chain(bed, drawn, b)
+
+  // From the same start, each piece decides the next.
   prove every i in 0..a.size { a[i] == b[i] }
-  prove if a.size < b.size {
-    b[a.size] == next(bed, a[a.size - 1]) and is_inside(bed, b[a.size]) and b[a.size] != a[0]
-  }
 }
 
 proof fn first_outlines_are_unique(
@@ -282,10 +246,6 @@ proof fn first_outlines_are_unique(
     } else {
       next_route_is_unique(bed, drawn_a[..start], drawn_b[start..], drawn_a[start..])
     }
-
-    prove drawn_a == drawn_b
-    prove identical(a[last].points, b[last].points)
-    prove identical(a[last], b[last])
   }
 }
 
@@ -306,7 +266,6 @@ proof fn no_outline_follows(
     start = drawn_b.size - (b[last].points.size - 1)
     no_outline_follows(bed, drawn_a, a, drawn_b[..start], b[..last])
     first_outlines_are_unique(bed, drawn_a, a, drawn_b[..start], b[..last])
-    prove is_next_start(bed, drawn_a, drawn_b[start..][0])
   }
 }
 

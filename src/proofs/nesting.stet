@@ -32,8 +32,6 @@ proof fn sums_are_in_order(n: Int, a: F64, b: F64) {
   claim if a <= b {
     coordinate(n) + a * coordinate(1) <= coordinate(n) + b * coordinate(1)
   }
-
-  prove a * coordinate(1) == a and b * coordinate(1) == b
 }
 
 spec fn mark_on(bed: Bed, x: Int, y: Int, side: Side) -> Mark {
@@ -51,18 +49,15 @@ spec fn is_side_nested(bed: Bed, deeper: Bed, x: Int, y: Int, side: Side) -> Boo
 
 proof fn side_is_nested(bed: Bed, level: F32, left: Int, top: Int, side: Side) {
   require bed.is_valid(), bed.has_square(left, top), bed.level <= level
-  claim is_side_nested(bed, Bed { ..bed, level }, left, top, side) by { cases side }
+  claim is_side_nested(bed, Bed { ..bed, level }, left, top, side)
 
   (x, y) = (left + Int(side is :right), top + Int(side is :bottom))
   (end_x, end_y) = (left + Int(side is not :left), top + Int(side is not :top))
-  index_is_inside(bed.columns, bed.rows, end_x, end_y)
-  prove x <= 1 << 48 and y <= 1 << 48
   (from, to) =
     (sounding(bed.depths, bed.columns, x, y), sounding(bed.depths, bed.columns, end_x, end_y))
   if (from > bed.level) != (to > bed.level) and (from > level) != (to > level) {
     (outer, inner) = (share(bed.level, from, to), share(level, from, to))
     share_is_a_fraction(bed.level, from, to)
-    share_is_a_fraction(level, from, to)
     shares_are_in_order(bed.level, level, from, to)
     along = if side is :top | :bottom { x } else { y }
     sums_are_in_order(along, outer, inner)
@@ -75,8 +70,6 @@ proof fn ends_are_marks(bed: Bed, piece: Piece) {
     mark_on(bed, piece.x, piece.y, piece.entry),
     mark_on(bed, piece.x, piece.y, model.exit(bed, piece)),
   ])
-
-  pen.sides_are_shared(bed, Piece { ..piece, entry: model.exit(bed, piece) })
 }
 
 proof fn pieces_nest(bed: Bed, piece: Piece, level: F32, entry: Side) {
@@ -86,13 +79,9 @@ proof fn pieces_nest(bed: Bed, piece: Piece, level: F32, entry: Side) {
   require bed.is_valid(), bed.level <= level, is_piece(bed, piece), is_piece(deeper, other)
 
   claim not take_turns(ends_of(bed, piece), ends_of(deeper, other))
-      and not take_turns(ends_of(deeper, other), ends_of(bed, piece)) by {
-    cases piece.entry
-    cases entry
-  }
+    and not take_turns(ends_of(deeper, other), ends_of(bed, piece))
 
   side_is_nested(bed, level, piece.x, piece.y, piece.entry)
   side_is_nested(bed, level, piece.x, piece.y, model.exit(bed, piece))
   ends_are_marks(bed, piece)
-  ends_are_marks(deeper, other)
 }

@@ -27,15 +27,13 @@ proof fn sum_is_exact(n: Int, change: Int) {
   require 0 <= n <= 1 << 48, -1 <= change <= 1
   claim identical(coordinate(n) + coordinate(change), coordinate(n + change))
 
-  prove identical(F64(n) + F64(change), F64(n + change)) by { cases change }
+  prove identical(F64(n) + F64(change), F64(n + change))
 }
 
 pub proof fn square_is_in_reach(bed: Bed, x: Int, y: Int) {
   require bed.is_valid(), bed.has_square(x, y)
   claim bed.columns <= 1 << 48 and bed.rows <= 1 << 48
   claim 0 <= y * bed.columns and y * bed.columns + x + bed.columns + 1 < bed.depths.size
-
-  index_is_inside(bed.columns, bed.rows, x + 1, y + 1)
 }
 
 // On leaving a square by one side, the pen places that side's point and is then in the next square.
@@ -51,17 +49,12 @@ pub proof fn moves_are_right(bed: Bed, moves: Moves, pen: Pen, x: Int, y: Int, s
     if pen.has_placed(point, move, bed.depths, F64(bed.level)) {
       identical(point, entry_point(bed, after))
     }
-  } by {
-    cases side
   }
 
   claim every moved: Pen {
     if moved.has_made(move, pen) { moved.is_at(after.x, after.y, bed.columns) }
-  } by {
-    cases side
   }
 
-  square_is_in_reach(bed, x, y)
   prove move.leaves_by(side, bed.columns)
   sum_is_exact(x, Int(side is :right))
   sum_is_exact(y, Int(side is :bottom))
@@ -71,10 +64,5 @@ pub proof fn moves_are_right(bed: Bed, moves: Moves, pen: Pen, x: Int, y: Int, s
 
 // Both of a side's squares give it the same point.
 pub proof fn sides_are_shared(bed: Bed, piece: Piece) {
-  claim identical(
-    entry_point(bed, piece),
-    entry_point(bed, beyond(piece.x, piece.y, piece.entry)),
-  ) by {
-    cases piece.entry
-  }
+  claim identical(entry_point(bed, piece), entry_point(bed, beyond(piece.x, piece.y, piece.entry)))
 }

@@ -102,24 +102,12 @@ spec fn are_linked_through(bed: Bed, slots: [Slot], lowest: [Size], last: Int) -
     and are_lowest(bed, slots, lowest)
 }
 
-proof fn lowest_is_a_slot(bed: Bed, slots: [Slot], lowest: [Size], last: Int, column: Int) {
-  require are_linked_through(bed, slots, lowest, last), 0 <= column < lowest.size
-  claim lowest[column] < slots.size
-}
-
 proof fn slots_stay_stored(bed: Bed, before: [Slot], after: [Slot], last: Int, tile: Int) {
   require -1 <= last < tile, are_stored(bed, before, last + 1), are_flat(bed, last + 1, tile)
   require before.size >= 1, after.size == before.size + 1
   require every s in 1..before.size { after[s].is_at(before[s].x, before[s].y) }
   require after[before.size].is_at(tile_x(bed.columns, tile), tile_y(bed.columns, tile))
   claim are_stored(bed, after, tile + 1)
-
-  prove every t in 0..last + 1 {
-    (x, y) = (tile_x(bed.columns, t), tile_y(bed.columns, t))
-    if has_slot(before, x, y) { has_slot(after, x, y) }
-  }
-
-  prove has_slot(after, tile_x(bed.columns, tile), tile_y(bed.columns, tile))
 }
 
 proof fn padding_is_linked(
@@ -140,16 +128,9 @@ proof fn padding_is_linked(
   )
   claim are_linked_through(bed, after, lowest, tile - 1)
 
-  tiles.tile_is_inside(bed.columns, bed.rows, tile - 1)
   tiles.next_tile(bed.columns, tile - 1)
   prove after[before.size].is_at(tile_x(bed.columns, tile - 1), tile_y(bed.columns, tile - 1))
   if last >= 0 { tiles.tiles_are_in_order(bed.columns, last, tile - 1) }
-  slots_stay_stored(bed, before, after, last, tile - 1)
-  prove not is_crossed(bed, after[before.size])
-  prove are_in_order(bed, after)
-  prove wrap_around(bed, after)
-  prove jumps_are_right(bed, after)
-  prove are_lowest(bed, after, lowest)
 }
 
 proof fn tile_is_linked(
@@ -179,28 +160,12 @@ proof fn tile_is_linked(
   claim are_linked_through(bed, after, lowest.with_item_at(x / width, new), tile)
 
   tiles.tile_is_inside(bed.columns, bed.rows, tile)
-  if last >= 0 {
-    tiles.tiles_are_in_order(bed.columns, last, tile)
-    tiles.next_tile(bed.columns, last)
-  }
+  if last >= 0 { tiles.tiles_are_in_order(bed.columns, last, tile) }
 
   slots_stay_stored(bed, before, after, last, tile)
   prove are_in_order(bed, after)
-  prove wrap_around(bed, after)
-  prove every s in 1..new {
-    if after[new].is_at(after[s].x, after[s].y + height) and is_crossed(bed, after[s]) {
-      s == lowest[x / width]
-    }
-  }
 
   prove jumps_are_right(bed, after)
-  prove are_lowest(bed, after, lowest.with_item_at(x / width, new))
-}
-
-proof fn all_are_linked(bed: Bed, slots: [Slot], lowest: [Size], last: Int) {
-  require are_linked_through(bed, slots, lowest, last)
-  require are_flat(bed, last + 1, tile_count(bed.columns, bed.rows))
-  claim are_laid_out(bed, slots)
 }
 
 pub proof fn jumps_join_neighbors(bed: Bed, slots: [Slot], upper: Int, lower: Int) {
@@ -208,9 +173,6 @@ pub proof fn jumps_join_neighbors(bed: Bed, slots: [Slot], upper: Int, lower: In
   require slots[lower].is_at(slots[upper].x, slots[upper].y + height)
   require is_crossed(bed, slots[upper]), is_crossed(bed, slots[lower])
   claim slots[upper].jumps[1] == jump(upper, lower) and slots[lower].jumps[0] == -jump(upper, lower)
-
-  prove are_in_order(bed, slots) and jumps_are_right(bed, slots)
-  prove upper < lower
 }
 
 pub proof fn top_jumps_to_the_blank_slot(bed: Bed, slots: [Slot], slot: Int) {

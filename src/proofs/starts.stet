@@ -65,13 +65,8 @@ proof fn edge_entry_is_drawn(
   claim are_first_entries_drawn(after, entries, at + 1)
 
   route = after[before.size..]
-  prove after == before + route
   prove model.is_chain(bed, before, route)
-  prove every k in 1..route.size { not starts_at_edge(bed, route[k]) } by {
-    model.leads_on(bed, route[k - 1])
-  }
-
-  prove every i, entry in entries { route.has(entry.piece()) == (i == at) }
+  prove every k in 1..route.size { not starts_at_edge(bed, route[k]) }
 }
 
 proof fn edge_is_done(bed: Bed, slots: [Slot], drawn: [Piece], entries: [Entry]) {
@@ -129,12 +124,6 @@ proof fn pieces_have_slots(bed: Bed, slots: [Slot]) {
     }
   } by {
     piece_is_stored(bed, slots, piece)
-    classify.crossed_tile_is_stored(
-      bed,
-      slots,
-      piece.x - piece.x % width,
-      piece.y - piece.y % height,
-    )
   }
 }
 
@@ -201,7 +190,6 @@ proof fn square_is_listed(
   require count == if piece.entry is :top | :bottom { piece.x % width } else { piece.y % height }
   claim are_listed(bed, slots, after, slot, Int(piece.entry), count + 1)
 
-  pieces_have_slots(bed, slots)
   prove every other: Piece {
     if is_piece(bed, other)
         and starts_at_edge(bed, other)
@@ -212,9 +200,7 @@ proof fn square_is_listed(
 
   if is_piece(bed, piece) {
     prove slot_of(slots, piece) == slot by { prove are_in_order(bed, slots) }
-    prove after[before.size].at / tile_size == slot
     prove is_edge_entry(bed, slots, after[before.size])
-    prove every i, entry in before { after[i] == entry and entry.piece() != piece }
   }
 }
 
@@ -231,16 +217,6 @@ proof fn side_is_listed(
   require are_laid_out(bed, slots), is_edge_of_tile(bed, slots, slot, x, y, side, count)
   require are_listed(bed, slots, found, slot, Int(side), count)
   claim are_listed(bed, slots, found, slot, Int(side) + 1, 0)
-
-  pieces_have_slots(bed, slots)
-  prove every piece: Piece {
-    if is_piece(bed, piece) and starts_at_edge(bed, piece) {
-      is_passed(slots, piece, slot, Int(side), count)
-        == is_passed(slots, piece, slot, Int(side) + 1, 0)
-    }
-  } by {
-    cases side
-  }
 }
 
 // A slot is done after its four sides, or at once if its tile has no squares.
@@ -250,13 +226,6 @@ proof fn slot_is_listed(bed: Bed, slots: [Slot], found: [Entry], slot: Int, side
     are_listed(bed, slots, found, slot, sides, 0)
   require sides == 4 or not bed.has_square(slots[slot].x, slots[slot].y)
   claim are_listed(bed, slots, found, slot + 1, 0, 0)
-
-  pieces_have_slots(bed, slots)
-  prove every piece: Piece {
-    if is_piece(bed, piece) {
-      is_passed(slots, piece, slot, sides, 0) == is_passed(slots, piece, slot + 1, 0, 0)
-    }
-  }
 }
 
 proof fn all_are_listed(bed: Bed, slots: [Slot], found: [Entry], sorted: [Entry]) {
@@ -270,14 +239,8 @@ proof fn all_are_listed(bed: Bed, slots: [Slot], found: [Entry], sorted: [Entry]
 
   claim are_edge_entries(bed, slots, sorted)
 
-  pieces_have_slots(bed, slots)
-  permutation_has_same_items(sorted, found)
-  prove found.all_distinct(entry => entry.piece())
-  permutation_distinct(sorted, found, entry => entry.piece())
   prove every entry in sorted { is_edge_entry(bed, slots, entry) }
   prove every j in 0..sorted.size {
     every i in 0..j { model.is_earlier(sorted[i].piece(), sorted[j].piece()) }
-  } by {
-    model.ranks_are_in_order(bed, sorted[i].piece(), sorted[j].piece())
   }
 }

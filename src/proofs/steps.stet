@@ -67,7 +67,6 @@ pub proof fn crossed_tile_is_stored(bed: Bed, slots: [Slot], x: Int, y: Int) {
   claim any s in 1..slots.size { slots[s].is_at(x, y) }
 
   tiles.sounding_has_a_tile(bed.columns, bed.rows, x, y)
-  prove has_slot(slots, x, y)
 }
 
 // If the tile on the right isn't flat, it's in the next slot.
@@ -80,16 +79,7 @@ pub proof fn next_slot_is_on_the_right(bed: Bed, slots: [Slot], slot: Int) {
     slot + 1 < slots.size and slots[slot + 1].is_at(x, y)
   }
 
-  prove are_in_order(bed, slots)
-  if x < bed.columns and not is_flat(bed, x, y) {
-    crossed_tile_is_stored(bed, slots, x, y)
-    prove every s in 1..slots.size {
-      if slots[s].is_at(x, y) { s == slot + 1 }
-    } by {
-      prove s > slot
-      prove slots[slot].is_before(slots[slot + 1])
-    }
-  }
+  if x < bed.columns and not is_flat(bed, x, y) { crossed_tile_is_stored(bed, slots, x, y) }
 }
 
 proof fn next_tile_is_flat(bed: Bed, slots: [Slot], slot: Int) {
@@ -105,20 +95,6 @@ proof fn next_tile_is_flat(bed: Bed, slots: [Slot], slot: Int) {
 
   next_slot_is_on_the_right(bed, slots, slot)
   counts_from_corner(bed.depths, bed.columns, x, y)
-  prove every row in 0..height + 1 {
-    (sounding(bed.depths[y * bed.columns + x..], bed.columns, width, row) > bed.level)
-      == bed.is_deep(x + width, y)
-  } by {
-    prove bed.is_deep(x + width, y + row) == bed.is_deep(x + width, y)
-  }
-}
-
-proof fn case_has_the_corners(bed: Bed, x: Int, y: Int, case: u8) {
-  require case == case_at(bed.depths, bed.columns, bed.level, x, y)
-  claim step.by_case[case & 15] == step.of_corners(bed.corners(x, y))
-
-  prove step.corners_of(case) == bed.corners(x, y)
-  prove step.by_case[case] == step.of_corners(step.corners_of(case)) by { cases case }
 }
 
 proof fn cases_give_steps(bed: Bed, slots: [Slot], slot: Int, cases: Cases) {
@@ -139,14 +115,6 @@ proof fn cases_give_steps(bed: Bed, slots: [Slot], slot: Int, cases: Cases) {
 
   claim every at in slot * tile_size..(slot + 1) * tile_size {
     stored_step(bed, slots, at) == step_of_case(cases[at % tile_size], at % height)
-  } by {
-    (column, row) = (x_at(slots, at), y_at(slots, at))
-    prove column == x + at % tile_size / height and row == y + at % tile_size % height
-    if bed.has_square(column, row) {
-      counts_from_corner(bed.depths, bed.columns, x, y)
-      prove cases[at % tile_size] == case_at(bed.depths, bed.columns, bed.level, column, row)
-      case_has_the_corners(bed, column, row, cases[at % tile_size])
-    }
   }
 }
 

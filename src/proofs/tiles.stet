@@ -28,9 +28,6 @@ pub proof fn sounding_has_a_tile(columns: Int, rows: Int, x: Int, y: Int) {
   spec tile = tile_at(columns, x, y)
   claim 0 <= tile < tile_count(columns, rows)
   claim tile_x(columns, tile) == x - x % width and tile_y(columns, tile) == y - y % height
-
-  index_splits(y / height, x / width, tiles_across(columns))
-  bed.index_is_inside(tiles_across(columns), (rows + height - 1) / height, x / width, y / height)
 }
 
 pub proof fn tiles_are_in_order(columns: Int, earlier: Int, later: Int) {
@@ -48,13 +45,6 @@ pub proof fn next_tile(columns: Int, tile: Int) {
   spec y = tile_y(columns, tile)
   claim tile_x(columns, tile + 1) == if x + width < columns { x + width } else { 0 }
   claim tile_y(columns, tile + 1) == if x + width < columns { y } else { y + height }
-
-  across = tiles_across(columns)
-  if x + width < columns {
-    division_is_unique(tile + 1, across, tile / across, tile % across + 1)
-  } else {
-    division_is_unique(tile + 1, across, tile / across + 1, 0)
-  }
 }
 
 spec fn Range.has(self, depth: F32) -> Bool { @low <= depth <= @high }
@@ -184,7 +174,6 @@ pub proof fn gaps_are_noticed(tiles: Tiles, depths: [F32], columns: Int, rows: I
 
   prove every at in 0..depths.size { depths[at].is_finite() } by {
     (x, y) = (at % columns, at / columns)
-    prove 0 <= x < columns and 0 <= y < rows
     prove identical(depths[at], sounding(depths, columns, x, y))
     sounding_has_a_tile(columns, rows, x, y)
     tile_is_measured(tiles, depths, columns, rows, tile_at(columns, x, y))
@@ -246,12 +235,9 @@ pub proof fn no_crossed_tile_is_missed(tiles: Tiles, bed: Bed, found: [Size]) {
   claim has_crossed_tiles(bed, found)
 
   count = tile_count(bed.columns, bed.rows)
-  prove every tile in found { tile < count }
   prove every tile in 0..count {
     found.has(tile) or is_flat(bed, tile_x(bed.columns, tile), tile_y(bed.columns, tile))
   } by {
-    tile_is_inside(bed.columns, bed.rows, tile)
     tile_is_measured(tiles, bed.depths, bed.columns, bed.rows, tile)
-    prove if tiles.is_crossed(tile, bed.level) { tiles.is_group_crossed(tile / 16, bed.level) }
   }
 }

@@ -12,10 +12,6 @@ proof fn squares_are_stored_once(bed: Bed, slots: [Slot], a: Int, b: Int) {
   require are_laid_out(bed, slots), is_square(bed, slots, a), is_square(bed, slots, b)
   require x_at(slots, a) == x_at(slots, b), y_at(slots, a) == y_at(slots, b)
   claim a == b
-
-  prove are_in_order(bed, slots)
-  prove slots[a / tile_size].is_at(slots[b / tile_size].x, slots[b / tile_size].y)
-  prove a / tile_size == b / tile_size
 }
 
 spec fn slot_at(slots: [Slot], x: Int, y: Int) -> Int {
@@ -59,11 +55,7 @@ proof fn piece_is_stored(bed: Bed, slots: [Slot], piece: Piece) {
   claim not is_flat(bed, left, top)
   claim is_index_of(bed, slots, index_of(slots, piece), piece)
 
-  side_crosses_tile(bed, piece.x, piece.y, piece.entry, left, top)
   classify.crossed_tile_is_stored(bed, slots, left, top)
-  slot = slot_at(slots, left, top)
-  prove index_of(slots, piece) == slot * tile_size + piece.x % width * height + piece.y % height
-  prove index_of(slots, piece) / tile_size == slot
 }
 
 // The index that the walk goes on to, on leaving a square by one side.
@@ -91,35 +83,21 @@ proof fn steps_lead_next_door(bed: Bed, slots: [Slot], at: Int, piece: Piece) {
   prove next(bed, piece) == beyond(piece.x, piece.y, side)
   side_crosses_tile(bed, piece.x, piece.y, side, left, top)
   if side is :right and piece.x == left + width - 1 {
-    side_crosses_tile(bed, piece.x, piece.y, side, left + width, top)
     classify.next_slot_is_on_the_right(bed, slots, slot)
-    prove is_index_of(bed, slots, at + height, next(bed, piece))
   } else if side is :left and piece.x == left {
-    if left > 0 {
-      side_crosses_tile(bed, piece.x, piece.y, side, left - width, top)
-    }
-
     slot_on_the_left(bed, slots, slot)
-    prove is_index_of(bed, slots, at - height, next(bed, piece))
   } else if side is :bottom and piece.y == top + height - 1 {
-    side_crosses_tile(bed, piece.x, piece.y, side, left, top + height)
     classify.crossed_tile_is_stored(bed, slots, left, top + height)
-    below = slot_at(slots, left, top + height)
-    classify.jumps_join_neighbors(bed, slots, slot, below)
-    prove is_index_of(bed, slots, at + slots[slot].jumps[1], next(bed, piece))
+
+    // The side that's crossed is in both tiles, so both are stored and their jumps are set.
+    classify.jumps_join_neighbors(bed, slots, slot, slot_at(slots, left, top + height))
   } else if side is :top and piece.y == top {
     if top > 0 {
-      side_crosses_tile(bed, piece.x, piece.y, side, left, top - height)
-      prove left < bed.columns and top < bed.rows
       classify.crossed_tile_is_stored(bed, slots, left, top - height)
-      classify.jumps_join_neighbors(bed, slots, slot_at(slots, left, top - height), slot)
     } else {
+      // There's no tile above, so the step that it comes to is in slot 0.
       classify.top_jumps_to_the_blank_slot(bed, slots, slot)
     }
-
-    prove is_index_of(bed, slots, at + slots[slot].jumps[0], next(bed, piece))
-  } else {
-    prove index_beyond(slots, at, side) / tile_size == slot
   }
 }
 
@@ -137,13 +115,7 @@ proof fn slot_on_the_left(bed: Bed, slots: [Slot], slot: Int) {
     slot > 1 and slots[slot - 1].is_at(x - width, y)
   }
 
-  prove are_in_order(bed, slots)
-  if x > 0 {
-    classify.crossed_tile_is_stored(bed, slots, x - width, y)
-    other = slot_at(slots, x - width, y)
-    classify.next_slot_is_on_the_right(bed, slots, other)
-    prove other + 1 == slot
-  }
+  if x > 0 { classify.crossed_tile_is_stored(bed, slots, x - width, y) }
 }
 
 // The sides by which the pieces that are left come into a square.
@@ -210,29 +182,10 @@ spec fn are_steps_left(bed: Bed, slots: [Slot], drawn: [Piece], steps: [u8]) -> 
     and every at, byte in steps { byte == step_left(bed, slots, drawn, at) }
 }
 
-proof fn first_step(corners: Corners, entries: Entries, row: Int) {
-  require 0 <= row < height, every side: Side { entries.has(side) == corners.is_entry(side) }
-  claim step_for(corners, entries, row) == step.in_row(step.of_corners(corners), row)
-
-  prove entries.has(:top) == corners.is_entry(:top)
-    and entries.has(:right) == corners.is_entry(:right)
-  prove entries.has(:bottom) == corners.is_entry(:bottom)
-    and entries.has(:left) == corners.is_entry(:left)
-}
-
 proof fn all_is_left_at_first(bed: Bed, slots: [Slot], steps: [u8]) {
   require steps.size == slots.size * tile_size
   require every at, byte in steps { byte == classify.stored_step(bed, slots, at) }
   claim are_steps_left(bed, slots, [], steps)
-
-  prove every at in 0..steps.size {
-    classify.stored_step(bed, slots, at) == step_left(bed, slots, [], at)
-  } by {
-    (x, y) = (x_at(slots, at), y_at(slots, at))
-    if is_square(bed, slots, at) {
-      first_step(bed.corners(x, y), entries_left(bed, [], x, y), at % height)
-    }
-  }
 }
 
 // What the walk makes of a step, when it comes in by one side.
@@ -255,15 +208,9 @@ proof fn step_is_parted(corners: Corners, entries: Entries, entry: Side, row: In
   require (if entries.bottom { corners.is_entry(:bottom) }),
     (if entries.left { corners.is_entry(:left) })
 
-  claim parting_of(byte, entry, row).exit == step.in_row(step.toward(corners.exit(entry)), row) by {
-    cases entry
-    cases row
-  }
+  claim parting_of(byte, entry, row).exit == step.in_row(step.toward(corners.exit(entry)), row)
 
-  claim parting_of(byte, entry, row).other == step_for(corners, entries.without(entry), row) by {
-    cases entry
-    cases row
-  }
+  claim parting_of(byte, entry, row).other == step_for(corners, entries.without(entry), row)
 
   claim step.pieces_in(byte) == step.pieces_in(step_for(corners, entries.without(entry), row)) + 1
 }
@@ -298,12 +245,9 @@ proof fn piece_is_taken(
 
   claim is_taken(bed, slots, drawn, steps, at, piece)
 
-  parting = parting_of(steps[at], piece.entry, at % height)
   entries = entries_left(bed, drawn, piece.x, piece.y)
-  prove steps[at] == step_for(bed.corners(piece.x, piece.y), entries, at % height)
   step_is_parted(bed.corners(piece.x, piece.y), entries, piece.entry, at % height)
   prove entries_left(bed, drawn + [piece], piece.x, piece.y) == entries.without(piece.entry)
-  prove step_left(bed, slots, drawn + [piece], at) == parting.other
   prove every other in 0..steps.size {
     if other != at {
       step_left(bed, slots, drawn + [piece], other) == step_left(bed, slots, drawn, other)
@@ -312,7 +256,6 @@ proof fn piece_is_taken(
     (x, y) = (x_at(slots, other), y_at(slots, other))
     if is_square(bed, slots, other) {
       if x == piece.x and y == piece.y { squares_are_stored_once(bed, slots, at, other) }
-      prove entries_left(bed, drawn + [piece], x, y) == entries_left(bed, drawn, x, y)
     }
   }
 }
@@ -325,8 +268,6 @@ proof fn blank_means_done(bed: Bed, slots: [Slot], drawn: [Piece], steps: [u8], 
   claim (steps[at] != step.blank)
     == (is_square(bed, slots, at)
       and (entries.top or entries.right or entries.bottom or entries.left))
-
-  prove steps[at] == step_left(bed, slots, drawn, at)
 }
 
 // When the piece that the walk has reached isn't left, it finds a blank step, and so stops.
@@ -349,10 +290,7 @@ proof fn walk_stops(
   blank_means_done(bed, slots, drawn + route, steps, at)
   if not starts_at_edge(bed, start) {
     prove is_next_start(bed, drawn, start) and has_no_loose_end(bed, drawn)
-    prove is_edge_done(bed, drawn)
-    prove model.is_first_square(bed, drawn, start.x, start.y)
     model.first_square_has_one_piece(bed, drawn, start)
-    prove every entry: Side { not is_left(bed, drawn + route, Piece { ..start, entry }) }
   }
 }
 

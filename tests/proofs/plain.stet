@@ -40,16 +40,13 @@ spec fn is_small(bed: Bed) -> Bool {
 
 proof fn leads_to_a_gate(bed: Bed, piece: Piece) {
   require is_small(bed), is_piece(bed, piece)
-  claim is_gate(bed, model.next(bed, piece)) by { cases model.exit(bed, piece) }
+  claim is_gate(bed, model.next(bed, piece))
 }
 
 // Outlines cross an edge in just one direction.
 proof fn gates_have_their_own_edges(bed: Bed, a: Piece, b: Piece) {
   require is_gate(bed, a), is_gate(bed, b)
-  claim (edge_of(a) == edge_of(b)) == (a == b) by {
-    cases a.entry
-    cases b.entry
-  }
+  claim (edge_of(a) == edge_of(b)) == (a == b)
 }
 
 spec fn point_on(bed: Bed, edge: Edge) -> Point {
@@ -67,7 +64,7 @@ proof fn crossing_is_the_entry_point(bed: Bed, piece: Piece, point: Point) {
   require -1 <= piece.x <= 1 << 48,
     -1 <= piece.y <= 1 << 48,
     identical(point, point_on(bed, edge_of(piece)))
-  claim identical(point, entry_point(bed, piece)) by { cases piece.entry }
+  claim identical(point, entry_point(bed, piece))
 }
 
 spec fn if_there(bed: Bed, piece: Piece) -> [Piece] {
@@ -86,8 +83,6 @@ proof fn links_of_a_square(bed: Bed, x: Int, y: Int) {
   claim every entry: Side {
     edge_of(model.next(bed, Piece { x, y, entry }))
       == edge_of(Piece { x, y, entry: bed.corners(x, y).exit(entry) })
-  } by {
-    cases bed.corners(x, y).exit(entry)
   }
 }
 
@@ -156,12 +151,8 @@ proof fn links_are_complete(bed: Bed, next: Map<Edge, Edge>, all: [Piece]) {
         == if is_piece(bed, piece) { some(edge_of(model.next(bed, piece))) } else { none }
     }
   } by {
-    if all.find(piece) is some(at) {
-      prove next.entry_list()[at] == link_of(bed, piece)
-    } else {
-      prove every other in all { edge_of(other) != edge_of(piece) } by {
-        gates_have_their_own_edges(bed, other, piece)
-      }
+    if not all.has(piece) {
+      prove every other in all { edge_of(other) != edge_of(piece) }
     }
   }
 }
@@ -170,19 +161,12 @@ spec fn at_edge(bed: Bed, all: [Piece]) -> [Piece] {
   all.filter(piece => starts_at_edge(bed, piece))
 }
 
-proof fn filters_agree(bed: Bed, pieces: [Piece], ends: Set<Edge>) {
-  require every piece in pieces { starts_at_edge(bed, piece) == not ends.has(edge_of(piece)) }
-  claim pieces.map(edge_of).filter(edge => not ends.has(edge)) == at_edge(bed, pieces).map(edge_of)
-}
-
 proof fn open_starts_are_at_edge(bed: Bed, next: Map<Edge, Edge>, all: [Piece], ends: Set<Edge>) {
   require is_small(bed), are_all_pieces(bed, all), are_links_of(bed, next, all)
   require every edge: Edge { ends.has(edge) == next.values().has(edge) }
   claim next.keys() == all.map(edge_of)
   claim next.keys().filter(edge => not ends.has(edge)) == at_edge(bed, all).map(edge_of)
 
-  prove next.keys() == all.map(edge_of)
-  prove next.values() == all.map(piece => edge_of(model.next(bed, piece)))
   prove every piece in all { starts_at_edge(bed, piece) == not ends.has(edge_of(piece)) } by {
     if starts_at_edge(bed, piece) {
       prove every other in all { edge_of(model.next(bed, other)) != edge_of(piece) } by {
@@ -192,11 +176,8 @@ proof fn open_starts_are_at_edge(bed: Bed, next: Map<Edge, Edge>, all: [Piece], 
       }
     } else {
       model.is_led_to(bed, piece)
-      prove all.has(model.previous(bed, piece))
     }
   }
-
-  filters_agree(bed, all, ends)
 }
 
 // Trying the pieces at the edge and then all of them, the first that's left is the next start.
@@ -209,17 +190,7 @@ proof fn order_has_the_starts(bed: Bed, all: [Piece], drawn: [Piece], at: Int) {
   claim is_piece(bed, order[at])
   claim drawn.has(order[at]) or model.is_next_start(bed, drawn, order[at])
 
-  prove are_in_order(open)
   prove every piece: Piece {
     open.has(piece) == (is_piece(bed, piece) and starts_at_edge(bed, piece))
-  }
-
-  if at >= open.size {
-    prove every i, piece in open { drawn.has(piece) } by { prove order[i] == piece }
-    prove every i in 0..at - open.size { drawn.has(all[i]) } by {
-      prove order[open.size + i] == all[i]
-    }
-  } else {
-    prove every i in 0..at { drawn.has(open[i]) } by { prove order[i] == open[i] }
   }
 }
