@@ -20,6 +20,9 @@ import ./tiles { height, is_flat, width }
 // The place where an outline comes into a square. `at` is the index of the square's step.
 data Entry { x: Int, y: Int, side: Side, at: Int }
 
+// The number of pieces in an outline.
+type Length = Size where it >= 1
+
 // `points` has room for `room` points, which is enough for an outline of all the `pieces` that are
 // still to be followed. `drawn` is only for the proofs, and has the pieces that have been.
 type Tracer {
@@ -195,7 +198,7 @@ simd fn Tracer.add_closed_outlines(edit self, edit found: List<Outline>) {
     invariant @is_closing(bed, slots, found)
       and 2 <= first <= 2 * slots.size
       and is_blank_before(@steps, first)
-    decreases 2 * slots.size - first
+    decreases 2 * @slots.size - first
 
     // `first` and `end` count halves of tiles, and cover what's left of one band.
     spec at_first = first
@@ -208,9 +211,9 @@ simd fn Tracer.add_closed_outlines(edit self, edit found: List<Outline>) {
       proof some_step_is_left(@steps, first)
     }
 
-    var end = first, pending: u64 = 0
+    var end = first + 1, pending = @unfollowed(first)
     while end < 2 * @slots.size and @slots[end / 2].y == @slots[first / 2].y {
-      invariant first <= end <= 2 * slots.size and are_pending(@steps, first, end, pending)
+      invariant first < end <= 2 * slots.size and are_pending(@steps, first, end, pending)
       invariant every half in first..end { slots[half / 2].y == slots[first / 2].y }
 
       pending |= @unfollowed(end)
@@ -218,17 +221,13 @@ simd fn Tracer.add_closed_outlines(edit self, edit found: List<Outline>) {
     }
 
     prove is_rest_of_band(slots, first, end)
-    spec var rows_done = 0
-    while pending != 0 {
+    for row in 0..height {
       invariant @is_closing(bed, slots, found) and is_blank_before(@steps, first)
-      invariant are_pending(@steps, first, end, pending)
-        and 0 <= rows_done <= height
-        and is_below(pending, rows_done)
-      decreases height - rows_done
+      invariant are_pending(@steps, first, end, pending) and is_below(pending, row)
 
-      row = top_row(pending)
-      proof row_has_a_bit(pending, row)
-      prove rows_done <= row
+      proof row_masks_are_rows(pending, row)
+      if pending & (first_row << row) == 0 { continue }
+
       prove are_rows_done(@steps, first, end, row)
       pending = 0
       for half in first..end {
@@ -255,8 +254,6 @@ simd fn Tracer.add_closed_outlines(edit self, edit found: List<Outline>) {
         proof half_is_done(@steps, first, end, half, row, pending, left)
         pending |= left
       }
-
-      spec rows_done = row + 1
     }
 
     first = end
@@ -276,17 +273,6 @@ inline fn Tracer.closed_entry(self, at: Size) -> Entry {
   Entry { x: x + at % tile_size / height, y: y + at % height, side, at }
 }
 
-// Returns the first row that has a bit set in any of eight columns.
-inline fn top_row(columns: u64) -> Int {
-  proved require columns != 0
-  claim 0 <= result < height and columns & (first_row << result) != 0
-  claim is_below(columns, result)
-
-  four = columns | (columns >> 32)
-  two = four | (four >> 16)
-  masks.first_set_bit(two | (two >> 8))
-}
-
 // Returns a bit for each square in half of a tile, which is set if it has a piece to be followed.
 inline fn Tracer.unfollowed(self, half: Size) -> u64 {
   proved require half < 2 * @slots.size
@@ -304,7 +290,8 @@ simd fn Tracer.follow(edit self, start: Entry) -> List<Point> {
   proved require is_index_of(@bed(), @slots, start.at, start.piece())
   claim identical(@bed(), (old self).bed()) and @slots == old @slots
   claim adds_route(@bed(), old @drawn, @drawn, start.piece(), result)
-  claim are_fewer(@steps, old @steps) and @pieces < old @pieces
+  claim are_fewer(@steps, old @steps)
+  claim @pieces < old @pieces
   claim if is_edge_done(@bed(), old @drawn) { is_edge_done(@bed(), @drawn) }
 
   spec bed = @bed()
@@ -314,8 +301,9 @@ simd fn Tracer.follow(edit self, start: Entry) -> List<Point> {
   }
 
   @points.clear()
-  walk(@grid, @level, @moves, @slots, start, edit @steps, edit @points, edit @drawn)
-  @pieces -= @points.size - 1
+  walk(@grid, @level, @moves, @slots, start, @pieces, edit @steps, edit @points, edit @drawn)
+  length: Length = @points.size - 1
+  @pieces -= length
   if @points.size <= @room / 2 { return copy @points }
 
   @room = 0
@@ -330,6 +318,7 @@ simd fn walk(
   moves: Moves,
   slots: [Slot],
   start: Entry,
+  pieces: Size,
   edit steps: [u8],
   edit points: List<Point>,
   edit drawn: ProofOnly<List<Piece>>,
@@ -340,7 +329,7 @@ simd fn walk(
   proved require are_steps_left(bed, slots, drawn, steps) and has_no_loose_end(bed, drawn)
   proved require is_next_start(bed, drawn, start.piece())
     and is_index_of(bed, slots, start.at, start.piece())
-  proved require points.is_empty()
+  proved require points.is_empty() and pieces == steps.sum(step.pieces_in)
   claim adds_route(bed, old drawn, drawn, start.piece(), points)
   claim are_steps_left(bed, slots, drawn, steps) and has_no_loose_end(bed, drawn)
   claim steps.sum(step.pieces_in) == (old steps).sum(step.pieces_in) - (points.size - 1)
@@ -357,20 +346,15 @@ simd fn walk(
   points.push(pen.crossing(moves[step.toward(start.side)], depths, wide_level))
 
   // The two rare cases are tested one after the other, and not together, so that each costs just
-  // one mispredicted branch.
-  loop {
+  // one mispredicted branch. Counting the pieces shows that it ends, as `must terminate` needs.
+  for count in 0..pieces {
     // `route` has the pieces that this outline has drawn, and `reached` is the one at `at`.
     invariant is_under_way(bed, drawn, start.piece(), route, reached)
     invariant are_steps_left(bed, slots, drawn + route, steps) and are_fewer(steps, old steps)
     invariant is_index_of(bed, slots, at, reached) and pen.is_at(reached.x, reached.y, grid.columns)
     invariant previous == step.reversed(step.toward(reached.entry))
     invariant are_points(bed, start.piece(), route, points)
-    invariant steps.sum(step.pieces_in) == (old steps).sum(step.pieces_in) - route.size
-    decreases steps.sum(step.pieces_in)
-
-    prove if not is_left(bed, drawn + route, reached) { steps[at] == step.blank } by {
-      walk_stops(bed, slots, drawn, start.piece(), route, reached, steps, at)
-    }
+    invariant steps.sum(step.pieces_in) == pieces - count and route.size == count
 
     spec side = model.exit(bed, reached)
     prove if is_left(bed, drawn + route, reached) {
@@ -386,11 +370,10 @@ simd fn walk(
     }
 
     prove step.Parting { exit, other } == parting_of(steps[at], reached.entry, at % height)
-    if exit == step.blank {
-      proof model.ends_well(bed, drawn, start.piece(), route, reached)
-      proof model.route_leaves_no_loose_end(bed, drawn, route)
-      drawn = proof_only(drawn + route)
-      return
+    if exit == step.blank { break }
+
+    prove if not is_left(bed, drawn + route, reached) { steps[at] == step.blank } by {
+      walk_stops(bed, slots, drawn, start.piece(), route, reached, steps, at)
     }
 
     prove is_left(bed, drawn + route, reached)
@@ -415,4 +398,12 @@ simd fn walk(
     spec route = route + [reached]
     spec reached = next(bed, reached)
   }
+
+  prove not is_left(bed, drawn + route, reached) by {
+    blank_means_done(bed, slots, drawn + route, steps, at)
+  }
+
+  proof model.ends_well(bed, drawn, start.piece(), route, reached)
+  proof model.route_leaves_no_loose_end(bed, drawn, route)
+  drawn = proof_only(drawn + route)
 }
