@@ -277,6 +277,7 @@ inline fn add_steps(cases: Cases, edit steps: List<u8>) -> Size {
       steps[(old steps).size + at] == step_of_case(cases[at], at % height)
     }
 
+    // `pieces` counts those in the steps that have been added.
     invariant steps.sum(step.pieces_in) == (old steps).sum(step.pieces_in) + pieces
       and pieces <= 128 * half
 

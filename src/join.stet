@@ -80,7 +80,6 @@ pub fn outlines(grid: View, level: F32) -> List<Outline> {
     )
   }
 
-  proof edge_is_done(bed, tracer.slots, tracer.drawn, entries)
   tracer.add_closed_outlines(edit found)
   found
 }
@@ -214,13 +213,11 @@ simd fn Tracer.add_closed_outlines(edit self, edit found: List<Outline>) {
     var end = first + 1, pending = @unfollowed(first)
     while end < 2 * @slots.size and @slots[end / 2].y == @slots[first / 2].y {
       invariant first < end <= 2 * slots.size and are_pending(@steps, first, end, pending)
-      invariant every half in first..end { slots[half / 2].y == slots[first / 2].y }
 
       pending |= @unfollowed(end)
       end += 1
     }
 
-    prove is_rest_of_band(slots, first, end)
     for row in 0..height {
       invariant @is_closing(bed, slots, found) and is_blank_before(@steps, first)
       invariant are_pending(@steps, first, end, pending) and is_below(pending, row)
@@ -245,9 +242,7 @@ simd fn Tracer.add_closed_outlines(edit self, edit found: List<Outline>) {
           proof step_is_first(bed, slots, @steps, first, end, half, row, pending, left)
           entry = @closed_entry(at)
 
-          spec before = @drawn
           found.push(Outline { points: @follow(entry), is_closed: true })
-          proof model.one_more_outline(bed, before, @drawn, entry.piece(), found)
           left = @unfollowed(half)
         }
 

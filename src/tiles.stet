@@ -157,7 +157,6 @@ simd fn measure_block(depths: [F32], columns: Size, rows: Size, first: Size, cou
       measure_part(from_corner, columns, min(columns - x, width + 1), min(rows - y, height + 1))
     }
 
-    prove range.measures(depths, columns, rows, x, y)
     proof next_tile(columns, first + tile)
     block.groups[tile / 16].set(tile % 16, range)
     (x, y) = if x + width < columns { (x + width, y) } else { (0, y + height) }
@@ -230,10 +229,12 @@ fn measure_part(depths: [F32], columns: Size, across: Size, down: Size) -> Range
   for row in 0..down {
     for column, depth in depths[row * columns..][..across] {
       invariant if all_finite(depths) { range.covers(depths, columns, across, row) }
-      invariant every x in 0..column { range.notices(sounding(depths, columns, x, row)) }
       invariant if all_finite(depths) {
         every x in 0..column { range.has(sounding(depths, columns, x, row)) }
       }
+
+      // A sounding that isn't finite has left `high` infinite.
+      invariant every x in 0..column { range.notices(sounding(depths, columns, x, row)) }
 
       range.low = lesser(range.low, depth)
       range.high = greater(range.high, if depth.is_finite() { depth } else { F32.infinity() })

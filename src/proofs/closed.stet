@@ -67,13 +67,6 @@ proof fn row_masks_are_rows(mask: u64, row: Int) {
   }
 }
 
-proof fn row_has_a_bit(mask: u64, row: Int) {
-  require 0 <= row < height, mask & (first_row << row) != 0
-
-  spec k = masks.first_set_bit(mask & (first_row << row))
-  claim k < 64 and has_bit(mask, k) and k % height == row
-}
-
 proof fn step_is_first(
   bed: Bed,
   slots: [Slot],
@@ -95,7 +88,6 @@ proof fn step_is_first(
   claim is_first_step(slots, steps, at)
 
   row_masks_are_rows(left, row)
-  row_has_a_bit(left, row)
   prove slots[at / tile_size].y == slots[first / 2].y by { prove at / tile_size == half / 2 }
   prove every other in 0..steps.size {
     if not is_blank(steps, other) {

@@ -218,7 +218,6 @@ proof fn next_route_is_unique(bed: Bed, drawn: [Piece], a: [Piece], b: [Piece]) 
   claim a == b
 
   prove is_next_start(bed, drawn, a[0]) and is_next_start(bed, drawn, b[0])
-  prove a[0] == b[0]
   prove is_chain(bed, drawn, a) and is_chain(bed, drawn, b)
 
   // From the same start, each piece decides the next.

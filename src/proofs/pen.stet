@@ -55,7 +55,6 @@ pub proof fn moves_are_right(bed: Bed, moves: Moves, pen: Pen, x: Int, y: Int, s
     if moved.has_made(move, pen) { moved.is_at(after.x, after.y, bed.columns) }
   }
 
-  prove move.leaves_by(side, bed.columns)
   sum_is_exact(x, Int(side is :right))
   sum_is_exact(y, Int(side is :bottom))
   sum_is_exact(x, after.x - x)

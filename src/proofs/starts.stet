@@ -69,12 +69,6 @@ proof fn edge_entry_is_drawn(
   prove every k in 1..route.size { not starts_at_edge(bed, route[k]) }
 }
 
-proof fn edge_is_done(bed: Bed, slots: [Slot], drawn: [Piece], entries: [Entry]) {
-  require are_edge_entries(bed, slots, entries),
-    are_first_entries_drawn(drawn, entries, entries.size)
-  claim is_edge_done(bed, drawn)
-}
-
 // The slot whose tile has this piece's square.
 spec fn slot_of(slots: [Slot], piece: Piece) -> Int {
   slot_at(slots, piece.x - piece.x % width, piece.y - piece.y % height)

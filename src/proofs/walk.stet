@@ -288,10 +288,7 @@ proof fn walk_stops(
 
   model.ends_well(bed, drawn, start, route, reached)
   blank_means_done(bed, slots, drawn + route, steps, at)
-  if not starts_at_edge(bed, start) {
-    prove is_next_start(bed, drawn, start) and has_no_loose_end(bed, drawn)
-    model.first_square_has_one_piece(bed, drawn, start)
-  }
+  if not starts_at_edge(bed, start) { model.first_square_has_one_piece(bed, drawn, start) }
 }
 
 // Whether each step that was blank still is.

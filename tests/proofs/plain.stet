@@ -150,10 +150,6 @@ proof fn links_are_complete(bed: Bed, next: Map<Edge, Edge>, all: [Piece]) {
       next.get(edge_of(piece))
         == if is_piece(bed, piece) { some(edge_of(model.next(bed, piece))) } else { none }
     }
-  } by {
-    if not all.has(piece) {
-      prove every other in all { edge_of(other) != edge_of(piece) }
-    }
   }
 }
 
@@ -172,7 +168,6 @@ proof fn open_starts_are_at_edge(bed: Bed, next: Map<Edge, Edge>, all: [Piece], 
       prove every other in all { edge_of(model.next(bed, other)) != edge_of(piece) } by {
         model.leads_on(bed, other)
         leads_to_a_gate(bed, other)
-        gates_have_their_own_edges(bed, model.next(bed, other), piece)
       }
     } else {
       model.is_led_to(bed, piece)
@@ -189,8 +184,4 @@ proof fn order_has_the_starts(bed: Bed, all: [Piece], drawn: [Piece], at: Int) {
 
   claim is_piece(bed, order[at])
   claim drawn.has(order[at]) or model.is_next_start(bed, drawn, order[at])
-
-  prove every piece: Piece {
-    open.has(piece) == (is_piece(bed, piece) and starts_at_edge(bed, piece))
-  }
 }
