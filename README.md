@@ -76,27 +76,45 @@ crosses, and room for a copy of its points. The `lake` load peaks at 62 MB, of w
 soundings.
 
 ## What's proved, and what's tested
-Proved:
-- A list of levels is refused exactly when the table above says. Otherwise you get one contour for
-  each level, in order.
-- A grid of the wrong size is refused. One of the right size with finite soundings never is, and it
-  keeps your soundings.
-- The vector comparison marks exactly the corners that are deeper than the level, among the
-  soundings that it's given. Choosing those, which includes letting one stand for a tile's last
-  column, and storing the marks are only tested.
-- Within one square, every way in leads to a way out, each way out has just one way in, and no piece
-  of outline passes between two shallow corners on a diagonal. The tables that tracing looks its
-  steps up in follow those rules, for both pieces of a square that could be joined two ways.
+src/model.stet says what a level's outlines have to be, one square at a time. `trace_levels` is
+proved to return just those, for every grid and level. That proof covers measuring the tiles,
+finding all that a level crosses, the vector code, and the walk from square to square. The rules of
+the chart are then proved from the model.
 
-Only tested, since measuring the tiles, classifying those at the grid's edge, placing the crossings
-and joining them aren't proved:
-- A sounding that isn't finite is refused. That's tried at every place in some small grids.
-- A level's tiles are exactly those that have both a deep sounding and a shallow one.
-- The contours are exactly those of the plain version in tests/plain.stet. That's tried on every 4
-  by 4 pattern, every 3 by 3 grid with soundings above, on and below the level, sizes on either side
-  of a whole tile, generated beds, and the lake at full size, with and without noise.
-- Every outline closes or ends at the edge, no crossing is missing or doubled, deep water is on the
-  right, and no two lines cross.
-- Tracing ends, and takes under five seconds for the full-size lake.
+| Proved | Where |
+|-|-|
+| A grid or a list of levels is refused exactly when the table of calls says. An error for a number that isn't finite names the first one. | src/grid.stet, contours.stet |
+| A grid keeps your soundings, and you get one contour for each level, in order. | src/grid.stet, contours.stet |
+| The contours are those that the plain version returns, bit for bit and in the same order. | tests/plain.stet |
+| Every outline closes or has both ends at the edge, even if a sounding is exactly on the level. | contours.stet |
+| Open outlines come before closed ones, each in the order of the squares where they start. | src/model.stet |
+| In a grid of at least 2 by 2, the outlines have one point between each two neighbors that lie on opposite sides of the level, and no others. A closed outline's repeated point counts once. | src/chart.stet |
+| Each line from one point to the next stays in one square. At both its ends, the sounding on its right is deeper than the level, and the one on its left isn't. | src/chart.stet |
+| No line passes between two shallow corners on a square's diagonal. | src/square.stet |
+| The ends of two lines in a square never take turns around its border, at one level or at two, however the sums round. | src/chart.stet |
+| `Grid.new` and `trace_levels` always end, and never panic. | src/grid.stet, contours.stet |
 
-Most indexes and sums are checked at run time, so a bug there would panic.
+Where the proofs stop:
+- Two straight lines in a square can only cross if their ends take turns. That last step of geometry
+  isn't proved, so a test also looks for lines that cross.
+- A point is proved to be between its two soundings, and where the plain version puts it. That their
+  formula places it in proportion to the depths is only tested.
+- That the plain version itself always ends without a panic is only tested.
+- They assume that memory doesn't run out, and that the compiler, and the library's sort and
+  parallel loops, work as their authors say. test/full_size.stet checks the real vector instructions
+  against the plain version, on the lake at full size, with and without noise.
+
+Only tested:
+- Making a grid of ten million soundings and tracing twenty levels takes under five seconds.
+- The search for a level's tiles finds only those that it crosses. An extra one would just cost time.
+- In a lake with a shore all round, the outlines enclose every deep sounding, and none that's
+  shallower than the level.
+- The wording of the errors, and the demo.
+
+Some indexes and sums are still checked at run time, though they're proved never to fail. `stet add`
+reports no unproved guard or loop, but your first release proves those guards again, which takes
+about a minute. Your program may say `must terminate`. It can't say `must not panic` in code that
+reaches `trace_levels`, since Stet doesn't find all of those proofs from there.
+
+After a change to a loop or a proof, run `sh slow/import.sh`, which releases a program that imports
+the package.

@@ -1,5 +1,5 @@
 // Times the package as an app would use it. The app makes a grid, traces it five times as the water
-// rises and falls, and reads every point. With no argument, the bed is the lake in TICKET.md.
+// rises and falls, and reads every point. With no argument, the load is `lake`.
 import contours { Contour, Grid }
 import ../demo/lake
 
