@@ -188,6 +188,8 @@ simd fn Tracer.add_closed_outlines(edit self, edit found: List<Outline>) {
   spec bed = @bed()
   spec slots = @slots
   prove are_in_order(bed, slots)
+
+  // Slot 0 is blank, so the search can start after its two halves.
   prove every at in 0..tile_size { @steps[at] == step.blank } by {
     blank_means_done(bed, slots, @drawn, @steps, at)
   }
@@ -222,7 +224,6 @@ simd fn Tracer.add_closed_outlines(edit self, edit found: List<Outline>) {
       invariant @is_closing(bed, slots, found) and is_blank_before(@steps, first)
       invariant are_pending(@steps, first, end, pending) and is_below(pending, row)
 
-      proof row_masks_are_rows(pending, row)
       if pending & (first_row << row) == 0 { continue }
 
       prove are_rows_done(@steps, first, end, row)
@@ -230,12 +231,13 @@ simd fn Tracer.add_closed_outlines(edit self, edit found: List<Outline>) {
       for half in first..end {
         invariant @is_closing(bed, slots, found) and is_blank_before(@steps, first)
         invariant are_rows_done(@steps, first, end, row)
+
+        // `pending` gathers what's left in the halves so far, all of which is in lower rows.
         invariant are_pending(@steps, first, half, pending) and is_below(pending, row + 1)
 
         var left = @unfollowed(half)
         while left & (first_row << row) != 0 {
           invariant @is_closing(bed, slots, found) and is_blank_before(@steps, first)
-          invariant are_rows_done(@steps, first, end, row)
           decreases @pieces
 
           at = 64 * half + masks.first_set_bit(left & (first_row << row))
