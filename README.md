@@ -106,7 +106,7 @@ Where the proofs stop:
 
 Only tested:
 - Making a grid of ten million soundings and tracing twenty levels takes under five seconds.
-- The search for a level's tiles finds only those that it crosses. An extra one would just cost time.
+- The search for a level's tiles finds only those that it crosses. An extra one just costs time.
 - In a lake with a shore all round, the outlines enclose every deep sounding, and none that's
   shallower than the level.
 - The wording of the errors, and the demo.
