@@ -92,14 +92,13 @@ the chart are then proved from the model.
 | Each line from one point to the next stays in one square. At both its ends, the sounding on its right is deeper than the level, and the one on its left isn't. | src/chart.stet |
 | No line passes between two shallow corners on a square's diagonal. | src/square.stet |
 | The ends of two lines in a square never take turns around its border, at one level or at two, however the sums round. | src/chart.stet |
-| `Grid.new` and `trace_levels` always end, and never panic. | src/grid.stet, contours.stet |
+| `Grid.new`, `trace_levels` and the plain version always end, and never panic. | src/grid.stet, contours.stet, tests/plain.stet |
 
 Where the proofs stop:
 - Two straight lines in a square can only cross if their ends take turns. That last step of geometry
   isn't proved, so a test also looks for lines that cross.
 - A point is proved to be between its two soundings, and where the plain version puts it. That their
   formula places it in proportion to the depths is only tested.
-- That the plain version itself always ends without a panic is only tested.
 - They assume that memory doesn't run out, and that the compiler, and the library's sort and
   parallel loops, work as their authors say. test/full_size.stet checks the real vector instructions
   against the plain version, on the lake at full size, with and without noise.

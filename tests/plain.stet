@@ -15,6 +15,8 @@ import ../src/square { Side }
 data Edge { from: (Int, Int), to: (Int, Int) }
 
 pub fn trace_levels(grid: Grid, levels: [F32]) -> List<Contour> {
+  claim never panics
+  claim terminates
   claim result.size == levels.size and every i, level in levels {
     identical(result[i].level, level) and is_contour(view(grid).bed(level), result[i].outlines)
   }
