@@ -95,8 +95,9 @@ the chart are then proved from the model.
 | `Grid.new`, `trace_levels` and the plain version always end, and never panic. | src/grid.stet, contours.stet, tests/plain.stet |
 
 Where the proofs stop:
-- Two straight lines in a square can only cross if their ends take turns. That last step of geometry
-  isn't proved, so a test also looks for lines that cross.
+- That contours never cross is only partly proved. Two straight lines in a square can only cross if
+  their ends take turns, but that last step of geometry is only tested. So is the rule that outlines
+  don't cross where they touch, as they may at a sounding that's exactly on a level.
 - A point is proved to be between its two soundings, and where the plain version puts it. That their
   formula places it in proportion to the depths is only tested.
 - They assume that memory doesn't run out, and that the compiler, and the library's sort and

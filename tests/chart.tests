@@ -136,3 +136,60 @@ test "no two lines cross, at one level or at different ones" (
     expect not segments[..i].any(b => a.splits(b) and b.splits(a))
   }
 }
+
+// A point of an outline, with the directions of the lines to the points before and after it.
+data Bend { at: Point, angles: [F64; 2] }
+
+fn bends_of(line: Outline) -> List<Bend> {
+  var points = copy line.points
+  points.dedup()
+  if line.is_closed and points.size > 1 { points.push(points[1]) }
+  List.filled_by(max(points.size - 2, 0), i => {
+    at = points[i + 1]
+    Bend { at, angles: [direction(at, points[i]), direction(at, points[i + 2])] }
+  })
+}
+
+fn direction(from: Point, to: Point) -> F64 { (to.y - from.y).atan2(to.x - from.x) }
+
+// Whether the other outline comes to the same point from one side, and leaves on the other.
+fn Bend.is_crossed_by(self, other: Bend) -> Bool {
+  (low, high) = (min(@angles[0], @angles[1]), max(@angles[0], @angles[1]))
+  @at == other.at
+    and other.angles.any(angle => low < angle < high)
+    and other.angles.any(angle => angle < low or high < angle)
+}
+
+fn cross_where_they_touch(outlines: [Outline]) -> Bool {
+  bends = outlines.flat_map(bends_of)
+  for i, bend in bends {
+    if bends[..i].any(earlier => bend.is_crossed_by(earlier)) { return true }
+  }
+
+  false
+}
+
+test "two holes that meet at a sounding would cross if they were joined as a figure of eight" {
+  rows: List<List<F32>> = [
+    [0.0, 0.0, 0.0, 0.0, 0.0],
+    [0.0, 4.0, 2.0, 4.0, 0.0],
+    [0.0, 0.0, 0.0, 0.0, 0.0],
+  ]
+
+  holes = outlines_at(Grid.new(5, 3, rows.flatten()), 2.0)
+  expect holes.size == 2 and not cross_where_they_touch(holes)
+
+  // The same lines, with the second hole's taken backward.
+  places = [(1.0, 0.5), (2.0, 1.0), (3.0, 1.5), (3.5, 1.0), (3.0, 0.5), (2.0, 1.0), (1.0, 1.5)]
+  eight = Outline { points: places.map(((x, y)) => Point { x, y }), is_closed: false }
+  expect cross_where_they_touch([eight])
+}
+
+// One level's outlines touch at a sounding that's exactly on it. Different levels touch beside land
+// so high that their points round to the same place.
+test "outlines that touch don't cross there" (columns: Span, rows: Span, seed: u64) {
+  land = each(F32(0), -F32.max_value())
+  depths = any_bed(columns, rows, seed).depths.map(depth => if depth == 0.0 { land } else { depth })
+  grid = Grid.new(columns, rows, depths)
+  expect not cross_where_they_touch(levels.flat_map(level => outlines_at(grid, level)))
+}
