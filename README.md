@@ -114,7 +114,8 @@ Only tested:
 Some indexes and sums are still checked at run time, though they're proved never to fail. `stet add`
 reports no unproved guard or loop, but your first release proves those guards again, which takes
 about a minute. Your program may say `must terminate`. It can't say `must not panic` in code that
-reaches `trace_levels`, since Stet doesn't find all of those proofs from there.
+reaches `trace_levels`, since Stet doesn't find all of those proofs from there. Write
+`claim never panics` in your function that calls it instead, which Stet does prove.
 
 After a change to a loop or a proof, run `sh slow/import.sh`, which releases a program that imports
 the package.

@@ -2,7 +2,8 @@
 # Releases a program that imports the package, from a cold start. Run it from the project's top.
 #
 # `must only panic explicitly` makes such a release prove the package's guards again, as part of
-# that program. A proof that passes here can fail there, so this checks that none does.
+# that program. A proof that passes here can fail there, so this checks that none does. It
+# also checks that the program can say `must terminate` and `claim never panics`, as README.md says.
 set -eu
 
 package=$PWD
@@ -17,10 +18,15 @@ must terminate
 
 import lake/contours
 
+fn traced(take depths: List<F32>, levels: [F32]) -> List<contours.Contour> {
+  claim never panics
+
+  contours.trace_levels(contours.Grid.new(3, 3, depths), levels)
+}
+
 fn main() {
-  grid = contours.Grid.new(3, 3, [0.0, 0.0, 0.0, 0.0, 4.0, 0.0, 0.0, 0.0, 0.0])
   levels = Env.args().filter_map(arg => arg.to_f32())
-  for contour in contours.trace_levels(grid, levels) {
+  for contour in traced([0.0, 0.0, 0.0, 0.0, 4.0, 0.0, 0.0, 0.0, 0.0], levels) {
     for outline in contour.outlines { Console.print("{contour.level}: {outline.points.size}") }
   }
 }
