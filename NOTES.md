@@ -4,6 +4,10 @@
 - **Missing soundings.** SPEC.md doesn't say what a gap in a survey means. An outline that stopped
   at one would neither close nor end at the edge of the grid, so a grid with a NaN or an infinity
   is refused. The caller fills gaps, and gives land a depth of zero or less.
+- **A number that marks a gap.** Some survey files write 1,000,000 or -9999 where there's no
+  sounding. Today that's taken as a depth, so one 1,000,000 in a meter of water is drawn as a hole
+  that's deeper than every level. Should `Grid.new` be told the marker, or a greatest depth, and
+  refuse it? SPEC.md gives no unit or range, so the package doesn't guess one.
 
 ## Rules that must always hold
 1. I get exactly the contours that a plain version finds one square at a time.

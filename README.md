@@ -36,6 +36,9 @@ fn main() {
 Soundings and levels are F32s, in any one unit. You can read a grid's `columns`, `rows` and
 `depths`. It has a private field too, so end a pattern for it with `..`.
 
+Fill any gaps in the survey first. Every finite number is taken as a depth, so a marker for "no
+data", such as 1,000,000, would be drawn as deep water.
+
 demo/main.stet draws a made-up lake:
 
     stet build demo/main.stet -o tmp/demo && tmp/demo > tmp/lake.svg
