@@ -58,7 +58,8 @@ Make a grid once and keep it. `Grid.new` reads every sounding, and tracing then 
 near a contour. Both use all cores, though each level is traced on just one.
 
 These times are for twenty levels and repeated calls, on four cores of a shared Intel Xeon. They
-vary by a quarter with its load, and are much the same without AVX-512.
+vary by a quarter with its load, and are much the same without AVX-512. A 2 GHz Xeon takes about
+twice as long.
 
 | Load | Bed | Points | `Grid.new` | `trace_levels` |
 |-|-|-:|-:|-:|
@@ -76,7 +77,8 @@ A grid keeps the list that it's given, and adds about 2% to it for the tiles, or
 few soundings wide or high. Each point takes 16 bytes, and a long outline's list may have room for
 up to twice its points. A level that's being traced needs about 170 bytes for each tile that it
 crosses, and room for a copy of its points. The `lake` load peaks at 62 MB, of which 40 are the
-soundings.
+soundings. Nothing limits the size of the answer: ten million soundings of pure noise give 150
+million points at twenty levels, which take 3 GB.
 
 ## What's proved, and what's tested
 src/model.stet says what a level's outlines have to be, one square at a time. `trace_levels` is
