@@ -58,11 +58,11 @@ pub proof fn outlines_are_whole(bed: Bed, outlines: [Outline]) {
 }
 
 // The line from one sounding to its neighbor on the right, or to the one below.
-pub spec data Gap { x: Int, y: Int, is_down: Bool }
+pub spec data Interval { x: Int, y: Int, is_down: Bool }
 
-pub spec data Gaps { gaps: List<Gap> }
+pub spec data Intervals { intervals: List<Interval> }
 
-spec fn Gap.is_crossed(self, bed: Bed) -> Bool {
+spec fn Interval.is_crossed(self, bed: Bed) -> Bool {
   (end_x, end_y) = (@x + Int(not @is_down), @y + Int(@is_down))
   0 <= @x
     and end_x < bed.columns
@@ -71,7 +71,7 @@ spec fn Gap.is_crossed(self, bed: Bed) -> Bool {
     and bed.is_deep(@x, @y) != bed.is_deep(end_x, end_y)
 }
 
-spec fn Gap.has(self, point: Point) -> Bool {
+spec fn Interval.has(self, point: Point) -> Bool {
   coordinate(@x) <= point.x <= coordinate(@x + Int(not @is_down))
     and coordinate(@y) <= point.y <= coordinate(@y + Int(@is_down))
 }
@@ -83,30 +83,35 @@ spec fn points_of(outlines: [Outline]) -> [Point] {
     + last.points[..max(0, last.points.size - Int(last.is_closed))]
 }
 
-// Whether each point is in its gap, and those are the gaps that the level crosses, once each.
-spec fn fill_the_gaps(bed: Bed, points: [Point], gaps: [Gap]) -> Bool {
+// Whether each point is in its interval, and those are the intervals that the level crosses, once
+// each.
+spec fn fill_the_intervals(bed: Bed, points: [Point], intervals: [Interval]) -> Bool {
   opaque
 
-  gaps.size == points.size
-    and (every i, gap in gaps { gap.has(points[i]) })
-    and (every gap: Gap { gaps.has(gap) == gap.is_crossed(bed) })
-    and every j in 0..gaps.size {
-      every i in 0..j { gaps[i] != gaps[j] }
+  intervals.size == points.size
+    and (every i, interval in intervals { interval.has(points[i]) })
+    and (every interval: Interval { intervals.has(interval) == interval.is_crossed(bed) })
+    and every j in 0..intervals.size {
+      every i in 0..j { intervals[i] != intervals[j] }
     }
 }
 
 // Wherever two neighbors lie on opposite sides of the level, one outline passes between them, once.
 // None passes anywhere else.
-pub proof fn each_gap_is_crossed_once(bed: Bed, outlines: [Outline]) {
+pub proof fn each_interval_is_crossed_once(bed: Bed, outlines: [Outline]) {
   require bed.is_valid(), bed.has_square(0, 0), is_contour(bed, outlines)
-  claim any found: Gaps { fill_the_gaps(bed, points_of(outlines), found.gaps) }
+  claim any found: Intervals {
+    fill_the_intervals(bed, points_of(outlines), found.intervals)
+  }
 
   prove every drawing: Drawing {
     if are_traced(bed, drawing.pieces, outlines) and is_all_drawn(bed, drawing.pieces) {
-      any found: Gaps { fill_the_gaps(bed, points_of(outlines), found.gaps) }
+      any found: Intervals {
+        fill_the_intervals(bed, points_of(outlines), found.intervals)
+      }
     }
   } by {
-    gates_fill_the_gaps(bed, drawing.pieces, outlines)
+    gates_fill_the_intervals(bed, drawing.pieces, outlines)
   }
 }
 

@@ -1,6 +1,6 @@
 // A lake's soundings, checked once so that tracing can trust them.
 import ./bed { Bed, all_finite }
-import ./tiles { Tiles, gaps_are_noticed }
+import ./tiles { Tiles, non_finite_is_noticed }
 
 // `depths` holds the top row from left to right, then the row below it, and so on.
 pub type Grid {
@@ -83,7 +83,7 @@ pub inline fn Grid.new(columns: Int, rows: Int, take depths: List<F32>) -> Grid 
   }
 
   prove if tiles.are_finite() { depths.all(depth => depth.is_finite()) } by {
-    gaps_are_noticed(tiles, depths, columns, rows)
+    non_finite_is_noticed(tiles, depths, columns, rows)
   }
 
   Grid { columns, rows, depths, tiles }

@@ -178,7 +178,7 @@ simd fn measure_block(depths: [F32], columns: Size, rows: Size, first: Size, cou
 // Measures the tile whose top left sounding is `depths[0]`.
 inline fn measure_whole(depths: [F32], columns: Size) -> Range {
   require depths.size > height * columns + width
-  claim result.notices_gaps(depths, columns, width, height + 1)
+  claim result.notices_all(depths, columns, width, height + 1)
   claim if all_finite(depths) { result.covers(depths, columns, width + 1, height + 1) }
 
   // Zero times a NaN or an infinity is a NaN, which then stays in the sum. The last column needs no
@@ -222,7 +222,7 @@ inline fn measure_whole(depths: [F32], columns: Size) -> Range {
 // Measures a tile that the grid's edge cuts down to `across` by `down` soundings.
 fn measure_part(depths: [F32], columns: Size, across: Size, down: Size) -> Range {
   proved require 0 < down and (down - 1) * columns + across <= depths.size
-  claim result.notices_gaps(depths, columns, across, down)
+  claim result.notices_all(depths, columns, across, down)
   claim if all_finite(depths) { result.covers(depths, columns, across, down) }
 
   var range = Range {}

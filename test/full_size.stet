@@ -20,7 +20,7 @@ fn main() -> u8 {
     (203, 150, 20.0),
   ]
 
-  var passed = refuses_gaps()
+  var passed = refuses_non_finite()
   for (columns, rows, noise) in beds {
     if not check(columns, rows, lake.soundings(columns, rows, noise), levels) { passed = false }
   }
@@ -29,7 +29,7 @@ fn main() -> u8 {
 }
 
 // A vector's minimum or maximum can drop a NaN, so one is tried in every lane and row of a tile.
-fn refuses_gaps() -> Bool {
+fn refuses_non_finite() -> Bool {
   (columns, rows) = (50, 27)
   for bad in [F32.nan(), F32.infinity(), -F32.infinity()] {
     for at in 0..columns * rows {

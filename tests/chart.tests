@@ -42,7 +42,7 @@ test "every outline closes or ends at the edge" (columns: Span, rows: Span, seed
   }
 }
 
-test "each gap that a level lies in is crossed exactly once" (
+test "each interval that a level lies in is crossed exactly once" (
   columns: Span,
   rows: Span,
   seed: u64,

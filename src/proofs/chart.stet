@@ -6,7 +6,7 @@ proof fn quotient_is_a_fraction(part: F64, whole: F64) {
   claim 0.0 <= part / whole <= 1.0
 }
 
-proof fn gap_is_not_zero(from: F64, to: F64) {
+proof fn difference_is_not_zero(from: F64, to: F64) {
   require from.is_finite(), to.is_finite(), from != to
   claim if from < to { to - from > 0.0 } else { to - from < 0.0 }
 }
@@ -16,7 +16,7 @@ proof fn share_is_a_fraction(level: F32, from: F32, to: F32) {
   claim 0.0 <= share(level, from, to) <= 1.0
 
   (part, whole) = (F64(level) - F64(from), F64(to) - F64(from))
-  gap_is_not_zero(F64(from), F64(to))
+  difference_is_not_zero(F64(from), F64(to))
   prove whole.is_finite() and whole != 0.0
   prove 0.0 <= part <= whole or whole <= part <= 0.0
   quotient_is_a_fraction(part, whole)
@@ -80,18 +80,18 @@ proof fn traced_outlines_are_whole(bed: Bed, drawn: [Piece], outlines: [Outline]
   }
 }
 
-spec fn gap_of(piece: Piece) -> Gap {
-  Gap {
+spec fn interval_of(piece: Piece) -> Interval {
+  Interval {
     x: piece.x + Int(piece.entry is :right),
     y: piece.y + Int(piece.entry is :bottom),
     is_down: piece.entry is :left | :right,
   }
 }
 
-// The one way in which an outline can cross a gap, as what comes into the square beyond it.
-spec fn gate_of(bed: Bed, gap: Gap) -> Piece {
-  (x, y) = (gap.x, gap.y)
-  match (gap.is_down, bed.is_deep(x, y)) {
+// The one way in which an outline can cross an interval, as what comes into the square beyond it.
+spec fn gate_of(bed: Bed, interval: Interval) -> Piece {
+  (x, y) = (interval.x, interval.y)
+  match (interval.is_down, bed.is_deep(x, y)) {
     (false, true) => Piece { x, y, entry: :top }
     (false, false) => Piece { x, y: y - 1, entry: :bottom }
     (true, true) => Piece { x: x - 1, y, entry: :right }
@@ -161,43 +161,43 @@ proof fn gates_have_the_points(bed: Bed, drawn: [Piece], outlines: [Outline]) {
   }
 }
 
-proof fn gate_is_in_a_gap(bed: Bed, gate: Piece) {
+proof fn gate_is_in_an_interval(bed: Bed, gate: Piece) {
   require bed.is_valid(), is_gate(bed, gate)
-  claim gap_of(gate).is_crossed(bed) and gate_of(bed, gap_of(gate)) == gate
-  claim gap_of(gate).has(entry_point(bed, gate))
+  claim interval_of(gate).is_crossed(bed) and gate_of(bed, interval_of(gate)) == gate
+  claim interval_of(gate).has(entry_point(bed, gate))
 
   piece = owner(bed, gate)
   pieces_stay_in_their_squares(bed, piece)
 }
 
-proof fn gap_has_a_gate(bed: Bed, gap: Gap) {
-  require bed.has_square(0, 0), gap.is_crossed(bed)
-  claim is_gate(bed, gate_of(bed, gap)) and gap_of(gate_of(bed, gap)) == gap
+proof fn interval_has_a_gate(bed: Bed, interval: Interval) {
+  require bed.has_square(0, 0), interval.is_crossed(bed)
+  claim is_gate(bed, gate_of(bed, interval)) and interval_of(gate_of(bed, interval)) == interval
 }
 
-proof fn gates_fill_the_gaps(bed: Bed, drawn: [Piece], outlines: [Outline]) {
+proof fn gates_fill_the_intervals(bed: Bed, drawn: [Piece], outlines: [Outline]) {
   require bed.is_valid(),
     bed.has_square(0, 0),
     are_traced(bed, drawn, outlines),
     is_all_drawn(bed, drawn)
 
   spec found = gates(bed, drawn, outlines)
-  claim fill_the_gaps(bed, points_of(outlines), found.map(gap_of))
+  claim fill_the_intervals(bed, points_of(outlines), found.map(interval_of))
 
   gates_have_the_points(bed, drawn, outlines)
   prove every gate in found {
-    gap_of(gate).is_crossed(bed)
-      and gate_of(bed, gap_of(gate)) == gate
-      and gap_of(gate).has(entry_point(bed, gate))
+    interval_of(gate).is_crossed(bed)
+      and gate_of(bed, interval_of(gate)) == gate
+      and interval_of(gate).has(entry_point(bed, gate))
   } by {
-    gate_is_in_a_gap(bed, gate)
+    gate_is_in_an_interval(bed, gate)
   }
 
-  prove every gap: Gap {
-    if gap.is_crossed(bed) { found.map(gap_of).has(gap) }
+  prove every interval: Interval {
+    if interval.is_crossed(bed) { found.map(interval_of).has(interval) }
   } by {
-    gap_has_a_gate(bed, gap)
-    prove found.has(gate_of(bed, gap))
+    interval_has_a_gate(bed, interval)
+    prove found.has(gate_of(bed, interval))
   }
 }
 

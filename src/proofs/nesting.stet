@@ -22,7 +22,7 @@ proof fn shares_are_in_order(less: F32, more: F32, from: F32, to: F32) {
   }
 
   differences_are_in_order(F64(less), F64(more), F64(from))
-  gap_is_not_zero(F64(from), F64(to))
+  difference_is_not_zero(F64(from), F64(to))
   prove if from < to { F64(to) - F64(from) > 0.0 } else { F64(to) - F64(from) < 0.0 }
   quotients_are_in_order(F64(less) - F64(from), F64(more) - F64(from), F64(to) - F64(from))
 }

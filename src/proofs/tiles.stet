@@ -64,7 +64,7 @@ spec fn Range.covers_column(self, depths: [F32], columns: Int, x: Int, down: Int
     and every y in 0..down { @has(sounding(depths, columns, x, y)) }
 }
 
-spec fn Range.notices_gaps(self, depths: [F32], columns: Int, across: Int, down: Int) -> Bool {
+spec fn Range.notices_all(self, depths: [F32], columns: Int, across: Int, down: Int) -> Bool {
   not @high.is_nan() and every y in 0..down {
     every x in 0..across { @notices(sounding(depths, columns, x, y)) }
   }
@@ -167,7 +167,7 @@ proof fn tile_is_measured(tiles: Tiles, depths: [F32], columns: Int, rows: Int, 
 }
 
 // No NaN or infinity gets past the tiles, wherever it is.
-pub proof fn gaps_are_noticed(tiles: Tiles, depths: [F32], columns: Int, rows: Int) {
+pub proof fn non_finite_is_noticed(tiles: Tiles, depths: [F32], columns: Int, rows: Int) {
   require 0 <= columns, 0 <= rows, depths.size == columns * rows
   require tiles.measure(depths, columns, rows), tiles.are_finite()
   claim all_finite(depths)
