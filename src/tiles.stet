@@ -13,7 +13,7 @@ import ./bed { Bed, all_finite, sounding }
 pub const width = 16
 pub const height = 8
 
-// `high` is infinite if any sounding isn't finite.
+// `high` is infinite if any sounding is a NaN.
 data Range { low: F32 = F32.infinity(), high: F32 = -F32.infinity() }
 
 // Sixteen ranges, side by side for a vector.
@@ -44,10 +44,14 @@ pub fn Tiles.new(depths: [F32], columns: Size, rows: Size) -> Tiles {
 
 pub fn Tiles.are_finite(self) -> Bool {
   claim result == every block in @blocks {
-    every high in block.summary.highs { high < F32.infinity() }
+    (every low in block.summary.lows { low > -F32.infinity() })
+      and every high in block.summary.highs { high < F32.infinity() }
   }
 
-  @blocks.all(block => block.summary.highs.all(high => high < F32.infinity()))
+  @blocks.all(block => {
+    block.summary.lows.all(low => low > -F32.infinity())
+      and block.summary.highs.all(high => high < F32.infinity())
+  })
 }
 
 // Returns the tiles that have both a deep sounding and a shallow one, in order.
@@ -121,13 +125,7 @@ inline fn Ranges.set(edit self, lane: Size, range: Range) {
 }
 
 inline fn Ranges.merged(self) -> Range {
-  claim if @are_ordered() {
-    not result.high.is_nan() and every high in @highs { high <= result.high }
-  }
-
-  claim if every low in @lows { not low.is_nan() } {
-    every low in @lows { result.low <= low }
-  }
+  claim if @are_ordered() { result.is_ordered() and result.sums_up(self) }
 
   Range { low: fold_lanes(@lows, lesser), high: fold_lanes(@highs, greater) }
 }
@@ -164,12 +162,6 @@ simd fn measure_block(depths: [F32], columns: Size, rows: Size, first: Size, cou
 
   spec groups = block.groups
   prove every k in 0..16 { groups[k].are_ordered() }
-  prove if all_finite(depths) {
-    every k in 0..16 {
-      every low in groups[k].lows { not low.is_nan() }
-    }
-  }
-
   for k in 0..16 { block.summary.set(k, block.groups[k].merged()) }
 
   block
@@ -178,41 +170,24 @@ simd fn measure_block(depths: [F32], columns: Size, rows: Size, first: Size, cou
 // Measures the tile whose top left sounding is `depths[0]`.
 inline fn measure_whole(depths: [F32], columns: Size) -> Range {
   require depths.size > height * columns + width
-  claim result.notices_all(depths, columns, width, height + 1)
-  claim if all_finite(depths) { result.covers(depths, columns, width + 1, height + 1) }
+  claim result.covers(depths, columns, width + 1, height + 1)
 
-  // Zero times a NaN or an infinity is a NaN, which then stays in the sum. The last column needs no
-  // such test, since it's the first of the next tile.
-  var ranges = Ranges {}, zeros = [F32(0); 16], last = Range {}
+  var ranges = Ranges {}, last = Range {}
   for row in 0..height + 1 {
-    invariant every k in 0..width { is_tally(ranges.range(k), zeros[k], depths, columns, k, row) }
-    invariant if all_finite(depths) { last.covers_column(depths, columns, width, row) }
+    invariant every k in 0..width { ranges.range(k).covers_column(depths, columns, k, row) }
+    invariant last.covers_column(depths, columns, width, row)
 
     line = depths[row * columns..][..width + 1]
     prove every k in 0..width + 1 { identical(line[k], sounding(depths, columns, k, row)) }
     for k in 0..width {
       invariant every j in 0..width {
-        is_tally(ranges.range(j), zeros[j], depths, columns, j, row + Int(j < k))
+        ranges.range(j).covers_column(depths, columns, j, row + Int(j < k))
       }
 
-      ranges.lows[k] = lesser(ranges.lows[k], line[k])
-      ranges.highs[k] = greater(ranges.highs[k], line[k])
-      zeros[k] += 0.0 * line[k]
+      ranges.set(k, Range { low: ranges.lows[k], high: ranges.highs[k] }.widened(line[k]))
     }
 
-    last = Range { low: lesser(last.low, line[width]), high: greater(last.high, line[width]) }
-  }
-
-  spec before = ranges
-  for k in 0..width {
-    invariant every j in 0..width {
-      identical(
-        ranges.highs[j],
-        if j >= k or zeros[j] == 0.0 { before.highs[j] } else { F32.infinity() },
-      )
-    }
-
-    ranges.highs[k] = if zeros[k] == 0.0 { ranges.highs[k] } else { F32.infinity() }
+    last = last.widened(line[width])
   }
 
   range = ranges.merged()
@@ -222,26 +197,24 @@ inline fn measure_whole(depths: [F32], columns: Size) -> Range {
 // Measures a tile that the grid's edge cuts down to `across` by `down` soundings.
 fn measure_part(depths: [F32], columns: Size, across: Size, down: Size) -> Range {
   proved require 0 < down and (down - 1) * columns + across <= depths.size
-  claim result.notices_all(depths, columns, across, down)
-  claim if all_finite(depths) { result.covers(depths, columns, across, down) }
+  claim result.covers(depths, columns, across, down)
 
   var range = Range {}
   for row in 0..down {
     for column, depth in depths[row * columns..][..across] {
-      invariant if all_finite(depths) { range.covers(depths, columns, across, row) }
-      invariant if all_finite(depths) {
-        every x in 0..column { range.has(sounding(depths, columns, x, row)) }
-      }
+      invariant range.covers(depths, columns, across, row)
+      invariant every x in 0..column { range.has(sounding(depths, columns, x, row)) }
 
-      // A sounding that isn't finite has left `high` infinite.
-      invariant every x in 0..column { range.notices(sounding(depths, columns, x, row)) }
-
-      range.low = lesser(range.low, depth)
-      range.high = greater(range.high, if depth.is_finite() { depth } else { F32.infinity() })
+      range = range.widened(depth)
     }
   }
 
   range
+}
+
+// The order of the arguments matters, since it makes a NaN count as infinitely deep.
+inline fn Range.widened(self, depth: F32) -> Range {
+  Range { low: lesser(depth, @low), high: greater(@high, lesser(depth, F32.infinity())) }
 }
 
 // These are one instruction each, where `min` and `max` would take several to pass on a NaN. If

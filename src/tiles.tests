@@ -31,6 +31,17 @@ test "one odd sounding marks just the tiles that it's a corner in" {
   }
 }
 
+test "minus infinity is shallow, and doesn't make a shallow tile look crossed" {
+  (columns, rows) = each((33, 17), (35, 19), (32, 16))
+  usual = each(F32(1), F32(2))
+  for at in 0..columns * rows {
+    var depths = List.filled(columns * rows, usual)
+    depths[at] = -F32.infinity()
+    expect Tiles.new(depths, columns, rows).crossed_by(1.0)
+      == plainly_crossed(depths, columns, rows, 1.0)
+  }
+}
+
 test "tiles are found across several blocks" {
   (columns, rows) = each((400, 200), (1, 5000), (9000, 2))
   var rng = random.new(1)

@@ -47,53 +47,30 @@ pub proof fn next_tile(columns: Int, tile: Int) {
   claim tile_y(columns, tile + 1) == if x + width < columns { y } else { y + height }
 }
 
-spec fn Range.has(self, depth: F32) -> Bool { @low <= depth <= @high }
+spec fn Range.is_ordered(self) -> Bool { not @low.is_nan() and not @high.is_nan() }
 
-spec fn Range.notices(self, depth: F32) -> Bool { depth.is_finite() or @high == F32.infinity() }
+spec fn Range.has(self, depth: F32) -> Bool {
+  if depth.is_nan() { @high == F32.infinity() } else { @low <= depth <= @high }
+}
 
-// These three are about the soundings that start at `depths[0]`.
+// These two are about the soundings that start at `depths[0]`.
 spec fn Range.covers(self, depths: [F32], columns: Int, across: Int, down: Int) -> Bool {
-  not @low.is_nan() and every y in 0..down {
+  @is_ordered() and every y in 0..down {
     every x in 0..across { @has(sounding(depths, columns, x, y)) }
   }
 }
 
 spec fn Range.covers_column(self, depths: [F32], columns: Int, x: Int, down: Int) -> Bool {
-  not @low.is_nan()
-    and not @high.is_nan()
-    and every y in 0..down { @has(sounding(depths, columns, x, y)) }
-}
-
-spec fn Range.notices_all(self, depths: [F32], columns: Int, across: Int, down: Int) -> Bool {
-  not @high.is_nan() and every y in 0..down {
-    every x in 0..across { @notices(sounding(depths, columns, x, y)) }
-  }
-}
-
-// What one lane knows once it has seen the top `down` soundings of its column.
-spec fn is_tally(range: Range, zero: F32, depths: [F32], columns: Int, x: Int, down: Int) -> Bool {
-  (zero == 0.0 or zero.is_nan())
-    and (if zero == 0.0 {
-      not range.high.is_nan() and every y in 0..down { sounding(depths, columns, x, y).is_finite() }
-    })
-    and (if all_finite(depths) {
-      zero == 0.0 and range.covers_column(depths, columns, x, down)
-    })
+  @is_ordered() and every y in 0..down { @has(sounding(depths, columns, x, y)) }
 }
 
 // Whether this is a range for the tile whose top left sounding is at `left` and `top`.
 spec fn Range.measures(self, depths: [F32], columns: Int, rows: Int, left: Int, top: Int) -> Bool {
   opaque
 
-  not @high.is_nan()
-    and (every y in top..min(top + height, rows) {
-      every x in left..min(left + width, columns) { @notices(sounding(depths, columns, x, y)) }
-    })
-    and (if all_finite(depths) {
-      not @low.is_nan() and every y in top..min(top + height + 1, rows) {
-        every x in left..min(left + width + 1, columns) { @has(sounding(depths, columns, x, y)) }
-      }
-    })
+  @is_ordered() and every y in top..min(top + height + 1, rows) {
+    every x in left..min(left + width + 1, columns) { @has(sounding(depths, columns, x, y)) }
+  }
 }
 
 spec fn Ranges.range(self, lane: Int) -> Range {
@@ -103,14 +80,11 @@ spec fn Ranges.range(self, lane: Int) -> Range {
 }
 
 spec fn Ranges.are_ordered(self) -> Bool {
-  every high in @highs { not high.is_nan() }
+  every lane in 0..16 { @range(lane).is_ordered() }
 }
 
-// A NaN can spoil the lows, so they only count if the soundings are finite.
-spec fn Range.sums_up(self, group: Ranges, is_finite: Bool) -> Bool {
-  every lane in 0..16 {
-    group.highs[lane] <= @high and (if is_finite { @low <= group.lows[lane] })
-  }
+spec fn Range.sums_up(self, group: Ranges) -> Bool {
+  every lane in 0..16 { @low <= group.lows[lane] and group.highs[lane] <= @high }
 }
 
 spec fn Block.range(self, tile: Int) -> Range {
@@ -136,7 +110,7 @@ spec fn Block.measures(
     } else {
       identical(@range(k), Range {})
     }
-  }) and every k in 0..16 { @summary.range(k).sums_up(@groups[k], all_finite(depths)) }
+  }) and every k in 0..16 { @summary.range(k).sums_up(@groups[k]) }
 }
 
 // Whether these are the tiles of those soundings.
@@ -163,7 +137,7 @@ proof fn tile_is_measured(tiles: Tiles, depths: [F32], columns: Int, rows: Int, 
   spec summary = block.summary.range(tile % block_size / 16)
   claim tile / block_size < tiles.blocks.size
   claim range.measures(depths, columns, rows, tile_x(columns, tile), tile_y(columns, tile))
-  claim range.high <= summary.high and (if all_finite(depths) { summary.low <= range.low })
+  claim summary.low <= range.low and range.high <= summary.high
 }
 
 // No NaN or infinity gets past the tiles, wherever it is.
