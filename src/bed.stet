@@ -10,6 +10,11 @@ pub spec fn all_finite(depths: [F32]) -> Bool {
   every depth in depths { depth.is_finite() }
 }
 
+// A gap in the survey is stored as minus infinity.
+pub spec fn all_finite_or_gaps(depths: [F32]) -> Bool {
+  every depth in depths { depth < F32.infinity() }
+}
+
 // A grid's soundings, as they stand to one level.
 pub spec data Bed { depths: List<F32>, columns: Int, rows: Int, level: F32 }
 
@@ -18,7 +23,7 @@ pub spec fn Bed.is_valid(self) -> Bool {
     and 0 <= @rows
     and @depths.size == @columns * @rows
     and @depths.size <= 1 << 48
-    and all_finite(@depths)
+    and all_finite_or_gaps(@depths)
 }
 
 // A sounding that's exactly on the level is shallow.

@@ -1,18 +1,25 @@
 // A lake's soundings, checked once so that tracing can trust them.
-import ./bed { Bed, all_finite }
+import ./bed { Bed, all_finite, all_finite_or_gaps }
 import ./tiles { Tiles, non_finite_is_noticed }
 
-// `depths` holds the top row from left to right, then the row below it, and so on.
+// What a grid holds where there's no sounding. It's shallower than every level, so the code that
+// classifies squares needs no case for it.
+pub const gap = -F32.infinity()
+
+// `depths` holds the top row from left to right, then the row below it, and so on. A gap in the
+// survey is minus infinity there.
 pub type Grid {
   pub readonly columns: Size,
   pub readonly rows: Size,
   pub readonly depths: List<F32>,
   tiles: Tiles,
+  has_gaps: Bool,
 }
   claim @depths.size == @columns * @rows
-  claim @depths.all(depth => depth.is_finite())
+  claim all_finite_or_gaps(@depths) and (@has_gaps or all_finite(@depths))
   claim @tiles.measure(@depths, @columns, @rows)
   claim identical(@tiles, Tiles.new(@depths, @columns, @rows))
+  claim @has_gaps == not @tiles.are_finite()
 
 pub Grid is Equal
 
@@ -25,8 +32,10 @@ pub type View {
   pub readonly rows: Size,
   pub readonly depths: [F32],
   pub readonly tiles: read Tiles,
+  pub readonly has_gaps: Bool,
 }
-  claim @depths.size == @columns * @rows and all_finite(@depths)
+  claim @depths.size == @columns * @rows and all_finite_or_gaps(@depths)
+  claim @has_gaps or all_finite(@depths)
   claim @tiles.measure(@depths, @columns, @rows)
 
 pub spec fn View.bed(self, level: F32) -> Bed {
@@ -34,7 +43,13 @@ pub spec fn View.bed(self, level: F32) -> Bed {
 }
 
 pub inline fn view(grid: Grid) -> View {
-  View { columns: grid.columns, rows: grid.rows, depths: grid.depths, tiles: grid.tiles }
+  View {
+    columns: grid.columns,
+    rows: grid.rows,
+    depths: grid.depths,
+    tiles: grid.tiles,
+    has_gaps: grid.has_gaps,
+  }
 }
 
 pub type GridError =
@@ -52,7 +67,8 @@ GridError is Shown {
 }
 
 // Makes a grid from its soundings, row by row. A greater number is deeper, so give land a depth of
-// zero or less. A NaN is refused, since an outline would have to stop short at such a gap.
+// zero or less. Every finite number is taken as a depth, and a NaN is refused. For a survey that
+// has gaps, use `Grid.with_gaps`.
 pub inline fn Grid.new(columns: Int, rows: Int, take depths: List<F32>) -> Grid fails GridError {
   spec fits =
     0 <= columns <= 1 << 56 and 0 <= rows <= 1 << 56 and columns * rows == (old depths).size
@@ -72,9 +88,7 @@ pub inline fn Grid.new(columns: Int, rows: Int, take depths: List<F32>) -> Grid 
     result.columns == columns and result.rows == rows and identical(result.depths, old depths)
   }
 
-  if Size.of(columns) is none or Size.of(rows) is none or columns.checked_mul(rows) != depths.size {
-    fail :wrong_size(columns, rows, depths.size)
-  }
+  if not is_size_of(columns, rows, depths) { fail :wrong_size(columns, rows, depths.size) }
 
   // The tiles only tell that some sounding isn't finite, so a second pass finds the first.
   tiles = Tiles.new(depths, columns, rows)
@@ -86,5 +100,61 @@ pub inline fn Grid.new(columns: Int, rows: Int, take depths: List<F32>) -> Grid 
     non_finite_is_noticed(tiles, depths, columns, rows)
   }
 
-  Grid { columns, rows, depths, tiles }
+  Grid { columns, rows, depths, tiles, has_gaps: false }
+}
+
+// Makes a grid from a survey that may have gaps. A sounding is a gap if it's a NaN or equals one of
+// the markers. An infinity that isn't a marker is refused.
+pub inline fn Grid.with_gaps(
+  columns: Int,
+  rows: Int,
+  take depths: List<F32>,
+  markers: [F32],
+) -> Grid fails GridError {
+  spec given = old depths
+  spec fits = 0 <= columns <= 1 << 56 and 0 <= rows <= 1 << 56 and columns * rows == given.size
+
+  claim never panics
+  claim terminates
+  claim succeeds == (fits and not given.any(depth => is_stray_infinity(depth, markers)))
+  claim (fails :wrong_size(_, _, _)) == not fits
+  claim if fails :not_finite(column, row) {
+    0 <= column < columns
+      and given.find_where(depth => is_stray_infinity(depth, markers)) == row * columns + column
+  }
+
+  claim if succeeds { result.columns == columns and result.rows == rows }
+  claim if succeeds {
+    every at, depth in given {
+      if depth.is_nan() or markers.any(marker => marker == depth) {
+        not result.depths[at].is_finite()
+      } else {
+        depth.is_finite() and identical(result.depths[at], depth)
+      }
+    }
+  }
+
+  if not is_size_of(columns, rows, depths) { fail :wrong_size(columns, rows, depths.size) }
+
+  for at in 0..depths.size {
+    if depths[at].is_nan() or markers.has(depths[at]) {
+      depths[at] = gap
+    } else if not depths[at].is_finite() {
+      fail :not_finite(at % columns, at / columns)
+    }
+  }
+
+  tiles = Tiles.new(depths, columns, rows)
+  has_gaps = not tiles.are_finite()
+  Grid { columns, rows, depths, tiles, has_gaps }
+}
+
+spec fn is_stray_infinity(depth: F32, markers: [F32]) -> Bool {
+  depth.abs() == F32.infinity() and not markers.any(marker => marker == depth)
+}
+
+inline fn is_size_of(columns: Int, rows: Int, depths: [F32]) -> Bool {
+  Size.of(columns) is not none
+    and Size.of(rows) is not none
+    and columns.checked_mul(rows) == depths.size
 }

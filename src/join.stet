@@ -335,12 +335,12 @@ simd fn walk(
   spec var route: List<Piece> = []
   spec var reached = start.piece()
 
-  (depths, wide_level) = (grid.depths, F64(level))
+  (depths, has_gaps, wide_level) = (grid.depths, grid.has_gaps, F64(level))
   var at = start.at, previous = step.reversed(step.toward(start.side))
   var pen = Pen.new(start.x, start.y, grid.columns)
   proof moves_are_right(bed, moves, pen, start.x, start.y, start.side)
   proof sides_are_shared(bed, reached)
-  points.push(pen.crossing(moves[step.toward(start.side)], depths, wide_level))
+  points.push(pen.crossing(moves[step.toward(start.side)], depths, has_gaps, wide_level))
 
   // The two rare cases are tested one after the other, and not together, so that each costs just
   // one mispredicted branch. Counting the pieces shows that it ends, as `must terminate` needs.
@@ -387,7 +387,7 @@ simd fn walk(
 
     prove at == following and exit == step.toward(side)
     proof moves_are_right(bed, moves, pen, reached.x, reached.y, side)
-    points.push(pen.crossing(moves[exit], depths, wide_level))
+    points.push(pen.crossing(moves[exit], depths, has_gaps, wide_level))
     pen.advance(moves[exit])
     previous = exit
 

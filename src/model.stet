@@ -85,8 +85,10 @@ pub spec fn is_next_route(bed: Bed, drawn: [Piece], route: [Piece]) -> Bool {
     and if starts_at_edge(bed, route[0]) { not is_inside(bed, end) } else { end == route[0] }
 }
 
-// How far the level lies from one depth to another.
+// How far the level lies from one depth to another. Beside a gap, it's right at the sounding.
 pub spec fn share(level: F32, from: F32, to: F32) -> F64 {
+  if not from.is_finite() { return 1.0 }
+  if not to.is_finite() { return 0.0 }
   (F64(level) - F64(from)) / (F64(to) - F64(from))
 }
 

@@ -1,7 +1,8 @@
 // Places an outline's points as it moves from square to square, without a branch on its direction.
 part proofs/pen
 
-import ./bed { Bed, index_is_inside }
+import ./bed { Bed, all_finite, all_finite_or_gaps, index_is_inside }
+import ./grid { gap }
 import ./model { Piece, beyond, coordinate, entry_point }
 import ./outline { Point }
 import ./square { Side }
@@ -93,12 +94,17 @@ pub inline fn Pen.new(x: Int, y: Int, columns: Size) -> Pen {
 }
 
 // Returns where the level crosses a side. The difference of two soundings could overflow an F32.
-pub inline fn Pen.crossing(self, move: Move, depths: [F32], level: F64) -> Point {
+pub inline fn Pen.crossing(self, move: Move, depths: [F32], has_gaps: Bool, level: F64) -> Point {
   proved require @can_reach(move, depths)
+  proved require all_finite_or_gaps(depths) and (has_gaps or all_finite(depths))
   claim @has_placed(result, move, depths, level)
 
-  from = F64(depths[@sounding + move.from])
-  share = (level - from) / (F64(depths[@sounding + move.to]) - from)
+  (from, to) = (depths[@sounding + move.from], depths[@sounding + move.to])
+  share = if has_gaps and (from == gap or to == gap) {
+    if from == gap { 1.0 } else { 0.0 }
+  } else {
+    (level - F64(from)) / (F64(to) - F64(from))
+  }
 
   var point: Pair = [0.0; 2]
   for k in 0..2 { point[k] = @place[k] + move.start[k] + share * move.along[k] }

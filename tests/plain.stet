@@ -131,7 +131,7 @@ fn add_pieces(grid: Grid, level: F32, x: Int, y: Int, edit next: Map<Edge, Edge>
   // The bits are the deep corners, clockwise from the top left.
   var case = 0
   for corner in [(x, y), (x + 1, y), (x + 1, y + 1), (x, y + 1)] {
-    case = 2 * case + Int(depth(grid, corner) > level)
+    case = 2 * case + Int(not is_gap(grid, corner) and depth(grid, corner) > level)
   }
 
   prove case
@@ -172,7 +172,14 @@ fn crossing(grid: Grid, level: F32, edge: Edge) -> Point {
   claim identical(result, point_on(bed, edge))
 
   (from, to) = (F64(depth(grid, edge.from)), F64(depth(grid, edge.to)))
-  share = (F64(level) - from) / (to - from)
+  share = if is_gap(grid, edge.from) {
+    1.0
+  } else if is_gap(grid, edge.to) {
+    0.0
+  } else {
+    (F64(level) - from) / (to - from)
+  }
+
   Point {
     x: F64(edge.from.0) + share * F64(edge.to.0 - edge.from.0),
     y: F64(edge.from.1) + share * F64(edge.to.1 - edge.from.1),
@@ -180,3 +187,5 @@ fn crossing(grid: Grid, level: F32, edge: Edge) -> Point {
 }
 
 fn depth(grid: Grid, place: (Int, Int)) -> F32 { grid.depths[place.1 * grid.columns + place.0] }
+
+fn is_gap(grid: Grid, place: (Int, Int)) -> Bool { not depth(grid, place).is_finite() }

@@ -27,5 +27,12 @@ pub fn speckled_bed(columns: Size, rows: Size, seed: u64) -> Grid {
   Grid.new(columns, rows, depths.map(d => if rng.below(150) == 0 { F32(rng.below(5)) } else { d }))
 }
 
+// Drops about one sounding in every `rarity`.
+pub fn with_dropouts(grid: Grid, rarity: Int, seed: u64) -> Grid {
+  var rng = random.new(~seed)
+  depths = grid.depths.map(depth => if rng.below(rarity) == 0 { F32.nan() } else { depth })
+  Grid.with_gaps(grid.columns, grid.rows, depths, [])
+}
+
 // The levels that suit these beds: on their soundings, between them, and out of their range.
 pub const levels: [F32] = [-1.0, 0.0, 0.75, 1.0, 2.0, 2.25, 3.0, 4.0]

@@ -9,8 +9,15 @@ pub spec fn Pen.has_placed(self, point: Point, move: Move, depths: [F32], level:
   opaque
 
   if not @can_reach(move, depths) { return false }
-  from = F64(depths[@sounding + move.from])
-  share = (level - from) / (F64(depths[@sounding + move.to]) - from)
+  (from, to) = (depths[@sounding + move.from], depths[@sounding + move.to])
+  share = if not from.is_finite() {
+    1.0
+  } else if not to.is_finite() {
+    0.0
+  } else {
+    (level - F64(from)) / (F64(to) - F64(from))
+  }
+
   identical(point.x, @place[0] + move.start[0] + share * move.along[0])
     and identical(point.y, @place[1] + move.start[1] + share * move.along[1])
 }

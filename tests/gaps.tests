@@ -1,0 +1,92 @@
+// Small surveys with gaps, whose charts were worked out by hand.
+import contours { Grid, Point }
+
+// Reads rows such as "4 4 / 4 NaN", from the top.
+fn soundings(rows: Str) -> List<List<F32>> {
+  rows.split('/').map(row => row.words().map(word => match word {
+    "NaN" => F32.nan()
+    "inf" => F32.infinity()
+    "-inf" => -F32.infinity()
+    else => word.to_f32() else panic("not a number")
+  }))
+}
+
+fn survey(rows: Str, markers: [F32] = []) -> Grid {
+  depths = soundings(rows)
+  Grid.with_gaps(depths[0].size, depths.size, depths.flatten(), markers)
+}
+
+fn written(points: [Point]) -> Text { points.map(point => "{point.x},{point.y}").join(" ") }
+
+// Writes each outline at one level as text, such as "open 0.5,0 0.5,1".
+fn traced(grid: Grid, level: F32) -> List<Text> {
+  contours.trace_levels(grid, [level])[0].outlines.map(line => {
+    "{if line.is_closed { "closed" } else { "open" }} {written(line.points)}"
+  })
+}
+
+test "a marker in deep water is circled through the soundings beside it" {
+  grid = survey("4 4 4 / 4 1000000 4 / 4 4 4", [1_000_000.0])
+  expect traced(grid, 2.0) == ["closed 1,0 0,1 1,2 2,1 1,0"]
+  expect traced(grid, 5.0) == []
+}
+
+test "a number that isn't given as a marker is a depth" {
+  grid = survey("4 4 4 / 4 1000000 4 / 4 4 4")
+  expect traced(grid, 2.0) == []
+  [hole] = contours.trace_levels(grid, [5.0])[0].outlines else panic("there's one outline")
+  expect hole.is_closed
+}
+
+test "an outline goes round a gap that's in its way" {
+  rows = "0 0 0 0 0 / 4 4 NaN 4 4 / 4 4 4 4 4"
+  grid = survey(rows)
+  expect traced(grid, 1.0) == ["open 0,0.25 1,0.25 1,1 2,2 3,1 3,0.25 4,0.25"]
+  expect traced(grid, 3.0) == ["open 0,0.75 1,0.75 1,1 2,2 3,1 3,0.75 4,0.75"]
+  expect Grid.new(5, 3, soundings(rows).flatten()) fails :not_finite(2, 1)
+}
+
+test "a line may cross a square with a gap, and have neither end beside it" {
+  expect traced(survey("4 0 / 0 NaN"), 2.0) == ["open 0.5,0 0,0.5"]
+}
+
+test "a gap and a shoal on a diagonal stay joined" {
+  expect traced(survey("4 NaN / 0 4"), 2.0) == ["open 0,0 0,0.5", "open 0.5,1 1,1"]
+}
+
+test "gaps in opposite corners" {
+  grid = survey("NaN 4 4 / 4 4 4 / 4 4 NaN")
+  expect traced(grid, 2.0) == ["open 0,1 1,0", "open 2,1 1,2"]
+}
+
+test "a gap inside a blank shore, which are shallow even at a level above their marker" {
+  depths = List.filled_by(81, at => {
+    if at % 9 is 0 | 8 or at / 9 is 0 | 8 { F32(-9999) } else if at == 40 { F32.nan() } else { 3.0 }
+  })
+
+  grid = Grid.with_gaps(9, 9, depths, [-9999.0])
+  expect traced(grid, 3.0) == []
+  expect traced(grid, each(2.0, -20_000.0)) == [
+    "closed 1,1 1,1 2,1 3,1 4,1 5,1 6,1 7,1 7,1 7,2 7,3 7,4 7,5 7,6 7,7 "
+      + "7,7 6,7 5,7 4,7 3,7 2,7 1,7 1,7 1,6 1,5 1,4 1,3 1,2 1,1",
+    "closed 4,3 3,4 4,5 5,4 4,3",
+  ]
+}
+
+test "a lone sounding among infinite markers has a line of no length" {
+  rows = "NaN inf / 4 -inf"
+  expect survey(rows, [F32.infinity()]) fails :not_finite(1, 1)
+
+  grid = survey(rows, [F32.infinity(), -F32.infinity()])
+  expect traced(grid, 2.0) == ["open 0,1 0,1"]
+}
+
+test "a survey of nothing but gaps has no outlines" {
+  grid = survey("NaN NaN / NaN NaN")
+  expect traced(grid, each(-F32.max_value(), 0.0, 2.0, F32.max_value())) == []
+}
+
+test "a single row or column may have gaps" {
+  grid = survey(each("NaN 4 4", "NaN / 4 / 4"))
+  expect traced(grid, 2.0) == []
+}
