@@ -34,6 +34,15 @@ pub spec fn Bed.has_square(self, x: Int, y: Int) -> Bool {
   0 <= x < @columns - 1 and 0 <= y < @rows - 1
 }
 
+pub spec fn Bed.is_gap(self, x: Int, y: Int) -> Bool {
+  not sounding(@depths, @columns, x, y).is_finite()
+}
+
+pub spec fn Bed.is_unsurveyed(self, x: Int, y: Int) -> Bool {
+  @has_square(x, y)
+    and (@is_gap(x, y) or @is_gap(x + 1, y) or @is_gap(x, y + 1) or @is_gap(x + 1, y + 1))
+}
+
 pub spec fn Bed.corners(self, x: Int, y: Int) -> Corners {
   Corners {
     top_left: @is_deep(x, y),

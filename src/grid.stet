@@ -52,6 +52,16 @@ pub inline fn view(grid: Grid) -> View {
   }
 }
 
+// Whether the square whose top left sounding has this index has a gap at any corner.
+pub inline fn View.is_unsurveyed(self, at: Int) -> Bool {
+  proved require 0 <= at and at + @columns + 1 < @depths.size
+
+  (@depths[at] == gap)
+    | (@depths[at + 1] == gap)
+    | (@depths[at + @columns] == gap)
+    | (@depths[at + @columns + 1] == gap)
+}
+
 pub type GridError =
   | wrong_size(columns: Int, rows: Int, soundings: Int)
   | not_finite(column: Int, row: Int)

@@ -68,7 +68,7 @@ pub fn outlines(grid: View, level: F32) -> List<Outline> {
 
     spec before = tracer.drawn
     proof edge_entry_is_next(bed, tracer.slots, before, entries, at)
-    found.push(Outline { points: tracer.follow(entry), is_closed: false })
+    found.push(tracer.follow(entry, false))
     proof edge_entry_is_drawn(
       bed,
       tracer.slots,
@@ -76,7 +76,7 @@ pub fn outlines(grid: View, level: F32) -> List<Outline> {
       tracer.drawn,
       entries,
       at,
-      found[found.size - 1].points,
+      found[found.size - 1],
     )
   }
 
@@ -244,7 +244,7 @@ simd fn Tracer.add_closed_outlines(edit self, edit found: List<Outline>) {
           proof step_is_first(bed, slots, @steps, first, end, half, row, pending, left)
           entry = @closed_entry(at)
 
-          found.push(Outline { points: @follow(entry), is_closed: true })
+          found.push(@follow(entry, true))
           left = @unfollowed(half)
         }
 
@@ -279,14 +279,15 @@ inline fn Tracer.unfollowed(self, half: Size) -> u64 {
   masks.bitmask_x64(k => steps[k] != step.blank)
 }
 
-// Returns the points of the outline that starts here. One outline often has most of a level's
+// Returns the outline that starts here. One outline often has most of a level's
 // points. It then keeps the list that they were written to, since a copy would add a third to the
 // time. Any other is copied to a list of its own size.
-simd fn Tracer.follow(edit self, start: Entry) -> List<Point> {
+simd fn Tracer.follow(edit self, start: Entry, is_closed: Bool) -> Outline {
   proved require is_next_start(@bed(), @drawn, start.piece())
   proved require is_index_of(@bed(), @slots, start.at, start.piece())
   claim identical(@bed(), (old self).bed()) and @slots == old @slots
-  claim adds_route(@bed(), old @drawn, @drawn, start.piece(), result)
+  claim adds_route(@bed(), old @drawn, @drawn, start.piece(), result.points, result.unsure_lines)
+  claim result.is_closed == is_closed
   claim are_fewer(@steps, old @steps)
   claim @pieces < old @pieces
   claim if is_edge_done(@bed(), old @drawn) { is_edge_done(@bed(), @drawn) }
@@ -298,17 +299,21 @@ simd fn Tracer.follow(edit self, start: Entry) -> List<Point> {
   }
 
   @points.clear()
-  walk(@grid, @level, @moves, @slots, start, @pieces, edit @steps, edit @points, edit @drawn)
+  unsure_lines =
+    walk(@grid, @level, @moves, @slots, start, @pieces, edit @steps, edit @points, edit @drawn)
   length: Length = @points.size - 1
   @pieces -= length
-  if @points.size <= @room / 2 { return copy @points }
+  if @points.size <= @room / 2 {
+    return Outline { points: copy @points, is_closed, unsure_lines }
+  }
 
   @room = 0
-  @points.take()
+  Outline { points: @points.take(), is_closed, unsure_lines }
 }
 
 // Follows an outline until it leaves the grid or is back at its start, and blanks its squares.
 // Only steps decide where it goes, never coordinates, so points that coincide can't mislead it.
+// Returns the numbers of its unsure lines.
 simd fn walk(
   grid: View,
   level: F32,
@@ -319,7 +324,7 @@ simd fn walk(
   edit steps: [u8],
   edit points: List<Point>,
   edit drawn: ProofOnly<List<Piece>>,
-) {
+) -> List<Size> {
   spec bed = grid.bed(level)
 
   proved require are_moves(moves, grid.columns) and are_laid_out(bed, slots)
@@ -327,7 +332,7 @@ simd fn walk(
   proved require is_next_start(bed, drawn, start.piece())
     and is_index_of(bed, slots, start.at, start.piece())
   proved require points.is_empty() and pieces == steps.sum(step.pieces_in)
-  claim adds_route(bed, old drawn, drawn, start.piece(), points)
+  claim adds_route(bed, old drawn, drawn, start.piece(), points, result)
   claim are_steps_left(bed, slots, drawn, steps) and has_no_loose_end(bed, drawn)
   claim steps.sum(step.pieces_in) == (old steps).sum(step.pieces_in) - (points.size - 1)
   claim are_fewer(steps, old steps)
@@ -337,7 +342,7 @@ simd fn walk(
 
   (depths, has_gaps, wide_level) = (grid.depths, grid.has_gaps, F64(level))
   var at = start.at, previous = step.reversed(step.toward(start.side))
-  var pen = Pen.new(start.x, start.y, grid.columns)
+  var pen = Pen.new(start.x, start.y, grid.columns), unsure = List<Size>()
   proof moves_are_right(bed, moves, pen, start.x, start.y, start.side)
   proof sides_are_shared(bed, reached)
   points.push(pen.crossing(moves[step.toward(start.side)], depths, has_gaps, wide_level))
@@ -351,6 +356,7 @@ simd fn walk(
     invariant is_index_of(bed, slots, at, reached) and pen.is_at(reached.x, reached.y, grid.columns)
     invariant previous == step.reversed(step.toward(reached.entry))
     invariant are_points(bed, start.piece(), route, points)
+      and unsure == model.unsure_lines(bed, route)
     invariant steps.sum(step.pieces_in) == pieces - count and route.size == count
 
     spec side = model.exit(bed, reached)
@@ -388,6 +394,7 @@ simd fn walk(
     prove at == following and exit == step.toward(side)
     proof moves_are_right(bed, moves, pen, reached.x, reached.y, side)
     points.push(pen.crossing(moves[exit], depths, has_gaps, wide_level))
+    if has_gaps and grid.is_unsurveyed(pen.sounding) { unsure.push(count) }
     pen.advance(moves[exit])
     previous = exit
 
@@ -403,4 +410,5 @@ simd fn walk(
   proof model.ends_well(bed, drawn, start.piece(), route, reached)
   proof model.route_leaves_no_loose_end(bed, drawn, route)
   drawn = proof_only(drawn + route)
+  unsure
 }

@@ -120,6 +120,13 @@ pub spec fn are_points(bed: Bed, start: Piece, route: [Piece], points: [Point]) 
     }
 }
 
+// The numbers of the lines that a route draws through unsurveyed squares, in order.
+pub spec fn unsure_lines(bed: Bed, route: [Piece]) -> [Int] {
+  last = route.last() else return []
+  unsure_lines(bed, route[..route.size - 1])
+    + if bed.is_unsurveyed(last.x, last.y) { [route.size - 1] } else { [] }
+}
+
 // Whether these are the first outlines, and `drawn` has their routes, end to end.
 pub spec fn are_traced(bed: Bed, drawn: [Piece], outlines: [Outline]) -> Bool {
   last = outlines.last() else return drawn.size == 0
@@ -128,6 +135,7 @@ pub spec fn are_traced(bed: Bed, drawn: [Piece], outlines: [Outline]) -> Bool {
     and are_traced(bed, drawn[..start], outlines[..outlines.size - 1])
     and is_next_route(bed, drawn[..start], drawn[start..])
     and are_points(bed, drawn[start], drawn[start..], last.points)
+    and last.unsure_lines == unsure_lines(bed, drawn[start..])
     and last.is_closed == not starts_at_edge(bed, drawn[start])
 }
 

@@ -7,8 +7,23 @@ pub data Point { x: F64, y: F64 }
 // the top, the deeper water is on its right.
 //
 // A closed outline repeats its first point at the end. Any other begins and ends at the edge of the
-// grid. Points can coincide where a sounding is exactly on the level.
-pub data Outline { points: List<Point>, is_closed: Bool }
+// grid. Points can coincide where a sounding is exactly on the level, or beside a gap.
+//
+// Line `i` runs from `points[i]` to `points[i + 1]`. `unsure_lines` lists, in order, those that
+// were traced through a square with a gap at any corner.
+pub data Outline { points: List<Point>, is_closed: Bool, unsure_lines: List<Size> = [] }
+
+// Whether the line from `points[line]` to the next point is one of the unsure ones.
+pub fn Outline.is_unsure(self, line: Int) -> Bool {
+  claim never panics
+  claim terminates
+  claim if @unsure_lines.is_sorted() {
+    result == any unsure in @unsure_lines { unsure == line }
+  }
+
+  at = @unsure_lines.partition_point(unsure => unsure < line)
+  at < @unsure_lines.size and @unsure_lines[at] == line
+}
 
 // All the outlines at one depth.
 pub data Contour { level: F32, outlines: List<Outline> }

@@ -78,7 +78,7 @@ pub fn moves_in(columns: Size) -> Moves {
 }
 
 // The top left sounding of the square that an outline has reached, by its index and its place.
-pub type Pen { sounding: Int, place: Pair }
+pub type Pen { pub readonly sounding: Int, place: Pair }
 
 pub spec fn Pen.is_at(self, x: Int, y: Int, columns: Int) -> Bool {
   opaque

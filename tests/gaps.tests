@@ -25,15 +25,29 @@ fn traced(grid: Grid, level: F32) -> List<Text> {
   })
 }
 
+// Writes a - for each of an outline's lines that's sure, and a ? for each that isn't.
+fn sureness(grid: Grid, level: F32) -> List<Text> {
+  contours.trace_levels(grid, [level])[0].outlines.map(outline => {
+    var marks = ""
+    for line in 0..outline.points.size - 1 {
+      marks.push(if outline.is_unsure(line) { '?' } else { '-' })
+    }
+
+    marks
+  })
+}
+
 test "a marker in deep water is circled through the soundings beside it" {
   grid = survey("4 4 4 / 4 1000000 4 / 4 4 4", [1_000_000.0])
   expect traced(grid, 2.0) == ["closed 1,0 0,1 1,2 2,1 1,0"]
+  expect sureness(grid, 2.0) == ["????"]
   expect traced(grid, 5.0) == []
 }
 
 test "a number that isn't given as a marker is a depth" {
   grid = survey("4 4 4 / 4 1000000 4 / 4 4 4")
   expect traced(grid, 2.0) == []
+  expect sureness(grid, 5.0) == ["----"]
   [hole] = contours.trace_levels(grid, [5.0])[0].outlines else panic("there's one outline")
   expect hole.is_closed
 }
@@ -43,20 +57,33 @@ test "an outline goes round a gap that's in its way" {
   grid = survey(rows)
   expect traced(grid, 1.0) == ["open 0,0.25 1,0.25 1,1 2,2 3,1 3,0.25 4,0.25"]
   expect traced(grid, 3.0) == ["open 0,0.75 1,0.75 1,1 2,2 3,1 3,0.75 4,0.75"]
+  expect sureness(grid, 1.0) == ["-????-"] and sureness(grid, 3.0) == ["-????-"]
+  expect contours.trace_levels(grid, [1.0])[0].outlines[0].unsure_lines == [1, 2, 3, 4]
   expect Grid.new(5, 3, soundings(rows).flatten()) fails :not_finite(2, 1)
 }
 
-test "a line may cross a square with a gap, and have neither end beside it" {
-  expect traced(survey("4 0 / 0 NaN"), 2.0) == ["open 0.5,0 0,0.5"]
+test "a line through a square with a gap is unsure, though neither end is beside the gap" {
+  grid = survey("4 0 / 0 NaN")
+  expect traced(grid, 2.0) == ["open 0.5,0 0,0.5"]
+  expect sureness(grid, 2.0) == ["?"]
 }
 
 test "a gap and a shoal on a diagonal stay joined" {
-  expect traced(survey("4 NaN / 0 4"), 2.0) == ["open 0,0 0,0.5", "open 0.5,1 1,1"]
+  grid = survey("4 NaN / 0 4")
+  expect traced(grid, 2.0) == ["open 0,0 0,0.5", "open 0.5,1 1,1"]
+  expect sureness(grid, 2.0) == ["?", "?"]
+}
+
+test "a line along the side of an unsurveyed square is sure if it was traced through another" {
+  grid = survey("4 2 NaN / 4 2 0")
+  expect traced(grid, 2.0) == ["open 1,0 1,1"]
+  expect sureness(grid, 2.0) == ["-"]
 }
 
 test "gaps in opposite corners" {
   grid = survey("NaN 4 4 / 4 4 4 / 4 4 NaN")
   expect traced(grid, 2.0) == ["open 0,1 1,0", "open 2,1 1,2"]
+  expect sureness(grid, 2.0) == ["?", "?"]
 }
 
 test "a gap inside a blank shore, which are shallow even at a level above their marker" {
@@ -71,6 +98,8 @@ test "a gap inside a blank shore, which are shallow even at a level above their 
       + "7,7 6,7 5,7 4,7 3,7 2,7 1,7 1,7 1,6 1,5 1,4 1,3 1,2 1,1",
     "closed 4,3 3,4 4,5 5,4 4,3",
   ]
+
+  expect sureness(grid, each(2.0, -20_000.0)) == ["?".repeat(28), "????"]
 }
 
 test "a lone sounding among infinite markers has a line of no length" {
@@ -79,6 +108,7 @@ test "a lone sounding among infinite markers has a line of no length" {
 
   grid = survey(rows, [F32.infinity(), -F32.infinity()])
   expect traced(grid, 2.0) == ["open 0,1 0,1"]
+  expect sureness(grid, 2.0) == ["?"]
 }
 
 test "a survey of nothing but gaps has no outlines" {

@@ -76,12 +76,14 @@ fn outlines(grid: Grid, level: F32) -> List<Outline> {
     if not next.has(start) { continue }
 
     var edge = start, points: List<Point> = [crossing(grid, level, start)]
+    var unsure_lines = List<Size>()
     proof crossing_is_the_entry_point(bed, first, points[0])
     spec var route: List<Piece> = []
     spec var reached = first
     while next.swap_remove(edge) is some(following) {
       invariant is_under_way(bed, drawn, first, route, reached)
         and are_points(bed, first, route, points)
+      invariant unsure_lines == model.unsure_lines(bed, route)
       invariant is_gate(bed, reached) and edge == edge_of(reached)
       invariant are_links_left(bed, next, drawn + route)
       invariant next.has(edge) == is_left(bed, drawn + route, reached)
@@ -95,6 +97,7 @@ fn outlines(grid: Grid, level: F32) -> List<Outline> {
       prove are_links_left(bed, next, drawn + route)
       proof link_is_left(bed, next, drawn + route, reached)
 
+      if is_unsure(grid, edge, following) { unsure_lines.push(points.size - 1) }
       edge = following
       points.push(crossing(grid, level, edge))
       proof crossing_is_the_entry_point(bed, reached, points[points.size - 1])
@@ -104,7 +107,7 @@ fn outlines(grid: Grid, level: F32) -> List<Outline> {
     proof model.route_leaves_no_loose_end(bed, drawn, route)
     proof gates_have_their_own_edges(bed, first, reached)
     prove (drawn + route)[drawn.size..] == route
-    found.push(Outline { points, is_closed: edge == start })
+    found.push(Outline { points, is_closed: edge == start, unsure_lines })
     proof model.one_more_outline(bed, drawn, drawn + route, first, found)
     spec drawn = drawn + route
   }
@@ -184,6 +187,15 @@ fn crossing(grid: Grid, level: F32, edge: Edge) -> Point {
     x: F64(edge.from.0) + share * F64(edge.to.0 - edge.from.0),
     y: F64(edge.from.1) + share * F64(edge.to.1 - edge.from.1),
   }
+}
+
+// Whether the square that has these two sides has a gap at any corner.
+fn is_unsure(grid: Grid, entry: Edge, exit: Edge) -> Bool {
+  (x, y) = (min(entry.from.0, exit.from.0), min(entry.from.1, exit.from.1))
+  is_gap(grid, (x, y))
+    or is_gap(grid, (x + 1, y))
+    or is_gap(grid, (x, y + 1))
+    or is_gap(grid, (x + 1, y + 1))
 }
 
 fn depth(grid: Grid, place: (Int, Int)) -> F32 { grid.depths[place.1 * grid.columns + place.0] }

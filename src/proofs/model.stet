@@ -180,19 +180,22 @@ pub proof fn first_square_has_one_piece(bed: Bed, drawn: [Piece], piece: Piece) 
   }
 }
 
-// Whether `after` is `before` and the next route, which has this start and these points.
+// Whether `after` is `before` and the next route, which has this start, these points and these
+// unsure lines.
 pub spec fn adds_route(
   bed: Bed,
   before: [Piece],
   after: [Piece],
   start: Piece,
   points: [Point],
+  unsure: [Size],
 ) -> Bool {
   before.size < after.size
     and after[..before.size] == before
     and after[before.size] == start
     and is_next_route(bed, before, after[before.size..])
     and are_points(bed, start, after[before.size..], points)
+    and unsure == unsure_lines(bed, after[before.size..])
 }
 
 pub proof fn one_more_outline(
@@ -203,8 +206,12 @@ pub proof fn one_more_outline(
   outlines: [Outline],
 ) {
   require outlines.size > 0, are_traced(bed, before, outlines[..outlines.size - 1])
-  require adds_route(bed, before, after, start, outlines[outlines.size - 1].points)
-  require outlines[outlines.size - 1].is_closed == not starts_at_edge(bed, start)
+
+  spec last = outlines[outlines.size - 1]
+
+  require adds_route(bed, before, after, start, last.points, last.unsure_lines)
+  require last.is_closed == not starts_at_edge(bed, start)
+
   claim are_traced(bed, after, outlines)
 }
 

@@ -56,12 +56,12 @@ proof fn edge_entry_is_drawn(
   after: [Piece],
   entries: [Entry],
   at: Int,
-  points: [Point],
+  outline: Outline,
 ) {
   require are_edge_entries(bed, slots, entries),
     are_first_entries_drawn(before, entries, at),
     0 <= at < entries.size
-  require adds_route(bed, before, after, entries[at].piece(), points)
+  require adds_route(bed, before, after, entries[at].piece(), outline.points, outline.unsure_lines)
   claim are_first_entries_drawn(after, entries, at + 1)
 
   route = after[before.size..]
