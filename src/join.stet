@@ -299,8 +299,36 @@ simd fn Tracer.follow(edit self, start: Entry, is_closed: Bool) -> Outline {
   }
 
   @points.clear()
-  unsure_lines =
-    walk(@grid, @level, @moves, @slots, start, @pieces, edit @steps, edit @points, edit @drawn)
+
+  // Each call gets its own copy of the loop, so a grid without gaps never tests for one.
+  unsure_lines = if @grid.has_gaps {
+    walk(
+      @grid,
+      true,
+      @level,
+      @moves,
+      @slots,
+      start,
+      @pieces,
+      edit @steps,
+      edit @points,
+      edit @drawn,
+    )
+  } else {
+    walk(
+      @grid,
+      false,
+      @level,
+      @moves,
+      @slots,
+      start,
+      @pieces,
+      edit @steps,
+      edit @points,
+      edit @drawn,
+    )
+  }
+
   length: Length = @points.size - 1
   @pieces -= length
   if @points.size <= @room / 2 {
@@ -314,8 +342,9 @@ simd fn Tracer.follow(edit self, start: Entry, is_closed: Bool) -> Outline {
 // Follows an outline until it leaves the grid or is back at its start, and blanks its squares.
 // Only steps decide where it goes, never coordinates, so points that coincide can't mislead it.
 // Returns the numbers of its unsure lines.
-simd fn walk(
+inline fn walk(
   grid: View,
+  has_gaps: Bool,
   level: F32,
   moves: Moves,
   slots: [Slot],
@@ -327,6 +356,7 @@ simd fn walk(
 ) -> List<Size> {
   spec bed = grid.bed(level)
 
+  proved require has_gaps == grid.has_gaps
   proved require are_moves(moves, grid.columns) and are_laid_out(bed, slots)
   proved require are_steps_left(bed, slots, drawn, steps) and has_no_loose_end(bed, drawn)
   proved require is_next_start(bed, drawn, start.piece())
@@ -340,7 +370,7 @@ simd fn walk(
   spec var route: List<Piece> = []
   spec var reached = start.piece()
 
-  (depths, has_gaps, wide_level) = (grid.depths, grid.has_gaps, F64(level))
+  (depths, wide_level) = (grid.depths, F64(level))
   var at = start.at, previous = step.reversed(step.toward(start.side))
   var pen = Pen.new(start.x, start.y, grid.columns), unsure = List<Size>()
   proof moves_are_right(bed, moves, pen, start.x, start.y, start.side)
