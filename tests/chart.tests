@@ -1,7 +1,8 @@
 // What a boater relies on, checked from the soundings and the drawn lines alone. The plain version
 // could share a mistake with the package, so it isn't used here.
 import contours { Grid, Outline, Point }
-import ./samples { levels, rough_bed, smooth_bed }
+import random
+import ./samples { levels, rough_bed, smooth_bed, with_dropouts }
 
 type Span = Int where 2 <= it <= 12
 
@@ -9,6 +10,11 @@ data Segment { from: Point, to: Point }
 
 fn any_bed(columns: Span, rows: Span, seed: u64) -> Grid {
   if seed % 2 == 0 { rough_bed(columns, rows, seed) } else { smooth_bed(columns, rows, seed) }
+}
+
+// A test that calls this runs on the bed as it is, with a few gaps, and with many.
+fn surveyed(bed: Grid, seed: u64) -> Grid {
+  each(bed, with_dropouts(bed, 20, seed), with_dropouts(bed, 3, seed))
 }
 
 fn outlines_at(grid: Grid, level: F32) -> List<Outline> {
@@ -31,7 +37,7 @@ fn is_on_edge(grid: Grid, point: Point) -> Bool {
 }
 
 test "every outline closes or ends at the edge" (columns: Span, rows: Span, seed: u64) {
-  grid = any_bed(columns, rows, seed)
+  grid = surveyed(any_bed(columns, rows, seed), seed)
   for line in levels.flat_map(level => outlines_at(grid, level)) {
     [first, .., last] = line.points else panic("an outline has at least two points")
     expect if line.is_closed {
@@ -47,7 +53,7 @@ test "each interval that a level lies in is crossed exactly once" (
   rows: Span,
   seed: u64,
 ) {
-  grid = any_bed(columns, rows, seed)
+  grid = surveyed(any_bed(columns, rows, seed), seed)
   for level in levels {
     var points = outlines_at(grid, level).flat_map(line => copy line.points[Int(line.is_closed)..])
     for at in 0..columns * rows {
@@ -58,7 +64,12 @@ test "each interval that a level lies in is crossed exactly once" (
         if not (min(near, far) <= level < max(near, far)) { continue }
 
         // The samples' depths are small multiples of a quarter, so only the division rounds.
-        along = F64(level - near) / F64(far - near)
+        along = match (near.is_finite(), far.is_finite()) {
+          (true, true) => F64(level - near) / F64(far - near)
+          (true, false) => 0.0
+          (false, _) => 1.0
+        }
+
         wanted = Point { x: F64(x) + along * F64(dx), y: F64(y) + along * F64(dy) }
         _ = points.swap_remove(points.find(wanted) else panic("a crossing is missing"))
       }
@@ -89,25 +100,37 @@ fn with_shore(grid: Grid) -> Grid {
   Grid.new(grid.columns, grid.rows, depths)
 }
 
-test "outlines enclose the deep soundings and no shallow one" (
+fn is_beside_a_gap(grid: Grid, x: Int, y: Int) -> Bool {
+  [(-1, 0), (1, 0), (0, -1), (0, 1)].any(((dx, dy)) => not depth(grid, x + dx, y + dy).is_finite())
+}
+
+test "outlines enclose the deep soundings, and no shallow one or gap" (
   columns: Span,
   rows: Span,
   seed: u64,
 ) {
-  grid = with_shore(any_bed(columns, rows, seed))
+  grid = surveyed(with_shore(any_bed(columns, rows, seed)), seed)
   for level in levels {
     segments = segments_of(outlines_at(grid, level))
     for at, sounding in grid.depths {
       // A sounding that's on the level may be on an outline too, and so neither in nor out.
       if sounding == level { continue }
-      place = Point { x: F64(at % columns), y: F64(at / columns) }
-      expect winding(segments, place) == Int(sounding > level)
+
+      // A deep one that's beside a gap is on an outline.
+      (x, y) = (at % columns, at / columns)
+      place = Point { x: F64(x), y: F64(y) }
+      is_deep = sounding.is_finite() and sounding > level
+      if is_deep and is_beside_a_gap(grid, x, y) {
+        expect segments.any(segment => segment.from == place)
+      } else {
+        expect winding(segments, place) == Int(is_deep)
+      }
     }
   }
 }
 
 test "the water between two diagonal shoals is never deep" (columns: Span, rows: Span, seed: u64) {
-  grid = with_shore(rough_bed(columns, rows, seed))
+  grid = surveyed(with_shore(rough_bed(columns, rows, seed)), seed)
   for level in levels {
     segments = segments_of(outlines_at(grid, level))
     for y in 0..rows - 1 {
@@ -130,7 +153,7 @@ test "no two lines cross, at one level or at different ones" (
   rows: Span,
   seed: u64,
 ) {
-  grid = any_bed(columns, rows, seed)
+  grid = surveyed(any_bed(columns, rows, seed), seed)
   segments = levels.flat_map(level => segments_of(outlines_at(grid, level)))
   for i, a in segments {
     expect not segments[..i].any(b => a.splits(b) and b.splits(a))
@@ -190,6 +213,68 @@ test "two holes that meet at a sounding would cross if they were joined as a fig
 test "outlines that touch don't cross there" (columns: Span, rows: Span, seed: u64) {
   land = each(F32(0), -F32.max_value())
   depths = any_bed(columns, rows, seed).depths.map(depth => if depth == 0.0 { land } else { depth })
-  grid = Grid.new(columns, rows, depths)
+  grid = surveyed(Grid.new(columns, rows, depths), seed)
   expect not cross_where_they_touch(levels.flat_map(level => outlines_at(grid, level)))
+}
+
+// Outlines that run together have no sides to compare. But each is within a hair of the outline
+// round a very high rock in the gap's place, and those keep apart.
+test "outlines that run together beside gaps don't cross" (columns: Span, rows: Span, seed: u64) {
+  grid = with_dropouts(any_bed(columns, rows, seed), 4, seed)
+  rocky = filled(grid, () => -1_000_000.0)
+  between: [F32] = [-1.25, 0.25, 0.75, 2.25, 3.75]
+  found = between.flat_map(level => segments_of(outlines_at(grid, level)))
+  apart = between.flat_map(level => segments_of(outlines_at(rocky, level)))
+  expect found.size == apart.size
+  for i, a in apart {
+    expect are_near(a.from, found[i].from) and are_near(a.to, found[i].to)
+    expect not apart[..i].any(b => a.splits(b) and b.splits(a))
+  }
+}
+
+fn are_near(a: Point, b: Point) -> Bool { (a.x - b.x).hypot(a.y - b.y) < 0.00001 }
+
+fn filled(grid: Grid, guess: fn() -> F32) -> Grid {
+  depths = grid.depths.map(depth => if depth.is_finite() { depth } else { guess() })
+  Grid.new(grid.columns, grid.rows, depths)
+}
+
+fn sure_segments_of(outline: Outline) -> List<Segment> {
+  var sure = List<Segment>()
+  for line, segment in segments_of([outline]) {
+    if not outline.is_unsure(line) { sure.push(segment) }
+  }
+
+  sure
+}
+
+// Traces each square that has all four soundings as a grid of its own, and counts the lines.
+fn count_in_surveyed_squares(grid: Grid, level: F32) -> Int {
+  var count = 0
+  for y in 0..grid.rows - 1 {
+    for x in 0..grid.columns - 1 {
+      corners = List.filled_by(4, k => depth(grid, x + k % 2, y + k / 2))
+      if corners.all(corner => corner.is_finite()) {
+        count += outlines_at(Grid.new(2, 2, corners), level).size
+      }
+    }
+  }
+
+  count
+}
+
+test "a sure line is drawn the same whatever the gaps held" (columns: Span, rows: Span, seed: u64) {
+  grid = with_dropouts(any_bed(columns, rows, seed), 8, seed)
+  var rng = random.new(seed)
+  truth = filled(grid, () => F32(rng.below(12) - 4))
+  for level in levels {
+    sure = outlines_at(grid, level).flat_map(sure_segments_of)
+    var lines = segments_of(outlines_at(truth, level))
+    for segment in sure {
+      _ = lines.swap_remove(lines.find(segment) else panic("it has moved"))
+    }
+
+    // Calling every line unsure would pass that, so they're counted too.
+    expect sure.size == count_in_surveyed_squares(grid, level)
+  }
 }
