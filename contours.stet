@@ -15,11 +15,13 @@ import ./src/grid
 import ./src/join
 import ./src/model { is_contour }
 import ./src/outline
+import ./src/rings
 
 pub type Grid = grid.Grid
 pub type GridError = grid.GridError
 pub type Contour = outline.Contour
 pub type Outline = outline.Outline
+pub type Patch = outline.Patch
 pub type Point = outline.Point
 
 // The level at this index in the list is a NaN or an infinity.
@@ -30,7 +32,7 @@ LevelNotFinite is Shown {
 }
 
 // Returns a contour for each level, in the order given. A sounding that's exactly on a level counts
-// as shallow, and two shallow soundings on a square's diagonal count as one shoal.
+// as shallow, as does a gap, and two shallow soundings on a square's diagonal count as one shoal.
 //
 // The levels are shared out among the cores, which makes no difference to the result.
 pub inline fn trace_levels(soundings: Grid, levels: [F32]) -> List<Contour> fails LevelNotFinite {
@@ -72,4 +74,10 @@ pub inline fn trace_levels(soundings: Grid, levels: [F32]) -> List<Contour> fail
   }
 
   found
+}
+
+// Returns the patches of squares that have a gap at any corner, for an app to hatch. They're in the
+// order of their outer rings' first points, row by row, as are each one's inner rings.
+pub inline fn unsurveyed_patches(soundings: Grid) -> List<Patch> {
+  rings.patches(grid.view(soundings))
 }

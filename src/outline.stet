@@ -27,3 +27,10 @@ pub fn Outline.is_unsure(self, line: Int) -> Bool {
 
 // All the outlines at one depth.
 pub data Contour { level: F32, outlines: List<Outline> }
+
+// Unsurveyed squares that are joined by their sides or corners, with an inner ring round each hole.
+//
+// A ring follows the sides of squares, with the patch on its left when row 0 is at the top. It has
+// points only where it turns, starts at the leftmost of its topmost, and repeats that at its end.
+// It may pass twice through a point where two of the patch's squares touch.
+pub data Patch { outer_ring: List<Point>, inner_rings: List<List<Point>> }

@@ -37,11 +37,19 @@ fn sureness(grid: Grid, level: F32) -> List<Text> {
   })
 }
 
+// Writes each patch as its rings, with the outer one first.
+fn patches(grid: Grid) -> List<Text> {
+  contours.unsurveyed_patches(grid).map(patch => {
+    ([patch.outer_ring] + patch.inner_rings).map(ring => written(ring)).join(" less ")
+  })
+}
+
 test "a marker in deep water is circled through the soundings beside it" {
   grid = survey("4 4 4 / 4 1000000 4 / 4 4 4", [1_000_000.0])
   expect traced(grid, 2.0) == ["closed 1,0 0,1 1,2 2,1 1,0"]
   expect sureness(grid, 2.0) == ["????"]
   expect traced(grid, 5.0) == []
+  expect patches(grid) == ["0,0 0,2 2,2 2,0 0,0"]
 }
 
 test "a number that isn't given as a marker is a depth" {
@@ -50,6 +58,7 @@ test "a number that isn't given as a marker is a depth" {
   expect sureness(grid, 5.0) == ["----"]
   [hole] = contours.trace_levels(grid, [5.0])[0].outlines else panic("there's one outline")
   expect hole.is_closed
+  expect patches(grid) == []
 }
 
 test "an outline goes round a gap that's in its way" {
@@ -59,6 +68,7 @@ test "an outline goes round a gap that's in its way" {
   expect traced(grid, 3.0) == ["open 0,0.75 1,0.75 1,1 2,2 3,1 3,0.75 4,0.75"]
   expect sureness(grid, 1.0) == ["-????-"] and sureness(grid, 3.0) == ["-????-"]
   expect contours.trace_levels(grid, [1.0])[0].outlines[0].unsure_lines == [1, 2, 3, 4]
+  expect patches(grid) == ["1,0 1,2 3,2 3,0 1,0"]
   expect Grid.new(5, 3, soundings(rows).flatten()) fails :not_finite(2, 1)
 }
 
@@ -84,6 +94,7 @@ test "gaps in opposite corners" {
   grid = survey("NaN 4 4 / 4 4 4 / 4 4 NaN")
   expect traced(grid, 2.0) == ["open 0,1 1,0", "open 2,1 1,2"]
   expect sureness(grid, 2.0) == ["?", "?"]
+  expect patches(grid) == ["0,0 0,1 1,1 1,2 2,2 2,1 1,1 1,0 0,0"]
 }
 
 test "a gap inside a blank shore, which are shallow even at a level above their marker" {
@@ -100,6 +111,7 @@ test "a gap inside a blank shore, which are shallow even at a level above their 
   ]
 
   expect sureness(grid, each(2.0, -20_000.0)) == ["?".repeat(28), "????"]
+  expect patches(grid) == ["0,0 0,8 8,8 8,0 0,0 less 1,1 7,1 7,7 1,7 1,1", "3,3 3,5 5,5 5,3 3,3"]
 }
 
 test "a lone sounding among infinite markers has a line of no length" {
@@ -109,14 +121,22 @@ test "a lone sounding among infinite markers has a line of no length" {
   grid = survey(rows, [F32.infinity(), -F32.infinity()])
   expect traced(grid, 2.0) == ["open 0,1 0,1"]
   expect sureness(grid, 2.0) == ["?"]
+  expect patches(grid) == ["0,0 0,1 1,1 1,0 0,0"]
 }
 
 test "a survey of nothing but gaps has no outlines" {
   grid = survey("NaN NaN / NaN NaN")
   expect traced(grid, each(-F32.max_value(), 0.0, 2.0, F32.max_value())) == []
+  expect patches(grid) == ["0,0 0,1 1,1 1,0 0,0"]
 }
 
 test "a single row or column may have gaps" {
   grid = survey(each("NaN 4 4", "NaN / 4 / 4"))
   expect traced(grid, 2.0) == []
+  expect patches(grid) == []
+}
+
+test "a grid with no soundings has no patches, however long it is" {
+  (columns, rows) = each((0, 0), (0, 1 << 56), (1 << 56, 0))
+  expect patches(Grid.with_gaps(columns, rows, [], [0.0])) == []
 }
