@@ -4,9 +4,28 @@ import parallel
 import random
 
 // Surveys the lake at any resolution. It's about 42 meters deep, and is sounded to the centimeter,
-// so some soundings fall exactly on a whole meter. Land has a negative depth.
+// so some soundings fall exactly on a whole meter. Land has a negative depth, and is left blank
+// where it's high. The sonar drops out now and then, and the boat missed most of one pass.
 pub fn survey(columns: Size, rows: Size) -> Grid {
-  Grid.new(columns, rows, soundings(columns, rows, 0.0))
+  var depths = soundings(columns, rows, 0.0)
+  add_gaps(edit depths, -4.0, 3000)
+  for at, edit depth in depths {
+    (x, y) = (F64(at % columns) / F64(columns), F64(at / columns) / F64(rows))
+    if 0.2 < x < 0.45 and (y - 0.3 * x - 0.45).abs() < 0.02 { depth = F32.nan() }
+  }
+
+  Grid.with_gaps(columns, rows, depths, [blank])
+}
+
+// What the survey's file has where nobody took a sounding.
+pub const blank: F32 = -9999.0
+
+// Blanks whatever is shallower than `shallowest`, and drops about one in `rarity` of the rest.
+pub fn add_gaps(edit depths: [F32], shallowest: F32, rarity: Int) {
+  var rng = random.new(1)
+  for edit depth in depths {
+    if depth < shallowest { depth = blank } else if rng.below(rarity) == 0 { depth = F32.nan() }
+  }
 }
 
 // `noise` is the standard deviation of the sonar's error, in meters.

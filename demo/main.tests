@@ -1,17 +1,38 @@
 import system { FakeLog, FakeStdout }
 
-test "the chart has a path for each level" {
+test "the chart has a solid path for each level, dashed ones beside gaps, and hatched patches" {
   var stdout = FakeStdout.new()
   code = with Console = edit stdout, Log = FakeLog.new() { main() }
   expect code == 0
 
   svg = stdout.out.utf8_lossy()
   expect svg.starts_with("<svg ") and svg.ends_with("</svg>\n")
-  expect svg.count(" d='M") == levels.size
+  lines = svg.lines().filter(line => line.contains("stroke='rgb(") and line.contains(" d='M"))
+  expect lines.count(line => not line.contains("dasharray")) == levels.size
+
+  // No gap touches the deepest contour.
+  expect lines.count(line => line.contains("dasharray")) == levels.size - 1
+  expect svg.count("<path fill='url(#hatch)' d='M")
+    == contours.unsurveyed_patches(lake.survey(480, 320)).size
 }
 
 test "only a closed outline's path is closed" {
   peak = Grid.new(3, 3, [4.0, 0.0, 0.0, 0.0, 4.0, 0.0, 0.0, 0.0, 0.0])
-  expect contours.trace_levels(peak, [2.0])[0].outlines.map(path_of)
+  expect contours.trace_levels(peak, [2.0])[0].outlines.flat_map(line => paths_of(line, false))
     == ["M0.50,0.00 L0.00,0.50", "M0.50,1.00 L1.00,0.50 L1.50,1.00 L1.00,1.50 L0.50,1.00 Z"]
+}
+
+test "an outline is split into its sure and unsure runs" {
+  slope = Grid.with_gaps(5, 2, [0.0, 0.0, 9.0, 0.0, 0.0, 4.0, 4.0, 4.0, 4.0, 4.0], [9.0])
+  outline = contours.trace_levels(slope, [2.0])[0].outlines[0]
+  expect paths_of(outline, false) == ["M0.00,0.50 L1.00,0.50", "M3.00,0.50 L4.00,0.50"]
+  expect paths_of(outline, true) == ["M1.00,0.50 L2.00,1.00 L3.00,0.50"]
+}
+
+test "a patch's holes are in the same path as its outer ring" {
+  depths = List.filled_by(16, at => if at is 5 | 6 | 9 | 10 { F32(1) } else { F32.nan() })
+  path = hatched(contours.unsurveyed_patches(Grid.with_gaps(4, 4, depths, []))[0])
+  expect path.text()
+    == "<path fill='url(#hatch)' d='M0.00,0.00 L0.00,3.00 L3.00,3.00 L3.00,0.00 L0.00,0.00 Z "
+      + "M1.00,1.00 L2.00,1.00 L2.00,2.00 L1.00,2.00 L1.00,1.00 Z'/>\n"
 }
