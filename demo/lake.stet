@@ -17,11 +17,17 @@ pub fn survey(columns: Size, rows: Size) -> Grid {
   Grid.with_gaps(columns, rows, depths, [blank])
 }
 
+// Blanks the shallowest third of the soundings, and drops one in a hundred of the rest.
+pub fn make_patchy(edit depths: [F32]) {
+  third = depths.sorted_by(depth => depth)[depths.size / 3]
+  add_gaps(edit depths, third, 100)
+}
+
 // What the survey's file has where nobody took a sounding.
 pub const blank: F32 = -9999.0
 
 // Blanks whatever is shallower than `shallowest`, and drops about one in `rarity` of the rest.
-pub fn add_gaps(edit depths: [F32], shallowest: F32, rarity: Int) {
+fn add_gaps(edit depths: [F32], shallowest: F32, rarity: Int) {
   var rng = random.new(1)
   for edit depth in depths {
     if depth < shallowest { depth = blank } else if rng.below(rarity) == 0 { depth = F32.nan() }
