@@ -102,7 +102,8 @@ pub inline fn Grid.new(columns: Int, rows: Int, take depths: List<F32>) -> Grid 
 
   // The tiles only tell that some sounding isn't finite, so a second pass finds the first.
   tiles = Tiles.new(depths, columns, rows)
-  if not tiles.are_finite() and depths.find_where(depth => not depth.is_finite()) is some(at) {
+  has_gaps = not tiles.are_finite()
+  if has_gaps and depths.find_where(depth => not depth.is_finite()) is some(at) {
     fail :not_finite(at % columns, at / columns)
   }
 
@@ -110,7 +111,7 @@ pub inline fn Grid.new(columns: Int, rows: Int, take depths: List<F32>) -> Grid 
     non_finite_is_noticed(tiles, depths, columns, rows)
   }
 
-  Grid { columns, rows, depths, tiles, has_gaps: false }
+  Grid { columns, rows, depths, tiles, has_gaps }
 }
 
 // Makes a grid from a survey that may have gaps. A sounding is a gap if it's a NaN or equals one of
@@ -156,6 +157,10 @@ pub inline fn Grid.with_gaps(
 
   tiles = Tiles.new(depths, columns, rows)
   has_gaps = not tiles.are_finite()
+  prove has_gaps or all_finite(depths) by {
+    if not has_gaps { non_finite_is_noticed(tiles, depths, columns, rows) }
+  }
+
   Grid { columns, rows, depths, tiles, has_gaps }
 }
 

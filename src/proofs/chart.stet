@@ -12,8 +12,10 @@ proof fn difference_is_not_zero(from: F64, to: F64) {
 }
 
 proof fn share_is_a_fraction(level: F32, from: F32, to: F32) {
-  require from.is_finite(), to.is_finite(), (from > level) != (to > level)
+  require from < F32.infinity(), to < F32.infinity(), (from > level) != (to > level)
   claim 0.0 <= share(level, from, to) <= 1.0
+
+  if not from.is_finite() or not to.is_finite() { return }
 
   (part, whole) = (F64(level) - F64(from), F64(to) - F64(from))
   difference_is_not_zero(F64(from), F64(to))

@@ -13,13 +13,15 @@ proof fn differences_are_in_order(less: F64, more: F64, from: F64) {
 }
 
 proof fn shares_are_in_order(less: F32, more: F32, from: F32, to: F32) {
-  require from.is_finite(), to.is_finite(), less <= more
+  require from < F32.infinity(), to < F32.infinity(), less <= more
   require (from > less) != (to > less), (from > more) != (to > more)
   claim if from < to {
     share(less, from, to) <= share(more, from, to)
   } else {
     share(less, from, to) >= share(more, from, to)
   }
+
+  if not from.is_finite() or not to.is_finite() { return }
 
   differences_are_in_order(F64(less), F64(more), F64(from))
   difference_is_not_zero(F64(from), F64(to))
