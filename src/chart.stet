@@ -1,5 +1,5 @@
 // What the model means for someone who reads the chart. None of this is ever run.
-part proofs/chart, proofs/nesting
+part proofs/chart, proofs/gaps, proofs/nesting
 
 import ./bed { Bed, index_is_inside, sounding }
 import ./model {
@@ -211,5 +211,86 @@ pub proof fn pieces_never_cross(bed: Bed, piece: Piece, level: F32, entry: Side)
     pieces_nest(bed, piece, level, entry)
   } else {
     pieces_nest(other_bed, other, bed.level, piece.entry)
+  }
+}
+
+// A gap is shallow at every level, so the rules above keep it on each line's left.
+pub proof fn gaps_are_never_deep(bed: Bed, x: Int, y: Int) {
+  require bed.is_valid(), bed.is_gap(x, y)
+  claim not bed.is_deep(x, y)
+}
+
+// If a piece comes in by a side that has a gap at one end, whether it does so at the other end.
+spec fn keeps_off_gaps(bed: Bed, piece: Piece) -> Bool {
+  (x, y) = (piece.x + Int(piece.entry is :right), piece.y + Int(piece.entry is :bottom))
+  (end_x, end_y) = (piece.x + Int(piece.entry is not :left), piece.y + Int(piece.entry is not :top))
+  point = entry_point(bed, piece)
+  (if bed.is_gap(x, y) {
+    point.x == coordinate(end_x) and point.y == coordinate(end_y)
+  }) and (if bed.is_gap(end_x, end_y) { point.x == coordinate(x) and point.y == coordinate(y) })
+}
+
+// Between a deep sounding and a gap, the point is exactly at the sounding.
+pub proof fn points_keep_off_gaps(bed: Bed, piece: Piece) {
+  require bed.is_valid(), is_piece(bed, piece)
+  claim keeps_off_gaps(bed, piece) and keeps_off_gaps(bed, next(bed, piece))
+
+  crossing_keeps_off_gaps(bed, piece)
+  crossing_keeps_off_gaps(bed, next(bed, piece))
+}
+
+// Whether two beds differ only in what's at the first one's gaps.
+spec fn agree_where_sounded(bed: Bed, truth: Bed) -> Bool {
+  identical(truth, Bed { ..bed, depths: truth.depths })
+    and truth.depths.size == bed.depths.size
+    and every at, depth in bed.depths {
+      if depth.is_finite() { identical(truth.depths[at], depth) }
+    }
+}
+
+spec fn have_line(outlines: [Outline], from: Point, to: Point) -> Bool {
+  opaque
+
+  any outline in outlines {
+    any i in 1..outline.points.size {
+      identical(outline.points[i - 1], from) and identical(outline.points[i], to)
+    }
+  }
+}
+
+// Whether each line that's not marked as unsure is in the other outlines too.
+spec fn are_sure_lines_in(outlines: [Outline], others: [Outline]) -> Bool {
+  every outline in outlines {
+    every line in 0..outline.points.size - 1 {
+      (any unsure in outline.unsure_lines { unsure == line })
+        or have_line(others, outline.points[line], outline.points[line + 1])
+    }
+  }
+}
+
+// A line that isn't unsure would be drawn just the same, whatever depths the gaps really held.
+pub proof fn sure_lines_stand(bed: Bed, outlines: [Outline], truth: Bed, true_outlines: [Outline]) {
+  require agree_where_sounded(bed, truth)
+  require is_contour(bed, outlines), is_contour(truth, true_outlines)
+  claim are_sure_lines_in(outlines, true_outlines)
+
+  prove every drawing: Drawing {
+    if are_traced(bed, drawing.pieces, outlines) { are_sure_lines_in(outlines, true_outlines) }
+  } by {
+    traced_sure_lines_stand(bed, drawing.pieces, outlines, truth, true_outlines)
+  }
+}
+
+// Each outline's unsure lines are in order, as `Outline.is_unsure` needs.
+pub proof fn unsure_lines_are_sorted(bed: Bed, outlines: [Outline]) {
+  require is_contour(bed, outlines)
+  claim every outline in outlines { outline.unsure_lines.is_sorted() }
+
+  prove every drawing: Drawing {
+    if are_traced(bed, drawing.pieces, outlines) {
+      every outline in outlines { outline.unsure_lines.is_sorted() }
+    }
+  } by {
+    traced_unsure_lines_are_sorted(bed, drawing.pieces, outlines)
   }
 }
