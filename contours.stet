@@ -79,5 +79,8 @@ pub inline fn trace_levels(soundings: Grid, levels: [F32]) -> List<Contour> fail
 // Returns the patches of squares that have a gap at any corner, for an app to hatch. They're in the
 // order of their outer rings' first points, row by row, as are each one's inner rings.
 pub inline fn unsurveyed_patches(soundings: Grid) -> List<Patch> {
+  claim never panics
+  claim terminates
+
   rings.patches(grid.view(soundings))
 }
