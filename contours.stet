@@ -12,6 +12,7 @@ must only panic explicitly
 import parallel
 import ./src/chart { is_whole }
 import ./src/grid
+import ./src/hatching { is_hatching }
 import ./src/join
 import ./src/model { is_contour }
 import ./src/outline
@@ -81,6 +82,9 @@ pub inline fn trace_levels(soundings: Grid, levels: [F32]) -> List<Contour> fail
 pub inline fn unsurveyed_patches(soundings: Grid) -> List<Patch> {
   claim never panics
   claim terminates
+
+  // They cover every unsurveyed square exactly once, and nothing else. The level plays no part.
+  claim is_hatching(grid.view(soundings).bed(0.0), result)
 
   rings.patches(grid.view(soundings))
 }

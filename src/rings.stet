@@ -3,13 +3,16 @@
 // A ring runs from sounding to sounding, along the sides of squares. At each sounding it turns as
 // an outline does in a square, with the four squares that meet there as the corners, and the
 // surveyed ones as deep water. So its patch is on its left, and squares that touch stay joined.
-part proofs/rings
+part proofs/hatching, proofs/rings
 
 import ./bed { Bed, index_is_inside }
 import ./grid { View }
+import ./hatching {
+  are_rings, follows_sides, is_at, is_at_a_sounding, is_hatching, is_ring, layers, passing, winding,
+}
 import ./model {
-  Piece, beyond, has_no_loose_end, is_edge_done, is_first_square, is_inside, is_left, is_next_route,
-  is_next_start, is_piece, is_under_way, next, starts_at_edge,
+  Piece, beyond, coordinate, has_no_loose_end, is_edge_done, is_first_square, is_inside, is_left,
+  is_next_route, is_next_start, is_piece, is_under_way, next, starts_at_edge,
 }
 import ./outline { Patch, Point }
 import ./square { Corners, Side }
@@ -22,6 +25,8 @@ type Owners = List<Size?>
 pub fn patches(grid: View) -> List<Patch> {
   spec bed = grid.bed(0.0)
 
+  claim is_hatching(bed, result)
+
   var found = List<Patch>()
   if not grid.has_gaps or grid.columns < 2 or grid.rows < 2 { return found }
 
@@ -30,11 +35,13 @@ pub fn patches(grid: View) -> List<Patch> {
   proof nothing_is_scanned(bed, owners)
   for y in 0..grid.rows - 1 {
     invariant is_scanned(bed, drawn, owners, 0, y) and are_below(owners, found.size)
+    invariant are_wound(bed, drawn, found)
 
     // The patch that the square on the left belongs to.
     var current: Size? = none
     for x in 0..grid.columns {
       invariant is_scanned(bed, drawn, owners, x, y) and are_below(owners, found.size)
+      invariant are_wound(bed, drawn, found)
       invariant (current is not none) == bed.is_unsurveyed(x - 1, y)
       invariant if current is some(patch) { patch < found.size }
 
@@ -42,10 +49,14 @@ pub fn patches(grid: View) -> List<Patch> {
       if is_unsurveyed(grid, x, y) == (current is not none) { continue }
 
       at = y * grid.columns + x
+      spec before = drawn
+      spec earlier = found
       if current is some(patch) {
         if owners[at] is none {
           ring = follow(grid, x, y, :bottom, patch, edit owners, edit drawn)
+          spec hole = ring
           found[patch].inner_rings.push(ring)
+          proof hole_is_added(bed, before, drawn, earlier, patch, found[patch], hole)
         }
 
         current = none
@@ -53,6 +64,7 @@ pub fn patches(grid: View) -> List<Patch> {
         if owners[at] is none {
           ring = follow(grid, x, y, :right, found.size, edit owners, edit drawn)
           found.push(Patch { outer_ring: ring, inner_rings: [] })
+          proof patch_is_added(bed, before, drawn, earlier, found[found.size - 1])
         }
 
         current = owners[at]
@@ -62,6 +74,7 @@ pub fn patches(grid: View) -> List<Patch> {
     proof row_is_scanned(bed, drawn, owners, y)
   }
 
+  proof all_is_hatched(bed, drawn, owners, found)
   found
 }
 
@@ -86,14 +99,18 @@ fn follow(
   claim is_scanned(bed, drawn, owners, left + 1, top)
   claim are_claimed_by(patch, old owners, owners)
   claim (owners.get(top * grid.columns + left) else none) is not none
+  claim adds_ring(bed, old drawn, drawn, result)
 
   spec var route: List<Piece> = []
   var ring = List<Point>(), x = left, y = top, entry = from
   proof ring_starts(bed, drawn, owners, start)
+  proof first_piece_turns(bed, drawn, start)
+  prove is_small(bed)
   loop {
     invariant is_under_way(mask(bed), drawn, start, route, Piece { x, y, entry })
     invariant is_left(mask(bed), drawn + route, Piece { x, y, entry })
     invariant are_marked(bed, drawn + route, owners) and are_claimed_by(patch, old owners, owners)
+    invariant are_turns(bed, start, route, Piece { x, y, entry }, ring)
     decreases 4 * (mask(bed).columns * mask(bed).rows) - route.size
 
     spec piece = Piece { x, y, entry }
@@ -102,6 +119,7 @@ fn follow(
 
     proof mask_has_the_squares(bed, x, y)
     exit = surveyed_round(grid, x, y).exit(entry)
+    spec turns = ring
     if exit != opposite(entry) { ring.push(Point { x: F64(x), y: F64(y) }) }
 
     x += Int(exit is :right) - Int(exit is :left)
@@ -110,11 +128,20 @@ fn follow(
 
     prove Piece { x, y, entry } == next(mask(bed), piece)
     proof ring_goes_on(bed, drawn, start, route, piece)
+    prove are_turns(bed, start, route + [piece], Piece { x, y, entry }, ring) by {
+      if exit == opposite(piece.entry) {
+        line_is_longer(bed, start, route, piece, turns)
+      } else {
+        turn_is_added(bed, start, route, piece, exit, turns)
+      }
+    }
+
     spec route = route + [piece]
     if x == left and y == top { break }
   }
 
   proof ring_is_scanned(bed, drawn, old owners, start, route, owners)
+  proof ring_closes(bed, drawn, start, route, ring)
   drawn = proof_only(drawn + route)
   ring.push(Point { x: F64(left), y: F64(top) })
   ring
