@@ -24,11 +24,19 @@ fn traced(take depths: List<F32>, levels: [F32]) -> List<contours.Contour> {
   contours.trace_levels(contours.Grid.new(3, 3, depths), levels)
 }
 
+fn hatched(take depths: List<F32>, markers: [F32]) -> List<contours.Patch> {
+  claim never panics
+
+  contours.unsurveyed_patches(contours.Grid.with_gaps(2, 2, depths, markers))
+}
+
 fn main() {
   levels = Env.args().filter_map(arg => arg.to_f32())
   for contour in traced([0.0, 0.0, 0.0, 0.0, 4.0, 0.0, 0.0, 0.0, 0.0], levels) {
-    for outline in contour.outlines { Console.print("{contour.level}: {outline.points.size}") }
+    for outline in contour.outlines { Console.print("{contour.level}: {outline.points.size} {outline.is_unsure(0)}") }
   }
+
+  Console.print("{hatched([0.0, 0.0, 0.0, 9.0], levels).size} patch")
 }
 END
 
@@ -36,4 +44,4 @@ stet add "$package" lake/contours > added.txt 2>&1 || { cat added.txt; exit 1; }
 if grep -E 'unproved guard|may not terminate' added.txt; then exit 1; fi
 
 stet release --fresh
-test "$(out/main 2 9)" = "2: 5"
+test "$(out/main 2 9)" = "$(printf '2: 5 false\n1 patch')"

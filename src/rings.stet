@@ -106,12 +106,15 @@ fn follow(
   proof ring_starts(bed, drawn, owners, start)
   proof first_piece_turns(bed, drawn, start)
   prove is_small(bed)
-  loop {
+
+  // No ring is this long. Counting shows that it ends, as `must terminate` needs.
+  limit = 4 * ((grid.columns + 1) * (grid.rows + 1))
+  for count in 0..limit {
     invariant is_under_way(mask(bed), drawn, start, route, Piece { x, y, entry })
     invariant is_left(mask(bed), drawn + route, Piece { x, y, entry })
     invariant are_marked(bed, drawn + route, owners) and are_claimed_by(patch, old owners, owners)
     invariant are_turns(bed, start, route, Piece { x, y, entry }, ring)
-    decreases 4 * (mask(bed).columns * mask(bed).rows) - route.size
+    invariant route.size == count and count < limit
 
     spec piece = Piece { x, y, entry }
     proof piece_is_marked(bed, drawn + route, owners, piece, patch)

@@ -219,20 +219,22 @@ proof fn ring_goes_on(bed: Bed, drawn: [Piece], start: Piece, route: [Piece], pi
   require is_first_square(mask(bed), drawn, start.x, start.y)
 
   claim is_under_way(mask(bed), drawn, start, longer, after)
-  claim longer.size <= 4 * (mask(bed).columns * mask(bed).rows)
   claim if after.x == start.x and after.y == start.y {
     after == start and longer[0] == start and is_next_route(mask(bed), drawn, longer)
   } else {
     is_left(mask(bed), drawn + longer, after)
+      and longer.size < 4 * (mask(bed).columns * mask(bed).rows)
   }
 
   model.goes_on(mask(bed), drawn, start, route, piece)
-  model.chains_are_finite(mask(bed), drawn, longer)
   mask_has_no_open_outline(bed, drawn)
   prove is_left(mask(bed), drawn, start) and longer[0] == start
   model.first_square_has_one_piece(mask(bed), drawn, start)
   if not is_left(mask(bed), drawn + longer, after) {
     model.ends_well(mask(bed), drawn, start, longer, after)
+  } else {
+    model.goes_on(mask(bed), drawn, start, longer, after)
+    model.chains_are_finite(mask(bed), drawn, longer + [after])
   }
 }
 
