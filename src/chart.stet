@@ -235,6 +235,7 @@ pub proof fn points_keep_off_gaps(bed: Bed, piece: Piece) {
   require bed.is_valid(), is_piece(bed, piece)
   claim keeps_off_gaps(bed, piece) and keeps_off_gaps(bed, next(bed, piece))
 
+  // Both ends of a piece are on sides that the level crosses.
   crossing_keeps_off_gaps(bed, piece)
   crossing_keeps_off_gaps(bed, next(bed, piece))
 }

@@ -5,7 +5,7 @@
 // surveyed ones as deep water. So its patch is on its left, and squares that touch stay joined.
 part proofs/hatching, proofs/rings
 
-import ./bed { Bed, index_is_inside }
+import ./bed { Bed }
 import ./grid { View }
 import ./hatching {
   are_rings, follows_sides, is_at, is_at_a_sounding, is_hatching, is_ring, layers, passing, winding,
@@ -32,8 +32,8 @@ pub fn patches(grid: View) -> List<Patch> {
 
   var owners = Owners.filled(grid.depths.size, none)
   var drawn: ProofOnly<List<Piece>> = proof_only([])
-  proof nothing_is_scanned(bed, owners)
   for y in 0..grid.rows - 1 {
+    // Every ring that starts in an earlier row has been drawn, and is in one of the patches.
     invariant is_scanned(bed, drawn, owners, 0, y) and are_below(owners, found.size)
     invariant are_wound(bed, drawn, found)
 
@@ -41,7 +41,6 @@ pub fn patches(grid: View) -> List<Patch> {
     var current: Size? = none
     for x in 0..grid.columns {
       invariant is_scanned(bed, drawn, owners, x, y) and are_below(owners, found.size)
-      invariant are_wound(bed, drawn, found)
       invariant (current is not none) == bed.is_unsurveyed(x - 1, y)
       invariant if current is some(patch) { patch < found.size }
 
@@ -103,13 +102,13 @@ fn follow(
 
   spec var route: List<Piece> = []
   var ring = List<Point>(), x = left, y = top, entry = from
-  proof ring_starts(bed, drawn, owners, start)
   proof first_piece_turns(bed, drawn, start)
   prove is_small(bed)
 
   // No ring is this long. Counting shows that it ends, as `must terminate` needs.
   limit = 4 * ((grid.columns + 1) * (grid.rows + 1))
   for count in 0..limit {
+    // `route` has this ring's pieces so far. Their sides are marked, and `ring` has their turns.
     invariant is_under_way(mask(bed), drawn, start, route, Piece { x, y, entry })
     invariant is_left(mask(bed), drawn + route, Piece { x, y, entry })
     invariant are_marked(bed, drawn + route, owners) and are_claimed_by(patch, old owners, owners)

@@ -178,12 +178,7 @@ inline fn measure_whole(depths: [F32], columns: Size) -> Range {
     invariant last.covers_column(depths, columns, width, row)
 
     line = depths[row * columns..][..width + 1]
-    prove every k in 0..width + 1 { identical(line[k], sounding(depths, columns, k, row)) }
     for k in 0..width {
-      invariant every j in 0..width {
-        ranges.range(j).covers_column(depths, columns, j, row + Int(j < k))
-      }
-
       ranges.set(k, Range { low: ranges.lows[k], high: ranges.highs[k] }.widened(line[k]))
     }
 

@@ -7,8 +7,6 @@ proof fn crossing_keeps_off_gaps(bed: Bed, piece: Piece) {
 
   (x, y) = (piece.x + Int(piece.entry is :right), piece.y + Int(piece.entry is :bottom))
   (end_x, end_y) = (piece.x + Int(piece.entry is not :left), piece.y + Int(piece.entry is not :top))
-  index_is_inside(bed.columns, bed.rows, end_x, end_y)
-  prove x <= 1 << 48 and y <= 1 << 48
   prove not (bed.is_gap(x, y) and bed.is_gap(end_x, end_y))
   ends_are_exact(x, end_x - x)
   ends_are_exact(y, end_y - y)
@@ -62,7 +60,6 @@ proof fn surveyed_piece_stands(bed: Bed, truth: Bed, piece: Piece) {
   }
 
   prove truth.corners(piece.x, piece.y) == bed.corners(piece.x, piece.y)
-  prove next(truth, piece) == next(bed, piece)
 }
 
 // A route's line number `line` runs from where that piece comes in to where it goes out.
@@ -72,8 +69,6 @@ proof fn line_is_its_piece(bed: Bed, drawn: [Piece], route: [Piece], points: [Po
   claim is_piece(bed, route[line])
   claim identical(points[line], entry_point(bed, route[line]))
   claim identical(points[line + 1], entry_point(bed, next(bed, route[line])))
-
-  prove model.is_chain(bed, drawn, route)
 }
 
 proof fn drawn_piece_has_a_line(bed: Bed, drawn: [Piece], outlines: [Outline], piece: Piece) {
@@ -83,9 +78,7 @@ proof fn drawn_piece_has_a_line(bed: Bed, drawn: [Piece], outlines: [Outline], p
 
   if outlines.last() is some(last) {
     start = drawn.size - (last.points.size - 1)
-    if drawn[start..].find(piece) is some(line) {
-      line_is_its_piece(bed, drawn[..start], drawn[start..], last.points, line)
-    } else {
+    if not drawn[start..].has(piece) {
       drawn_piece_has_a_line(bed, drawn[..start], outlines[..outlines.size - 1], piece)
     }
   }

@@ -79,10 +79,6 @@ proof fn turn_is_added(
 
   claim are_turns(bed, start, route + [piece], after, longer)
 
-  prove is_at(point_of(piece), piece.x, piece.y)
-  prove is_at_a_sounding(bed, point_of(piece))
-  prove follows_sides(bed, longer)
-  prove longer[..longer.size - 1].size == ring.size and identical(longer[..longer.size - 1], ring)
   prove every y in 0..bed.rows {
     every x in 0..bed.columns {
       winding(longer, x, y) + passing(point_of(piece), point_of(after), x, y)
@@ -133,13 +129,8 @@ proof fn ring_closes(bed: Bed, drawn: [Piece], start: Piece, route: [Piece], rin
 
   claim adds_ring(bed, drawn, drawn + route, closed)
 
-  prove is_at(point_of(start), start.x, start.y)
-  prove is_at_a_sounding(bed, point_of(start))
   prove ring.size > 0 and is_ring(bed, closed)
   prove identical(closed[..closed.size - 1], ring)
-  prove every y in 0..bed.rows {
-    every x in 0..bed.columns { winding(closed, x, y) == passings(route, x, y) }
-  }
 }
 
 // Whether the patches' rings go round each square as the drawn pieces do.
@@ -172,15 +163,6 @@ proof fn hole_is_added(
   require identical(patch.outer_ring, found[at].outer_ring)
   require identical(patch.inner_rings, found[at].inner_rings + [ring])
   claim are_wound(bed, after, found.with_item_at(at, patch))
-
-  prove are_rings(bed, found.with_item_at(at, patch))
-  prove every y in 0..bed.rows {
-    every x in 0..bed.columns {
-      found.with_item_at(at, patch).sum(each => layers(each, x, y)) == passings(after, x, y)
-    }
-  } by {
-    prove layers(patch, x, y) == layers(found[at], x, y) + winding(ring, x, y)
-  }
 }
 
 // A square is passed as its neighbor on the left is, and by what runs between them.
@@ -196,7 +178,6 @@ proof fn passings_add_up(bed: Bed, drawn: [Piece], x: Int, y: Int) {
   if drawn.last() is some(last) {
     rest = drawn[..drawn.size - 1]
     passings_add_up(bed, rest, x, y)
-    prove drawn == rest + [last] and not rest.has(last)
   }
 }
 
@@ -210,8 +191,6 @@ proof fn square_is_passed(bed: Bed, drawn: [Piece], x: Int, y: Int) {
   if x >= 0 {
     square_is_passed(bed, drawn, x - 1, y)
     mask_has_the_squares(bed, x, y)
-    mask_has_the_squares(bed, x, y + 1)
-    prove every piece: Piece { drawn.has(piece) == is_piece(mask(bed), piece) }
   }
 }
 

@@ -25,7 +25,6 @@ proof fn mask_has_a_square(bed: Bed, x: Int, y: Int) {
   require 0 <= x <= bed.columns, 0 <= y <= bed.rows
   claim mask(bed).is_deep(x, y) == not bed.is_unsurveyed(x - 1, y - 1)
 
-  index_is_inside(bed.columns + 1, bed.rows + 1, x, y)
   index_has_one_place(bed.columns + 1, x, y)
 }
 
@@ -39,9 +38,6 @@ proof fn mask_has_the_squares(bed: Bed, x: Int, y: Int) {
   }
 
   mask_has_a_square(bed, x, y)
-  mask_has_a_square(bed, x + 1, y)
-  mask_has_a_square(bed, x, y + 1)
-  mask_has_a_square(bed, x + 1, y + 1)
 }
 
 // The frame is all deep, so no ring comes in across it.
@@ -84,9 +80,6 @@ proof fn side_is_marked(bed: Bed, drawn: [Piece], owners: [Size?], x: Int, y: In
   require are_marked(bed, drawn, owners), 0 <= x < bed.columns, 0 <= y < bed.rows
   claim 0 <= y * bed.columns and y * bed.columns + x < owners.size
   claim (owners[y * bed.columns + x] is not none) == is_passed(drawn, x, y)
-
-  index_is_inside(bed.columns, bed.rows, x, y)
-  index_has_one_place(bed.columns, x, y)
 }
 
 proof fn piece_is_marked(bed: Bed, drawn: [Piece], owners: [Size?], piece: Piece, patch: Size) {
@@ -103,8 +96,6 @@ proof fn piece_is_marked(bed: Bed, drawn: [Piece], owners: [Size?], piece: Piece
     are_marked(bed, drawn + [piece], owners)
   }
 
-  mask_has_the_squares(bed, piece.x, piece.y)
-  index_is_inside(bed.columns, bed.rows, piece.x, y)
   index_has_one_place(bed.columns, piece.x, y)
 }
 
@@ -125,12 +116,6 @@ spec fn is_scanned(bed: Bed, drawn: [Piece], owners: [Size?], x: Int, y: Int) ->
     and are_pieces_once(bed, drawn)
     and has_no_loose_end(mask(bed), drawn)
     and is_first_square(mask(bed), drawn, x, y)
-}
-
-proof fn nothing_is_scanned(bed: Bed, owners: [Size?]) {
-  require bed.columns > 0, owners.size == bed.columns * bed.rows
-  require every owner in owners { owner is none }
-  claim is_scanned(bed, [], owners, 0, 0)
 }
 
 proof fn row_is_scanned(bed: Bed, drawn: [Piece], owners: [Size?], y: Int) {
@@ -161,8 +146,6 @@ proof fn side_is_new_or_passed(bed: Bed, drawn: [Piece], owners: [Size?], x: Int
     } by {
       first_piece_has_a_new_side(bed, drawn, Piece { x, y, entry })
     }
-
-    prove is_first_square(mask(bed), drawn, x + 1, y)
   }
 }
 
@@ -178,12 +161,10 @@ proof fn new_side_starts_a_ring(bed: Bed, drawn: [Piece], x: Int, y: Int) {
   mask_has_the_squares(bed, x, y)
   if bed.is_unsurveyed(x, y) {
     below = Piece { x, y: y + 1, entry: :top }
-    mask_has_the_squares(bed, x, y + 1)
     model.is_led_to(mask(bed), below)
     model.first_square_is_a_corner(mask(bed), drawn, model.previous(mask(bed), below))
   }
 
-  prove is_left(mask(bed), drawn, start)
   model.first_square_has_one_piece(mask(bed), drawn, start)
 }
 
@@ -196,17 +177,6 @@ proof fn first_piece_has_a_new_side(bed: Bed, drawn: [Piece], piece: Piece) {
   mask_has_no_open_outline(bed, drawn)
   model.first_square_is_a_corner(mask(bed), drawn, piece)
   mask_has_the_squares(bed, piece.x, piece.y)
-  mask_has_the_squares(bed, piece.x, piece.y + 1)
-  prove every other in drawn { is_piece(mask(bed), other) }
-  prove if piece.entry is :right {
-    next(mask(bed), piece) == Piece { x: piece.x, y: piece.y + 1, entry: :top }
-  }
-}
-
-proof fn ring_starts(bed: Bed, drawn: [Piece], owners: [Size?], start: Piece) {
-  require is_scanned(bed, drawn, owners, start.x, start.y), is_next_start(mask(bed), drawn, start)
-  claim is_under_way(mask(bed), drawn, start, [], start) and is_left(mask(bed), drawn, start)
-  claim are_marked(bed, drawn, owners) and is_first_square(mask(bed), drawn, start.x, start.y)
 }
 
 // A ring has another piece until it's back at its first sounding, and then it's whole.
@@ -226,14 +196,11 @@ proof fn ring_goes_on(bed: Bed, drawn: [Piece], start: Piece, route: [Piece], pi
       and longer.size < 4 * (mask(bed).columns * mask(bed).rows)
   }
 
-  model.goes_on(mask(bed), drawn, start, route, piece)
   mask_has_no_open_outline(bed, drawn)
-  prove is_left(mask(bed), drawn, start) and longer[0] == start
   model.first_square_has_one_piece(mask(bed), drawn, start)
   if not is_left(mask(bed), drawn + longer, after) {
     model.ends_well(mask(bed), drawn, start, longer, after)
   } else {
-    model.goes_on(mask(bed), drawn, start, longer, after)
     model.chains_are_finite(mask(bed), drawn, longer + [after])
   }
 }
@@ -256,10 +223,5 @@ proof fn ring_is_scanned(
   model.route_leaves_no_loose_end(mask(bed), drawn, route)
   model.first_square_has_one_piece(mask(bed), drawn, start)
   model.first_square_is_a_corner(mask(bed), drawn, start)
-  model.stays_inside(mask(bed), drawn, [start])
-  prove are_pieces_once(bed, drawn + route)
   prove is_first_square(mask(bed), drawn + route, start.x + 1, start.y)
-  prove (drawn + route).has(start) and (drawn + route).has(next(mask(bed), start))
-  prove is_passed(drawn + route, start.x, start.y)
-  side_is_marked(bed, drawn + route, owners, start.x, start.y)
 }
