@@ -3,11 +3,10 @@
 import contours { Contour, Grid }
 import ../demo/lake
 
-// `noise` is the sonar's error, in meters. Only `patchy` has gaps.
+// `noise` is the sonar's error, in meters.
 table Load | columns: Size | rows: Size | noise: F64 | levels: Size | rounds: Size {
   lake     | 4000          | 2500       | 0.03       | 20           | 60
   smooth   | 4000          | 2500       | 0.0        | 20           | 60
-  patchy   | 4000          | 2500       | 0.03       | 20           | 4
   shore    | 4000          | 2500       | 0.03       | 1            | 60
   pond     | 200           | 120        | 0.03       | 20           | 1000
   tiny     | 4             | 4          | 0.03       | 20           | 20_000
@@ -27,28 +26,15 @@ fn main() -> u8 {
     return 2
   }
 
-  var survey = lake.soundings(load.columns, load.rows, load.noise)
-  if load is :patchy { lake.make_patchy(edit survey) }
-
-  var tally = Tally {}, making = 0s, tracing = 0s, hatching = 0s, patches = 0, total = 0s
+  survey = lake.soundings(load.columns, load.rows, load.noise)
+  var tally = Tally {}, making = 0s, tracing = 0s, total = 0s
   for _ in 0..load.rounds {
     // A grid keeps the list that it's given, so each round starts with one of its own.
     depths = copy survey
 
     start = Clock.monotonic()
-    grid = if load is :patchy {
-      Grid.with_gaps(load.columns, load.rows, depths, [lake.blank])
-    } else {
-      Grid.new(load.columns, load.rows, depths)
-    }
-
+    grid = Grid.new(load.columns, load.rows, depths)
     making += Clock.monotonic() - start
-
-    if load is :patchy {
-      asked = Clock.monotonic()
-      patches = contours.unsurveyed_patches(grid).size
-      hatching += Clock.monotonic() - asked
-    }
 
     for tide in tides {
       levels = List.filled_by(load.levels, i => F32(2 * i) + tide)
@@ -65,10 +51,6 @@ fn main() -> u8 {
   Console.print("{tally.outlines / traces} outlines and {tally.points / traces} points in a trace")
   Console.print("their coordinates add up to {tally.x} and {tally.y}")
   Log.line("{total} in all, with {making / load.rounds} a grid and {tracing / traces} a trace")
-  if load is :patchy {
-    Log.line("{hatching / load.rounds} for its {patches} patches")
-  }
-
   0
 }
 
