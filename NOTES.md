@@ -15,7 +15,7 @@ None.
 5. Contours never cross one another, though they may touch or run together.
 6. A grid or a level that makes no sense is refused, and never drawn. The package never guesses a
    marker for a gap, or a greatest depth.
-7. Ten million soundings at twenty levels take seconds at most, with their patches if they have gaps.
+7. Ten million soundings at twenty levels take seconds at most, and so do their patches.
 8. A gap is never charted as deep water. It counts as shallow at every level, and every rule for
    contours holds with gaps too.
 9. A line that isn't unsure would be drawn just the same, whatever depths the gaps really held.

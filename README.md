@@ -31,15 +31,41 @@ fn main() {
 | Call | Returns | Fails with |
 |-|-|-|
 | `Grid.new(columns, rows, depths)` | A grid, to trace as often as you like | `GridError`, unless both sizes are from 0 to 2^56, their product is the number of soundings, and every sounding is finite |
+| `Grid.with_gaps(columns, rows, depths, markers)` | A grid in which each NaN, and each sounding that equals a marker, is a gap | `GridError`, for such sizes, or for an infinity that isn't a marker |
 | `trace_levels(grid, levels)` | A `Contour` for each level, in the order given | `LevelNotFinite`, for a NaN or an infinity |
+| `unsurveyed_patches(grid)` | A `Patch` for each group of squares that have a gap at a corner | |
 
 Soundings and levels are F32s, in any one unit. You can read a grid's `columns`, `rows` and
 `depths`. It has a private field too, so end a pattern for it with `..`.
 
-Fill any gaps in the survey first. Every finite number is taken as a depth, so a marker for "no
-data", such as 1,000,000, would be drawn as deep water.
+If the survey may have gaps, use `Grid.with_gaps`, and give it every number that your file writes
+for "no data". The package never guesses one. Any other finite number is taken as a depth, so a
+marker of 1,000,000 that you leave out is drawn as deep water.
 
-demo/main.stet draws a made-up lake:
+```stet
+depths: List<F32> = [0.0, 0.0, 0.0, 4.0, 4.0, -9999.0]
+grid = contours.Grid.with_gaps(3, 2, depths, [-9999.0])
+
+for outline in contours.trace_levels(grid, [2.0])[0].outlines {
+  for line in 0..outline.points.size - 1 {
+    (from, to) = (outline.points[line], outline.points[line + 1])
+    style = if outline.is_unsure(line) { "dashed" } else { "solid" }
+    Console.print("{style}: ({from.x}, {from.y}) ({to.x}, {to.y})")
+  }
+}
+
+for patch in contours.unsurveyed_patches(grid) {
+  points = patch.outer_ring.map(point => "({point.x}, {point.y})")
+  Console.print("hatched: {points.join(" ")}, less {patch.inner_rings.size} holes")
+}
+```
+```text
+solid: (0, 0.5) (1, 0.5)
+dashed: (1, 0.5) (1, 1)
+hatched: (1, 0) (1, 1) (2, 1) (2, 0) (1, 0), less 0 holes
+```
+
+demo/main.stet draws a made-up lake, with its gaps hatched and its unsure lines dashed:
 
     stet build demo/main.stet -o tmp/demo && tmp/demo > tmp/lake.svg
 
@@ -52,6 +78,17 @@ demo/main.stet draws a made-up lake:
   may repeat and lines may touch. A lone rock at just that depth is a closed outline with no area.
 - **A square that could be joined two ways** keeps its two shallow corners joined, so the chart
   never shows a channel that nobody sounded.
+- **A gap counts as shallow at every level,** so outlines go round it. Between a deep sounding and a
+  gap, the point is exactly at the sounding, so outlines may touch or run together. In a grid's
+  `depths`, a gap is minus infinity.
+- **A line is unsure** if it was traced through an unsurveyed square, which is one with a gap at any
+  corner. Line `i` runs from `points[i]` to the next point. An outline's `unsure_lines` lists them
+  in order, and `is_unsure(i)` looks one up.
+- **A patch** is a group of unsurveyed squares that share sides or corners. It has an `outer_ring`,
+  and one of its `inner_rings` round each hole. A patch inside another's hole is listed on its own.
+- **A ring** follows the sides of squares, with its patch on its left. It has points only where it
+  turns, and repeats the first at the end. It may pass twice through a point where two of the
+  patch's squares touch.
 
 ## Speed
 Make a grid once and keep it. `Grid.new` reads every sounding, and tracing then reads only those
@@ -73,12 +110,19 @@ On one core, tracing the lake takes 2.4 ms, and the plain version takes 590 ms. 
 
     stet build bench/main.stet -o tmp/bench && tmp/bench lake
 
+Take the lake with a third of it blank, and one in a hundred of the rest missing. On the 2 GHz Xeon,
+`Grid.with_gaps` takes 5 ms, twenty levels 35 ms for 2,600,000 points, and the 59,000 patches
+110 ms. bench/gaps.stet times that. Gaps and patches are found on one core, and each marker adds up
+to 10 ms.
+
 A grid keeps the list that it's given, and adds about 2% to it for the tiles, or more if it's only a
 few soundings wide or high. Each point takes 16 bytes, and a long outline's list may have room for
 up to twice its points. A level that's being traced needs about 170 bytes for each tile that it
 crosses, and room for a copy of its points. The `lake` load peaks at 62 MB, of which 40 are the
 soundings. Nothing limits the size of the answer: ten million soundings of pure noise give 150
-million points at twenty levels, which take 3 GB.
+million points at twenty levels, which take 3 GB. Every level that's shallower than the water round
+a gap circles it, so ten million with every second one missing give 500 million, which take 16 GB.
+An unsure line takes 8 bytes. Finding the patches of a grid with gaps needs 8 for each sounding.
 
 ## What's proved, and what's tested
 src/model.stet says what a level's outlines have to be, one square at a time. `trace_levels` is
@@ -88,8 +132,8 @@ the chart are then proved from the model.
 
 | Proved | Where |
 |-|-|
-| A grid or a list of levels is refused exactly when the table of calls says. An error for a number that isn't finite names the first one. | src/grid.stet, contours.stet |
-| A grid keeps your soundings, and you get one contour for each level, in order. | src/grid.stet, contours.stet |
+| A grid or a list of levels is refused exactly when the table of calls says. An error for a number that isn't finite names the first such number that's refused. | src/grid.stet, contours.stet |
+| A grid keeps your soundings, except that a gap is never a finite number. You get one contour for each level, in order. | src/grid.stet, contours.stet |
 | The contours are those that the plain version returns, bit for bit and in the same order. | tests/plain.stet |
 | Every outline closes or has both ends at the edge, even if a sounding is exactly on the level. | contours.stet |
 | Open outlines come before closed ones, each in the order of the squares where they start. | src/model.stet |
@@ -97,23 +141,32 @@ the chart are then proved from the model.
 | Each line from one point to the next stays in one square. At both its ends, the sounding on its right is deeper than the level, and the one on its left isn't. | src/chart.stet |
 | No line passes between two shallow corners on a square's diagonal. | src/square.stet |
 | The ends of two lines in a square never take turns around its border, at one level or at two, however the sums round. | src/chart.stet |
-| `Grid.new`, `trace_levels` and the plain version always end, and never panic. | src/grid.stet, contours.stet, tests/plain.stet |
+| A gap is shallow at every level, and the rules above hold with gaps too. Between a deep sounding and a gap, the point is exactly at the sounding. | src/chart.stet |
+| A line is listed as unsure exactly when its square has a gap at a corner, and `is_unsure` agrees with the list. | src/model.stet, src/chart.stet, src/outline.stet |
+| A line that isn't unsure is also drawn, bit for bit, with any depths in place of the gaps. | src/chart.stet |
+| Every ring closes, and runs from sounding to sounding along rows and columns. Taken together, the rings go once round every unsurveyed square, and round no other. A clockwise ring counts against the others. | contours.stet, src/hatching.stet |
+| The four calls, `is_unsure` and the plain version always end, and never panic. | src/grid.stet, contours.stet, src/outline.stet, tests/plain.stet |
 
 Where the proofs stop:
 - That contours never cross is only partly proved. Two straight lines in a square can only cross if
   their ends take turns, but that last step of geometry is only tested. So is the rule that outlines
-  don't cross where they touch, as they may at a sounding that's exactly on a level.
+  don't cross where they touch or run together, as they may beside a gap, or at a sounding that's
+  exactly on a level.
 - A point is proved to be between its two soundings, and where the plain version puts it. That their
   formula places it in proportion to the depths is only tested.
+- The patches' cover is proved for all their rings together. Which patch each ring belongs to is
+  only tested, against a flood fill. So are the order of patches and rings, where a ring starts, how
+  it joins squares at a corner, and that it has points only where it turns.
 - They assume that memory doesn't run out, and that the compiler, and the library's sort and
   parallel loops, work as their authors say. test/full_size.stet checks the real vector instructions
-  against the plain version, on the lake at full size, with and without noise.
+  against the plain version, on the lake at full size, with and without noise and gaps.
 
 Only tested:
-- Making a grid of ten million soundings and tracing twenty levels takes under five seconds.
+- Making a grid of ten million soundings and tracing twenty levels takes under five seconds. So
+  does the same with gaps, and finding the patches.
 - The search for a level's tiles finds only those that it crosses. An extra one just costs time.
 - In a lake with a shore all round, the outlines enclose every deep sounding, and none that's
-  shallower than the level.
+  shallower than the level, nor any gap. A deep sounding that's beside a gap is on an outline.
 - The wording of the errors, and the demo.
 
 Some indexes and sums are still checked at run time, though they're proved never to fail. `stet add`
