@@ -1,14 +1,18 @@
 # Notes
 
 ## Open questions
-None.
+1. May a small shoal be left off the chart? The ticket on specks asks to leave out every closed
+   outline under the least area. But one that goes round a rock, an islet or a gap is all that marks
+   it, and without it the chart shows deep water there. Rules 4 and 8 forbid that, and the ticket
+   names neither, so those specks stay. To drop them too, those two rules would have to change.
 
 ## Rules that must always hold
 1. I get exactly the contours that a plain version finds one square at a time.
 2. Every outline closes on itself or ends at the edge of the grid, even when a sounding falls
    exactly on a level. None stops at a gap in the survey.
 3. No stretch of a contour is missing or drawn twice: wherever two neighboring soundings lie on
-   opposite sides of a level, one outline passes between them, once.
+   opposite sides of a level, one outline passes between them, once. That's for tracing. An app may
+   then ask to leave out specks.
 4. The chart never promises water that the soundings don't. Deep water is always on an outline's
    right, a sounding exactly on a level counts as shallow, and no channel is drawn between two
    shoals that touch at a corner.
@@ -20,6 +24,11 @@ None.
    contours holds with gaps too.
 9. A line that isn't unsure would be drawn just the same, whatever depths the gaps really held.
 10. The patches cover every unsurveyed square exactly once, and nothing else.
+11. When specks are left out, every outline that's left is just as it was traced, with the same
+    points and unsure lines, and in the same order. Rules 4, 8 and 9 still hold.
+12. No open outline is left out, and no closed one that encloses the least area or more.
+13. Leaving the specks out of the noisy lake, of ten million soundings at twenty levels, takes under
+    a second.
 
 ## Other rules
 - Within a contour, open outlines come before closed ones. Each kind is in the order of the squares
@@ -30,3 +39,9 @@ None.
   among the markers changes nothing.
 - A ring starts at the leftmost of its topmost points. Patches are in the order of their outer
   rings' first points, row by row, and a patch's inner rings are in the order of theirs.
+- A speck is a closed outline that encloses less than the least area. One round deeper water is left
+  out. One round a shoal or a gap stays, unless it's inside a speck of its level that's left out.
+- An outline's area is worked out exactly from its points, and includes any holes in it.
+- A speck with no area is taken for a rock that's exactly on the level, unless it has an unsure line.
+- Leaving out specks returns a contour for each one given, even if it's empty. A least area of 0 or
+  -0 leaves everything in, and one that's negative, a NaN or an infinity is refused.
