@@ -1,22 +1,6 @@
 // Small surveys with gaps, whose charts were worked out by hand.
-import contours { Grid, Point }
-
-// Reads rows such as "4 4 / 4 NaN", from the top.
-fn soundings(rows: Str) -> List<List<F32>> {
-  rows.split('/').map(row => row.words().map(word => match word {
-    "NaN" => F32.nan()
-    "inf" => F32.infinity()
-    "-inf" => -F32.infinity()
-    else => word.to_f32() else panic("not a number")
-  }))
-}
-
-fn survey(rows: Str, markers: [F32] = []) -> Grid {
-  depths = soundings(rows)
-  Grid.with_gaps(depths[0].size, depths.size, depths.flatten(), markers)
-}
-
-fn written(points: [Point]) -> Text { points.map(point => "{point.x},{point.y}").join(" ") }
+import contours { Grid }
+import ./samples { soundings, survey, written }
 
 // Writes each outline at one level as text, such as "open 0.5,0 0.5,1".
 fn traced(grid: Grid, level: F32) -> List<Text> {

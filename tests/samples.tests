@@ -1,6 +1,23 @@
 // Grids for the other tests to trace.
-import contours { Grid }
+import contours { Grid, Point }
 import random
+
+// Reads rows such as "4 4 / 4 NaN", from the top.
+pub fn soundings(rows: Str) -> List<List<F32>> {
+  rows.split('/').map(row => row.words().map(word => match word {
+    "NaN" => F32.nan()
+    "inf" => F32.infinity()
+    "-inf" => -F32.infinity()
+    else => word.to_f32() else panic("not a number")
+  }))
+}
+
+pub fn survey(rows: Str, markers: [F32] = []) -> Grid {
+  depths = soundings(rows)
+  Grid.with_gaps(depths[0].size, depths.size, depths.flatten(), markers)
+}
+
+pub fn written(points: [Point]) -> Text { points.map(point => "{point.x},{point.y}").join(" ") }
 
 // Noise with so few depths that most squares are saddles or have a sounding exactly on a level.
 pub fn rough_bed(columns: Size, rows: Size, seed: u64) -> Grid {
