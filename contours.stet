@@ -17,6 +17,7 @@ import ./src/join
 import ./src/model { is_contour }
 import ./src/outline
 import ./src/rings
+import ./src/specks
 
 pub type Grid = grid.Grid
 pub type GridError = grid.GridError
@@ -30,6 +31,15 @@ pub data LevelNotFinite { index: Int }
 
 LevelNotFinite is Shown {
   fn text(self) -> Text { "the level at index {@index} isn't finite" }
+}
+
+// The least area is negative, a NaN or an infinity.
+pub data InvalidLeastArea { least_area: F64 }
+
+InvalidLeastArea is Shown {
+  fn text(self) -> Text {
+    "the least area has to be finite and 0 or more, but it's {@least_area}"
+  }
 }
 
 // Returns a contour for each level, in the order given. A sounding that's exactly on a level counts
@@ -75,6 +85,19 @@ pub inline fn trace_levels(soundings: Grid, levels: [F32]) -> List<Contour> fail
   }
 
   found
+}
+
+// Returns the contours that tracing gave, less their specks. A speck is a closed outline that
+// encloses less than the least area, in squares of the grid.
+//
+// A speck round a shoal or a gap stays, since the chart would show deep water there without it.
+pub fn without_specks(traced: [Contour], least_area: F64) -> List<Contour> fails InvalidLeastArea {
+  if not least_area.is_finite() or least_area < 0.0 { fail InvalidLeastArea { least_area } }
+
+  parallel.map(traced, contour => Contour {
+    level: contour.level,
+    outlines: specks.without_specks(contour.outlines, least_area),
+  })
 }
 
 // Returns the patches of squares that have a gap at any corner, for an app to hatch. They're in the

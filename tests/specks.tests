@@ -1,0 +1,78 @@
+// Small charts with their specks left out, which were worked out by hand.
+import contours { Contour, InvalidLeastArea, Outline, Point, without_specks }
+import ./samples { survey, written }
+
+fn traced(rows: Str, level: F32) -> List<Outline> {
+  contours.trace_levels(survey(rows), [level])[0].outlines
+}
+
+fn left(rows: Str, level: F32, least_area: F64) -> List<Outline> {
+  without_specks(contours.trace_levels(survey(rows), [level]), least_area)[0].outlines
+}
+
+fn drawn(outlines: [Outline]) -> List<Text> { outlines.map(outline => written(outline.points)) }
+
+test "an outline of exactly the least area stays, and so does a contour that's left empty" {
+  both = contours.trace_levels(survey("0 0 0 / 0 4 0 / 0 0 0"), [3.0, 2.0])
+  expect both.map(contour => contour.outlines.size) == [1, 1]
+  expect without_specks(both, 0.125) == both
+  expect without_specks(both, 0.5) == [Contour { level: 3.0, outlines: [] }, both[1]]
+  expect without_specks(both, each(0.51, F64(0.5).nextafter(1.0), F64.max_value()))
+    == [Contour { level: 3.0, outlines: [] }, Contour { level: 2.0, outlines: [] }]
+}
+
+test "the outlines that are left keep their order" {
+  rows = "0 0 0 0 0 0 0 0 / 0 4 4 0 4 0 8 0 / 0 0 0 0 0 0 0 0"
+  all = traced(rows, 2.0)
+  expect all.map(outline => outline.points[0]) == [0.5, 3.5, 5.25].map(x => Point { x, y: 1.0 })
+  expect left(rows, 2.0, 1.0) == [all[0], all[2]]
+  expect left(rows, 2.0, 1.25) == [all[0]]
+}
+
+test "an open outline stays, however short it is" {
+  expect drawn(left("4 0 / 0 0", 2.0, 100.0)) == ["0.5,0 0,0.5"]
+
+  dot = left("NaN NaN / 4 NaN", 2.0, 100.0)
+  expect drawn(dot) == ["0,1 0,1"]
+  expect dot[0].unsure_lines == [0]
+}
+
+test "a shoal's outline stays, whether or not it's a speck" {
+  expect drawn(left("4 4 4 / 4 0 4 / 4 4 4", 3.0, each(1.0, 1.125, 2.0, 100.0)))
+    == ["1,0.25 0.25,1 1,1.75 1.75,1 1,0.25"]
+}
+
+test "a hollow beside a gap is measured as it's drawn" {
+  rows = "0 0 0 0 0 / 0 4 0 4 NaN / 0 0 0 0 0"
+  all = traced(rows, 2.0)
+  expect drawn(all[1..]) == ["2.5,1 3,0.5 3,1 3,1.5 2.5,1"] and all[1].unsure_lines == [1, 2]
+  expect left(rows, 2.0, 0.25) == all
+  expect left(rows, 2.0, 0.3) == [all[0]]
+}
+
+test "a lone sounding among gaps is left out by any least area but 0" {
+  rows = "NaN NaN NaN / NaN 4 NaN / NaN NaN NaN"
+  expect drawn(left(rows, 2.0, each(0.0, -0.0))) == ["1,1 1,1 1,1 1,1 1,1"]
+  expect left(rows, 2.0, each(0.001, F64(0).nextafter(1.0))) == []
+}
+
+test "a rock that's exactly on the level stays, though it has the same points" {
+  expect drawn(left("4 4 4 / 4 2 4 / 4 4 4", 2.0, 0.001)) == ["1,1 1,1 1,1 1,1 1,1"]
+}
+
+test "the outline round a gap stays" {
+  ring = left("4 4 4 / 4 NaN 4 / 4 4 4", 2.0, 100.0)
+  expect drawn(ring) == ["1,0 0,1 1,2 2,1 1,0"]
+  expect ring[0].unsure_lines == [0, 1, 2, 3]
+}
+
+test "a least area that makes no sense is refused, even with no contours" {
+  given = each([], contours.trace_levels(survey("4 0 / 0 0"), [2.0]))
+  bad = each(-1.0, F64(0).nextafter(-1.0), F64.nan(), F64.infinity(), -F64.infinity())
+  expect without_specks(given, bad) fails InvalidLeastArea { .. }
+}
+
+expect without_specks([], 4.0) == []
+
+expect "{InvalidLeastArea { least_area: -1.0 }}"
+  == "the least area has to be finite and 0 or more, but it's -1"
