@@ -90,7 +90,8 @@ pub inline fn trace_levels(soundings: Grid, levels: [F32]) -> List<Contour> fail
 // Returns the contours that tracing gave, less their specks. A speck is a closed outline that
 // encloses less than the least area, in squares of the grid.
 //
-// A speck round a shoal or a gap stays, since the chart would show deep water there without it.
+// A speck round a shoal or a gap stays, since the chart would show deep water there without it. It
+// only goes if it's inside a speck that does.
 pub fn without_specks(traced: [Contour], least_area: F64) -> List<Contour> fails InvalidLeastArea {
   if not least_area.is_finite() or least_area < 0.0 { fail InvalidLeastArea { least_area } }
 

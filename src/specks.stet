@@ -1,6 +1,6 @@
 // Leaves the smallest closed outlines out of a contour, where that charts no more water as deep.
 import ./area { signed_area }
-import ./outline { Outline }
+import ./outline { Outline, Point }
 
 // What a speck goes round. A hollow is deeper than the level, and a shoal isn't, or is a gap.
 pub type Speck = hollow | shoal
@@ -19,7 +19,59 @@ pub fn speck_of(outline: Outline, least_area: F64) -> Speck? {
 }
 
 // A hollow's place is charted as shallow once it's left out, which is safe. A shoal's would be
-// charted as deep, so it stays.
+// charted as deep, so it stays, unless it's in a hollow that's left out. Then it has to go too, or
+// its outline would have shallow water on its right.
 pub fn without_specks(outlines: [Outline], least_area: F64) -> List<Outline> {
-  outlines.filter(outline => speck_of(outline, least_area) != :hollow)
+  var left = List<Outline>(), hollows = Hollows {}
+  for outline in outlines {
+    if speck_of(outline, least_area) == :hollow {
+      hollows.add(outline.points)
+    } else {
+      left.push(outline)
+    }
+  }
+
+  hollows.sort()
+  left.retain(
+    outline => not (hollows.surround(outline) and speck_of(outline, least_area) == :shoal)
+  )
+  left
+}
+
+// Where some hollows' outlines cross the rows of soundings. Going along a row from the left, you
+// enter a hollow where its outline runs up, and leave it where it runs down.
+//
+// Each row is taken to be a hair above its soundings, so that an outline which only touches it
+// crosses twice or not at all. No line leaves its square, so one that crosses has its lower end on
+// the row, and there's nothing to round.
+type Hollows { entries: List<Point> = [], exits: List<Point> = [] }
+
+fn Hollows.add(edit self, ring: [Point]) {
+  for i in 1..ring.size {
+    (from, to) = (ring[i - 1], ring[i])
+    if to.y < from.y and is_on_a_row(from) { @entries.push(from) }
+    if from.y < to.y and is_on_a_row(to) { @exits.push(to) }
+  }
+}
+
+fn is_on_a_row(point: Point) -> Bool { point.y == point.y.floor() }
+
+fn Hollows.sort(edit self) {
+  @entries.sort_by(point => (point.y, point.x))
+  @exits.sort_by(point => (point.y, point.x))
+}
+
+// Whether a shoal is inside any of the hollows, which have to be sorted.
+//
+// All of its points may be on a hollow's outline, so this asks about its first sounding instead. A
+// shoal's outline starts just above that, and goes next to its left.
+fn Hollows.surround(self, shoal: Outline) -> Bool {
+  [above, beside, ..] = shoal.points else return false
+  sounding = Point { x: above.x, y: beside.y }
+  count_left_of(sounding, @entries) > count_left_of(sounding, @exits)
+}
+
+fn count_left_of(place: Point, crossings: [Point]) -> Int {
+  row_start = crossings.partition_point(point => point.y < place.y)
+  crossings[row_start..].partition_point(point => point.y == place.y and point.x < place.x)
 }

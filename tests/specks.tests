@@ -66,6 +66,28 @@ test "the outline round a gap stays" {
   expect ring[0].unsure_lines == [0, 1, 2, 3]
 }
 
+test "a shoal goes with the hollow that it's in, and not before" {
+  middle = each("0", "2", "NaN")
+  rows = "0 0 0 0 0 / 0 4 4 4 0 / 0 4 {middle} 4 0 / 0 4 4 4 0 / 0 0 0 0 0"
+  expect traced(rows, 2.0).size == 2
+  expect left(rows, 2.0, 8.5) == traced(rows, 2.0)
+  expect left(rows, 2.0, 8.6) == []
+}
+
+test "so does a gap whose points are all on the hollow's outline" {
+  rows =
+    "NaN NaN NaN NaN NaN / NaN 4 4 4 NaN / NaN 4 NaN 4 NaN / NaN 4 4 4 NaN / NaN NaN NaN NaN NaN"
+  expect drawn(left(rows, 2.0, 4.0))[1] == "2,1 1,2 2,3 3,2 2,1"
+  expect left(rows, 2.0, 4.1) == []
+}
+
+test "a shoal stays when a hollow inside it goes, though they have the same points" {
+  rows = "4 4 4 4 4 / 4 2 2 2 4 / 4 2 4 2 4 / 4 2 2 2 4 / 4 4 4 4 4"
+  [shoal, hollow] = traced(rows, 2.0) else panic("there are two outlines")
+  expect hollow.points.all(point => shoal.points.has(point))
+  expect left(rows, 2.0, 100.0) == [shoal]
+}
+
 test "a least area that makes no sense is refused, even with no contours" {
   given = each([], contours.trace_levels(survey("4 0 / 0 0"), [2.0]))
   bad = each(-1.0, F64(0).nextafter(-1.0), F64.nan(), F64.infinity(), -F64.infinity())
