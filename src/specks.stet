@@ -64,10 +64,10 @@ fn Hollows.sort(edit self) {
 // Whether a shoal is inside any of the hollows, which have to be sorted.
 //
 // All of its points may be on a hollow's outline, so this asks about its first sounding instead. A
-// shoal's outline starts just above that, and goes next to its left.
+// closed outline's first two points are above that and to its left, in one order or the other.
 fn Hollows.surround(self, shoal: Outline) -> Bool {
-  [above, beside, ..] = shoal.points else return false
-  sounding = Point { x: above.x, y: beside.y }
+  [first, second, ..] = shoal.points else return false
+  sounding = Point { x: max(first.x, second.x), y: max(first.y, second.y) }
   count_left_of(sounding, @entries) > count_left_of(sounding, @exits)
 }
 

@@ -2,7 +2,7 @@
 // could share a mistake with the package, so it isn't used here.
 import contours { Grid, Outline, Point }
 import random
-import ./samples { levels, rough_bed, smooth_bed, with_dropouts }
+import ./samples { levels, ringed_bed, rough_bed, smooth_bed, with_dropouts }
 
 type Span = Int where 2 <= it <= 12
 
@@ -276,5 +276,48 @@ test "a sure line is drawn the same whatever the gaps held" (columns: Span, rows
 
     // Calling every line unsure would pass that, so they're counted too.
     expect sure.size == count_in_surveyed_squares(grid, level)
+  }
+}
+
+fn outlines_left(grid: Grid, level: F32, least_area: F64) -> List<Outline> {
+  contours.without_specks(contours.trace_levels(grid, [level]), least_area)[0].outlines
+}
+
+const least_areas: [F64] = [0.3, 2.5, 12.0, 1000.0]
+
+// A shoal that's lost would show as a count that rose, and one that's stranded in shallow water as
+// a count of -1.
+test "leaving out specks charts no more water as deep" (columns: Span, rows: Span, seed: u64) {
+  grid =
+    surveyed(with_shore(each(any_bed(columns, rows, seed), ringed_bed(columns, rows, seed))), seed)
+  for level in levels {
+    before = segments_of(outlines_at(grid, level))
+    for least_area in least_areas {
+      after = segments_of(outlines_left(grid, level, least_area))
+      if after.size == before.size { continue }
+      for at in 0..columns * rows {
+        // It's just off the sounding, which may be on an outline.
+        place = Point { x: F64(at % columns) + 0.003, y: F64(at / columns) + 0.007 }
+        expect 0 <= winding(after, place) <= winding(before, place)
+      }
+    }
+  }
+}
+
+test "a sure line that's left is also left whatever the gaps held" (
+  columns: Span,
+  rows: Span,
+  seed: u64,
+) {
+  grid = with_dropouts(each(any_bed(columns, rows, seed), ringed_bed(columns, rows, seed)), 8, seed)
+  var rng = random.new(seed)
+  truth = filled(grid, () => F32(rng.below(12) - 4))
+  for level in levels {
+    for least_area in least_areas {
+      lines = segments_of(outlines_left(truth, level, least_area))
+      expect outlines_left(grid, level, least_area)
+        .flat_map(sure_segments_of)
+        .all(line => lines.has(line))
+    }
   }
 }

@@ -6,18 +6,18 @@ type Span = Int where 2 <= it <= 30
 type Rarity = Int where 2 <= it <= 16
 
 // A sounding, or the square that has it at its top left.
-data Place { y: Int, x: Int }
+pub data Place { y: Int, x: Int }
 
-Place is Ordered
+pub Place is Ordered
 
-fn Place.plus(self, x: Int, y: Int) -> Place { Place { x: @x + x, y: @y + y } }
+pub fn Place.plus(self, x: Int, y: Int) -> Place { Place { x: @x + x, y: @y + y } }
 
 // One side of a square, by the squares on a ring's left and right as it runs along it.
 data Border { left: Place, right: Place }
 
-const by_sides: [(Int, Int)] = [(1, 0), (0, 1), (-1, 0), (0, -1)]
+pub const by_sides: [(Int, Int)] = [(1, 0), (0, 1), (-1, 0), (0, -1)]
 
-const by_sides_or_corners: [(Int, Int)] = [
+pub const by_sides_or_corners: [(Int, Int)] = [
   (1, 0),
   (1, 1),
   (0, 1),
@@ -41,7 +41,7 @@ fn is_unsurveyed(grid: Grid, square: Place) -> Bool {
 }
 
 // Groups the squares that these steps join, in the order of each group's first square.
-fn flooded(squares: [Place], steps: [(Int, Int)]) -> List<Set<Place>> {
+pub fn flooded(squares: [Place], steps: [(Int, Int)]) -> List<Set<Place>> {
   var dry = Set.of(squares), groups = List<Set<Place>>()
   for first in squares {
     var group = Set<Place>(), pending: List<Place> = [first]

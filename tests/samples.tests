@@ -44,6 +44,21 @@ pub fn speckled_bed(columns: Size, rows: Size, seed: u64) -> Grid {
   Grid.new(columns, rows, depths.map(d => if rng.below(150) == 0 { F32(rng.below(5)) } else { d }))
 }
 
+// Bands of deep and shallow water round the middle, so that outlines lie inside one another. Noise
+// breaks some of them.
+pub fn ringed_bed(columns: Size, rows: Size, seed: u64) -> Grid {
+  var rng = random.new(seed)
+  width = 1 + rng.below(3)
+  depths = List.filled_by(columns * rows, at => {
+    (x, y) = (at % columns, at / columns)
+    inset = min(min(x, columns - 1 - x), min(y, rows - 1 - y))
+    is_deep = (inset + width - 1) / width % 2 == 1
+    F32(if rng.below(12) == 0 { rng.below(5) } else if is_deep { 4 } else { rng.below(3) })
+  })
+
+  Grid.new(columns, rows, depths)
+}
+
 // Drops about one sounding in every `rarity`.
 pub fn with_dropouts(grid: Grid, rarity: Int, seed: u64) -> Grid {
   var rng = random.new(~seed)

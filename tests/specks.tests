@@ -88,6 +88,12 @@ test "a shoal stays when a hollow inside it goes, though they have the same poin
   expect left(rows, 2.0, 100.0) == [shoal]
 }
 
+test "a hollow that rounding has flattened is taken for a rock, even if it touches one that goes" {
+  rows = "0 0 0 -1e38 0 / 0 4 2 4 0 / 0 0 0 -1e38 0"
+  expect traced(rows, 2.0).size == 2
+  expect drawn(left(rows, 2.0, 100.0)) == ["2,1 3,1 3.5,1 3,1 2,1"]
+}
+
 test "a least area that makes no sense is refused, even with no contours" {
   given = each([], contours.trace_levels(survey("4 0 / 0 0"), [2.0]))
   bad = each(-1.0, F64(0).nextafter(-1.0), F64.nan(), F64.infinity(), -F64.infinity())

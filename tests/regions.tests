@@ -1,0 +1,71 @@
+// Checks which specks are left out against a flood fill. That finds what each outline goes round,
+// and what it lies in, from the soundings and not from its points.
+import contours { Contour, Grid, Outline, without_specks }
+import ../src/area { signed_area }
+import ./patches { Place, by_sides, by_sides_or_corners, flooded }
+import ./samples { levels, ringed_bed, rough_bed, speckled_bed, with_dropouts }
+
+type Span = Int where 3 <= it <= 18
+
+// Soundings that are joined, and on one side of the level. `first` is the leftmost of the topmost.
+data Region { is_deep: Bool, first: Place, places: Set<Place> }
+
+// Returns the regions that don't reach the edge. Each has a closed outline, and in this order.
+fn enclosed_regions(grid: Grid, level: F32) -> List<Region> {
+  all = List.filled_by(grid.depths.size, at => Place { x: at % grid.columns, y: at / grid.columns })
+  var regions = List<Region>()
+  for is_deep in [true, false] {
+    alike = all.filter(place => (grid.depths[place.y * grid.columns + place.x] > level) == is_deep)
+    for places in flooded(alike, if is_deep { by_sides } else { by_sides_or_corners }) {
+      if places.all(place => 0 < place.x < grid.columns - 1 and 0 < place.y < grid.rows - 1) {
+        first = places.keys().min() else panic("no region is empty")
+        regions.push(Region { is_deep, first, places })
+      }
+    }
+  }
+
+  regions.sorted_by(region => region.first)
+}
+
+fn expected(outlines: [Outline], regions: [Region], least_area: F64) -> List<Outline> {
+  var left = outlines.filter(outline => not outline.is_closed), gone = Set<Place>()
+  closed = outlines.filter(outline => outline.is_closed)
+  expect closed.size == regions.size
+  for i, region in regions {
+    area = signed_area(closed[i].points).abs()
+    looks_like_a_rock = area == 0.0 and closed[i].unsure_lines.is_empty()
+
+    // The sounding above a region's first is in the region that surrounds it.
+    is_safe = (region.is_deep and not looks_like_a_rock) or gone.has(region.first.plus(0, -1))
+    if area < least_area and is_safe { gone.add_all(region.places) } else { left.push(closed[i]) }
+  }
+
+  left
+}
+
+fn expect_flooded_specks(grid: Grid) {
+  for contour in contours.trace_levels(grid, levels) {
+    regions = enclosed_regions(grid, contour.level)
+    var so_far: List<Contour> = [contour]
+    for least_area in [0.0, 0.125, 0.5, 2.0, 4.0, 20.0, 1000.0] {
+      found = without_specks([contour], least_area)
+      expect found[0].outlines == expected(contour.outlines, regions, least_area)
+
+      // An app may also start each wider view from the last.
+      so_far = without_specks(so_far, least_area)
+      expect so_far == found
+    }
+  }
+}
+
+// Beside land that's very high, points round to the soundings, and a narrow hollow has no area.
+test "specks on rough, speckled and ringed beds" (columns: Span, rows: Span, seed: u64) {
+  bed = each(
+    rough_bed(columns, rows, seed),
+    speckled_bed(columns, rows, seed),
+    ringed_bed(columns, rows, seed),
+  )
+  land = each(F32(0), -F32.max_value())
+  grid = Grid.new(columns, rows, bed.depths.map(depth => if depth == 0.0 { land } else { depth }))
+  expect_flooded_specks(each(grid, with_dropouts(grid, 20, seed), with_dropouts(grid, 4, seed)))
+}
