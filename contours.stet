@@ -18,6 +18,7 @@ import ./src/model { is_contour }
 import ./src/outline
 import ./src/rings
 import ./src/specks
+import ./src/thinning { is_hollow_speck, is_thinned }
 
 pub type Grid = grid.Grid
 pub type GridError = grid.GridError
@@ -93,6 +94,24 @@ pub inline fn trace_levels(soundings: Grid, levels: [F32]) -> List<Contour> fail
 // A speck round a shoal or a gap stays, since the chart would show deep water there without it. It
 // only goes if it's inside a speck that does.
 pub fn without_specks(traced: [Contour], least_area: F64) -> List<Contour> fails InvalidLeastArea {
+  claim never panics
+  claim terminates
+  claim succeeds == (0.0 <= least_area < F64.infinity())
+  claim if succeeds {
+    result.size == traced.size and every i, contour in traced {
+      identical(result[i].level, contour.level)
+        and is_thinned(result[i].outlines, contour.outlines, least_area)
+    }
+  }
+
+  // No shoal is lost from a contour unless a hollow is too.
+  claim if succeeds {
+    every i, contour in traced {
+      contour.outlines.any(line => is_hollow_speck(line, least_area))
+        or identical(result[i].outlines, contour.outlines)
+    }
+  }
+
   if not least_area.is_finite() or least_area < 0.0 { fail InvalidLeastArea { least_area } }
 
   parallel.map(traced, contour => Contour {

@@ -9,6 +9,9 @@ import ./outline { Point }
 // So this one is exact, and is then rounded toward zero. Its size is therefore less than another
 // F64 just when the true area's is.
 pub fn signed_area(ring: [Point]) -> F64 {
+  claim never panics
+  claim terminates
+
   var sum = math.ExactSum.new()
   for i in 1..ring.size {
     (from, to) = (ring[i - 1], ring[i])

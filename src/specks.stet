@@ -1,12 +1,18 @@
 // Leaves the smallest closed outlines out of a contour, where that charts no more water as deep.
 import ./area { signed_area }
 import ./outline { Outline, Point }
+import ./thinning { is_hollow_speck, is_speck, is_thinned, stays_thinned }
 
 // What a speck goes round. A hollow is deeper than the level, and a shoal isn't, or is a gap.
-pub type Speck = hollow | shoal
+type Speck = hollow | shoal
 
 // Returns none if the outline is open, or encloses the least area or more.
-pub fn speck_of(outline: Outline, least_area: F64) -> Speck? {
+fn speck_of(outline: Outline, least_area: F64) -> Speck? {
+  claim never panics
+  claim terminates
+  claim (result is not none) == is_speck(outline, least_area)
+  claim (result == :hollow) == is_hollow_speck(outline, least_area)
+
   if not outline.is_closed { return none }
   area = signed_area(outline.points)
   if not (area.abs() < least_area) { return none }
@@ -22,8 +28,20 @@ pub fn speck_of(outline: Outline, least_area: F64) -> Speck? {
 // charted as deep, so it stays, unless it's in a hollow that's left out. Then it has to go too, or
 // its outline would have shallow water on its right.
 pub fn without_specks(outlines: [Outline], least_area: F64) -> List<Outline> {
+  claim never panics
+  claim terminates
+  claim is_thinned(result, outlines, least_area)
+  claim if not outlines.any(outline => is_hollow_speck(outline, least_area)) {
+    identical(result, outlines)
+  }
+
   var left = List<Outline>(), hollows = Hollows {}
-  for outline in outlines {
+  for at, outline in outlines {
+    invariant is_thinned(left, outlines[..at], least_area)
+    invariant if not outlines.any(other => is_hollow_speck(other, least_area)) {
+      identical(left, outlines[..at]) and hollows.entries.is_empty()
+    }
+
     if speck_of(outline, least_area) == :hollow {
       hollows.add(outline.points)
     } else {
@@ -32,9 +50,8 @@ pub fn without_specks(outlines: [Outline], least_area: F64) -> List<Outline> {
   }
 
   hollows.sort()
-  left.retain(
-    outline => not (hollows.surround(outline) and speck_of(outline, least_area) == :shoal)
-  )
+  proof stays_thinned(left, outlines, least_area, outline => not hollows.hide(outline, least_area))
+  left.retain(outline => not hollows.hide(outline, least_area))
   left
 }
 
@@ -61,7 +78,16 @@ fn Hollows.sort(edit self) {
   @exits.sort_by(point => (point.y, point.x))
 }
 
-// Whether a shoal is inside any of the hollows, which have to be sorted.
+// Whether an outline is a shoal's speck inside one of the hollows, which have to be sorted.
+fn Hollows.hide(self, outline: Outline, least_area: F64) -> Bool {
+  claim never panics
+  claim terminates
+  claim if result { is_speck(outline, least_area) and not @entries.is_empty() }
+
+  @surround(outline) and speck_of(outline, least_area) == :shoal
+}
+
+// Whether a shoal is inside any of the hollows.
 //
 // All of its points may be on a hollow's outline, so this asks about its first sounding instead. A
 // closed outline's first two points are above that and to its left, in one order or the other.
