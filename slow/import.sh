@@ -30,13 +30,21 @@ fn hatched(take depths: List<F32>, markers: [F32]) -> List<contours.Patch> {
   contours.unsurveyed_patches(contours.Grid.with_gaps(2, 2, depths, markers))
 }
 
+fn tidied(found: [contours.Contour], least_area: F64) -> List<contours.Contour> {
+  claim never panics
+
+  contours.without_specks(found, least_area)
+}
+
 fn main() {
   levels = Env.args().filter_map(arg => arg.to_f32())
-  for contour in traced([0.0, 0.0, 0.0, 0.0, 4.0, 0.0, 0.0, 0.0, 0.0], levels) {
+  found = traced([0.0, 0.0, 0.0, 0.0, 4.0, 0.0, 0.0, 0.0, 0.0], levels)
+  for contour in found {
     for outline in contour.outlines { Console.print("{contour.level}: {outline.points.size} {outline.is_unsure(0)}") }
   }
 
   Console.print("{hatched([0.0, 0.0, 0.0, 9.0], levels).size} patch")
+  Console.print("{tidied(found, 1.0).sum(contour => contour.outlines.size)} left")
 }
 END
 
@@ -44,4 +52,4 @@ stet add "$package" lake/contours > added.txt 2>&1 || { cat added.txt; exit 1; }
 if grep -E 'unproved guard|may not terminate' added.txt; then exit 1; fi
 
 stet release --fresh
-test "$(out/main 2 9)" = "$(printf '2: 5 false\n1 patch')"
+test "$(out/main 2 9)" = "$(printf '2: 5 false\n1 patch\n0 left')"
