@@ -4,7 +4,8 @@
 1. May a small shoal be left off the chart? The ticket on specks asks to leave out every closed
    outline under the least area. But one that goes round a rock, an islet or a gap is all that marks
    it, and without it the chart shows deep water there. Rules 4 and 8 forbid that, and the ticket
-   names neither, so those specks stay. To drop them too, those two rules would have to change.
+   names neither, so those specks stay. To drop them too, those two rules would have to change. On
+   the made-up noisy lake, a least area of 4 leaves 1,322 of its 6,864 specks.
 
 ## Rules that must always hold
 1. I get exactly the contours that a plain version finds one square at a time.
@@ -43,5 +44,6 @@
   out. One round a shoal or a gap stays, unless it's inside a speck of its level that's left out.
 - An outline's area is worked out exactly from its points, and includes any holes in it.
 - A speck with no area is taken for a rock that's exactly on the level, unless it has an unsure line.
+  So deeper water stays outlined if the land round it is so high that its area rounds to nothing.
 - Leaving out specks returns a contour for each one given, even if it's empty. A least area of 0 or
   -0 leaves everything in, and one that's negative, a NaN or an infinity is refused.

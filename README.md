@@ -33,6 +33,7 @@ fn main() {
 | `Grid.new(columns, rows, depths)` | A grid, to trace as often as you like | `GridError`, unless both sizes are from 0 to 2^56, their product is the number of soundings, and every sounding is finite |
 | `Grid.with_gaps(columns, rows, depths, markers)` | A grid in which each NaN, and each sounding that equals a marker, is a gap | `GridError`, for such sizes, or for an infinity that isn't a marker |
 | `trace_levels(grid, levels)` | A `Contour` for each level, in the order given | `LevelNotFinite`, for a NaN or an infinity |
+| `without_specks(traced, least_area)` | The same contours, with their specks left out | `InvalidLeastArea`, for one that's negative, a NaN or an infinity |
 | `unsurveyed_patches(grid)` | A `Patch` for each group of squares that have a gap at a corner | |
 
 Soundings and levels are F32s, in any one unit. You can read a grid's `columns`, `rows` and
@@ -64,6 +65,31 @@ solid: (0, 0.5) (1, 0.5)
 dashed: (1, 0.5) (1, 1)
 hatched: (1, 0) (1, 1) (2, 1) (2, 0) (1, 0), less 0 holes
 ```
+
+Sonar noise makes specks, which are closed outlines that enclose less than some least area, in
+squares of the grid. Trace once, and call `without_specks` with a larger area for each wider view.
+Give it the contours as they were traced, before you move, scale or simplify their points.
+
+```stet
+grid = contours.Grid.new(3, 3, [0.0, 0.0, 0.0, 0.0, 4.0, 0.0, 0.0, 0.0, 0.0])
+traced = contours.trace_levels(grid, [2.0, 3.0])
+
+// The outline at 2 m encloses half a square, and the one at 3 m an eighth.
+for least_area in [0.0, 0.5, 4.0] {
+  view = contours.without_specks(traced, least_area)
+  Console.print("{least_area}: {view.map(contour => contour.outlines.size)}")
+}
+```
+```text
+0: [1, 1]
+0.5: [1, 0]
+4: [0, 0]
+```
+
+**A speck round a shoal or a gap stays, however small it is,** since the chart would show deep water
+there without it. It only goes if it's inside a speck round deeper water, which goes too. So some
+specks remain: a least area of 4 takes the `lake` load below from 6,937 outlines to 1,395, of which
+1,322 are small shoals.
 
 demo/main.stet draws a made-up lake, with its gaps hatched and its unsure lines dashed:
 
@@ -115,6 +141,9 @@ Take the lake with a third of it blank, and one in a hundred of the rest missing
 110 ms. bench/gaps.stet times that. Gaps and patches are found on one core, and each marker adds up
 to 10 ms.
 
+On four cores, `without_specks` takes 3 ms for the `lake` load, 70 ms with those gaps, and 350 ms for
+`static`. It shares out the levels, and returns a copy of the outlines that are left.
+
 A grid keeps the list that it's given, and adds about 2% to it for the tiles, or more if it's only a
 few soundings wide or high. Each point takes 16 bytes, and a long outline's list may have room for
 up to twice its points. A level that's being traced needs about 170 bytes for each tile that it
@@ -145,7 +174,10 @@ the chart are then proved from the model.
 | A line is listed as unsure exactly when its square has a gap at a corner, and `is_unsure` agrees with the list. | src/model.stet, src/chart.stet, src/outline.stet |
 | A line that isn't unsure is also drawn, bit for bit, with any depths in place of the gaps. | src/chart.stet |
 | Every ring closes, and runs from sounding to sounding along rows and columns. Taken together, the rings go once round every unsurveyed square, and round no other. A clockwise ring counts against the others. | contours.stet, src/hatching.stet |
-| The four calls, `is_unsure` and the plain version always end, and never panic. | src/grid.stet, contours.stet, src/outline.stet, tests/plain.stet |
+| `without_specks` refuses a least area exactly when the table of calls says. Otherwise you get one contour for each one given, with the same level and in the same order. | contours.stet |
+| Every outline that it leaves is as it was given, bit for bit and in the same order. None is left out that's open, or whose measured area is the least area or more. | contours.stet, src/thinning.stet |
+| It leaves out every speck that's measured as clockwise, or that has no area and an unsure line. A contour with no such speck is unchanged. | contours.stet, src/thinning.stet |
+| The five calls, `is_unsure` and the plain version always end, and never panic. | src/grid.stet, contours.stet, src/outline.stet, tests/plain.stet |
 
 Where the proofs stop:
 - That contours never cross is only partly proved. Two straight lines in a square can only cross if
@@ -157,13 +189,19 @@ Where the proofs stop:
 - The patches' cover is proved for all their rings together. Which patch each ring belongs to is
   only tested, against a flood fill. So are the order of patches and rings, where a ring starts, how
   it joins squares at a corner, and that it has points only where it turns.
+- The claims about specks take an outline's area from src/area.stet. That it's measured exactly is
+  only tested, against big integers.
+- Which shoals go with the specks round deeper water is only tested, against a flood fill. So is
+  the rule that leaving out specks charts no more water as deep, and that a sure line which is left
+  doesn't depend on a gap.
 - They assume that memory doesn't run out, and that the compiler, and the library's sort and
   parallel loops, work as their authors say. test/full_size.stet checks the real vector instructions
   against the plain version, on the lake at full size, with and without noise and gaps.
 
 Only tested:
 - Making a grid of ten million soundings and tracing twenty levels takes under five seconds. So
-  does the same with gaps, and finding the patches.
+  does the same with gaps, and finding the patches. Leaving out the noisy lake's specks takes under
+  one second.
 - The search for a level's tiles finds only those that it crosses. An extra one just costs time.
 - In a lake with a shore all round, the outlines enclose every deep sounding, and none that's
   shallower than the level, nor any gap. A deep sounding that's beside a gap is on an outline.
