@@ -154,47 +154,62 @@ a gap circles it, so ten million with every second one missing give 500 million,
 An unsure line takes 8 bytes. Finding the patches of a grid with gaps needs 8 for each sounding.
 
 ## What's proved, and what's tested
-src/model.stet says what a level's outlines have to be, one square at a time. `trace_levels` is
-proved to return just those, for every grid and level. That proof covers measuring the tiles,
-finding all that a level crosses, the vector code, and the walk from square to square. The rules of
-the chart are then proved from the model.
+Tracing is proved for every grid and level, with or without gaps, and that includes the vector code.
+The "plain version" is tests/plain.stet, which takes one square at a time. Both are proved to follow
+src/model.stet, which says what a level's outlines have to be.
 
-| Proved | Where |
+| Proved of the calls | Where |
 |-|-|
-| A grid or a list of levels is refused exactly when the table of calls says. An error for a number that isn't finite names the first such number that's refused. | src/grid.stet, contours.stet |
-| A grid keeps your soundings, except that a gap is never a finite number. You get one contour for each level, in order. | src/grid.stet, contours.stet |
-| The contours are those that the plain version returns, bit for bit and in the same order. | tests/plain.stet |
+| A grid, a level or a least area is refused exactly when the table of calls says. If several soundings or levels are at fault, the error names the first. | src/grid.stet, contours.stet |
+| A grid keeps your soundings as they were, with minus infinity for each gap. | src/grid.stet |
+| `trace_levels` returns a contour for each level given, and `without_specks` one for each contour given, with the same levels in the same order. | contours.stet |
+| The five calls, `is_unsure` and the plain version always end, and never panic. | src/grid.stet, contours.stet, src/outline.stet, tests/plain.stet |
+
+| Proved of the contours, as they're traced | Where |
+|-|-|
+| They're those that the plain version returns, bit for bit and in the same order. | tests/plain.stet |
 | Every outline closes or has both ends at the edge, even if a sounding is exactly on the level. | contours.stet |
 | Open outlines come before closed ones, each in the order of the squares where they start. | src/model.stet |
 | In a grid of at least 2 by 2, the outlines have one point between each two neighbors that lie on opposite sides of the level, and no others. A closed outline's repeated point counts once. | src/chart.stet |
 | Each line from one point to the next stays in one square. At both its ends, the sounding on its right is deeper than the level, and the one on its left isn't. | src/chart.stet |
 | No line passes between two shallow corners on a square's diagonal. | src/square.stet |
-| The ends of two lines in a square never take turns around its border, at one level or at two, however the sums round. | src/chart.stet |
-| A gap is shallow at every level, and the rules above hold with gaps too. Between a deep sounding and a gap, the point is exactly at the sounding. | src/chart.stet |
+| If two lines share a square, at one level or at two, their ends never alternate round its border, as those of an X do. | src/chart.stet |
+| A gap is shallow at every level. Between a deep sounding and a gap, the point is exactly at the sounding. | src/chart.stet |
 | A line is listed as unsure exactly when its square has a gap at a corner, and `is_unsure` agrees with the list. | src/model.stet, src/chart.stet, src/outline.stet |
-| A line that isn't unsure is also drawn, bit for bit, with any depths in place of the gaps. | src/chart.stet |
-| Every ring closes, and runs from sounding to sounding along rows and columns. Taken together, the rings go once round every unsurveyed square, and round no other. A clockwise ring counts against the others. | contours.stet, src/hatching.stet |
-| `without_specks` refuses a least area exactly when the table of calls says. Otherwise you get one contour for each one given, with the same level and in the same order. | contours.stet |
-| Every outline that it leaves is as it was given, bit for bit and in the same order. None is left out that's open, or whose measured area is the least area or more. | contours.stet, src/thinning.stet |
-| It leaves out every speck that's measured as clockwise, or that has no area and an unsure line. A contour with no such speck is unchanged. | contours.stet, src/thinning.stet |
-| The five calls, `is_unsure` and the plain version always end, and never panic. | src/grid.stet, contours.stet, src/outline.stet, tests/plain.stet |
+| A line that isn't unsure would be drawn just the same, whatever depths the gaps held. | src/chart.stet |
+
+| Proved of the patches | Where |
+|-|-|
+| Every ring closes, and runs from sounding to sounding along rows and columns. | contours.stet, src/hatching.stet |
+| Filling all the rings together, with the clockwise ones as holes, covers every unsurveyed square once, and no other. | contours.stet, src/hatching.stet |
+
+| Proved of `without_specks` | Where |
+|-|-|
+| Every outline that's left is as it was given, bit for bit and in the same order. | contours.stet, src/thinning.stet |
+| Open outlines stay, and so do closed ones that enclose the least area or more. | contours.stet, src/thinning.stet |
+| A speck goes if it runs clockwise, as one round deeper water does, or if it has no area and an unsure line. A contour with no such speck is unchanged. | contours.stet, src/thinning.stet |
 
 Where the proofs stop:
-- That contours never cross is only partly proved. Two straight lines in a square can only cross if
-  their ends take turns, but that last step of geometry is only tested. So is the rule that outlines
-  don't cross where they touch or run together, as they may beside a gap, or at a sounding that's
-  exactly on a level.
-- A point is proved to be between its two soundings, and where the plain version puts it. That their
-  formula places it in proportion to the depths is only tested.
-- The patches' cover is proved for all their rings together. Which patch each ring belongs to is
-  only tested, against a flood fill. So are the order of patches and rings, where a ring starts, how
-  it joins squares at a corner, and that it has points only where it turns.
-- The claims about specks take an outline's area from src/area.stet. That it's measured exactly is
-  only tested, against big integers.
-- Which shoals go with the specks round deeper water is only tested, against a flood fill. So is
-  the rule that leaving out specks charts no more water as deep, and that a sure line which is left
-  doesn't depend on a gap.
-- They assume that memory doesn't run out, and that the compiler, and the library's sort and
+- **That a speck round a shoal or a gap stays is mostly just tested.** It's proved only for a contour
+  that loses no speck round deeper water. For any other, which shoals stay is tested against a flood
+  fill. That leaving out specks charts no more water as deep is only tested too.
+- Those tests use contours as they were traced. If you flip their points first, as to put north at
+  the top, a shoal runs clockwise, and its speck is left out.
+- The proofs about specks take an outline's area, and which way it runs, from src/area.stet. That
+  this measures them exactly is only tested, against big integers.
+- A speck round deeper water stays if its area rounds to nothing and it has no unsure line, since it
+  looks just like a rock that's on the level. Whether such a dot stays can depend on what the gaps
+  held (see REVIEWS.md). That no other sure line which is left depends on a gap is only tested.
+- That contours never cross is only partly proved. The proof is about where the lines' ends are on a
+  square's border, and the step from there to the lines themselves is only tested. So is the rule
+  that outlines don't cross where they touch or run together, as they may beside a gap, or at a
+  sounding that's exactly on a level.
+- A point is proved to be between its two soundings, and where the plain version puts it. That it's
+  placed in proportion to their depths is only tested.
+- Which patch each ring belongs to is only tested, against a flood fill. So are the order of patches
+  and rings, where a ring starts, how it joins squares at a corner, and that it has points only
+  where it turns.
+- The proofs assume that memory doesn't run out, and that the compiler, and the library's sort and
   parallel loops, work as their authors say. test/full_size.stet checks the real vector instructions
   against the plain version, on the lake at full size, with and without noise and gaps.
 
