@@ -54,3 +54,43 @@ README.md or NOTES.md names each of these, so I don't count them as bugs.
 4. **Is it still right that a marker which an app forgets is drawn as a depth?**
    1 1 1 / 1 1000000 1 / 1 1 1 charts two squares as deeper than 20, with sure lines. Rule 6 asks
    for that.
+
+## 2027-01-06, a second review, at bd3e135
+I found no new bug. The code hasn't changed since the review above, so its bug and questions stand.
+
+### What I tried
+All of it was through callers that I didn't commit.
+- **Other builds.** 1,500 random grids, with ties, gaps and the extremes of an F32, gave 371,000
+  outlines. A hash of those, of what `without_specks` left and of the patches was the same with and
+  without AVX-512, on one core, with `--dev` and `--min`, in JavaScript and in Wasm. I couldn't try
+  ARM, since its runtime isn't installed.
+- **Rules that meet,** on 10,000 small grids at six levels, two of them one F32 apart. No two lines
+  crossed, and a survey that was cut in two along a row gave the same lines as the whole. With specks
+  left out, each level's deep water stayed inside the shallower levels', and every sure line was
+  still there when the gaps were filled. A mirrored grid kept as many outlines, of the same lengths.
+  Giving `without_specks` its own answer again and again matched one call with the largest area.
+- **How an app might call it.** I edited and freed the soundings after making a grid, made several
+  grids of one list, and made one of another's `depths`. I called it inside a parallel loop, and on
+  one grid from eight Python threads. Rounding the points to F32s or to two places, adding 4,096 to
+  them, or scaling them by 2 or 10 lost no shoal's speck in 30,000 grids.
+- **Size.** 1.1 billion soundings gave the right outlines at both ends of the grid. 100 markers on
+  the lake took under a second, and 3,000 rounds of every call on a small lake peaked at 18 MB.
+
+### For the owner to decide
+These go on from the four above. None breaks a rule that's written down.
+
+5. **Should the demo and README.md show how to draw a rock that's exactly on a level?** Its outline
+   has all its points in one place. For 1.5 1.5 1.5 / 1.5 0 1.5 / 1.5 1.5 1.5, at levels 0 and 2,
+   that's all that marks a rock at the surface. The demo's `chart` writes it as a path of no length
+   with no `stroke-linecap`, and by SVG's rules **that draws nothing**. I read the SVG, and didn't
+   render it. The demo's own lake has no such rock, but an app that copies its drawing would hide
+   them. They're common: on the noisy lake, 604 of the 1,395 outlines that a least area of 4 leaves
+   are such dots.
+6. **Should an app be able to limit the size of the answer?** README.md says that nothing does. A
+   million soundings of 40, with gaps like a chessboard's squares, are 4 MB. Tracing them at twenty
+   levels and leaving out the specks peaked at 1.6 GB, though only 39,960 of the ten million outlines
+   were left. An app on a phone could run out of memory, with no error to catch.
+7. **Should a wrapper be able to hand the package's types to another language?** An `export fn` that
+   returns a `Contour` or a `Patch`, or fails with a `GridError`, builds for C, JavaScript and Wasm.
+   The same wrapper is refused as `not-exportable` for Swift, Kotlin, Python and Rust. Copying the
+   points into the wrapper's own type worked for Python.
