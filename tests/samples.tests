@@ -2,10 +2,12 @@
 import contours { Grid, Point }
 import random
 
-// Reads rows such as "4 4 / 4 NaN", from the top.
+// Reads rows such as "4 4 / 4 NaN", from the top. Z is land so high that a point beside it rounds
+// to the other sounding.
 pub fn soundings(rows: Str) -> List<List<F32>> {
   rows.split('/').map(row => row.words().map(word => match word {
     "NaN" => F32.nan()
+    "Z" => -3.4e38
     "inf" => F32.infinity()
     "-inf" => -F32.infinity()
     else => word.to_f32() else panic("not a number")

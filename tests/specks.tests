@@ -88,10 +88,40 @@ test "a shoal stays when a hollow inside it goes, though they have the same poin
   expect left(rows, 2.0, 100.0) == [shoal]
 }
 
-test "a hollow that rounding has flattened is taken for a rock, even if it touches one that goes" {
+test "a hollow that rounding has flattened goes, as does one that it touches" {
   rows = "0 0 0 -1e38 0 / 0 4 2 4 0 / 0 0 0 -1e38 0"
   expect traced(rows, 2.0).size == 2
-  expect drawn(left(rows, 2.0, 100.0)) == ["2,1 3,1 3.5,1 3,1 2,1"]
+  expect left(rows, 2.0, 100.0) == []
+}
+
+test "a hollow that's barely under the level goes, though it's only a dot" {
+  land = "-1 -1 -1 -1 -1"
+  rows = "{land} / {land} / -1 -1 5e-17 -1 -1 / {land} / {land}"
+  expect drawn(left(rows, 0.0, 0.0)) == ["2,2 2,2 2,2 2,2 2,2"]
+  expect left(rows, 0.0, 4.0) == []
+}
+
+test "a hollow's dot goes, and a rock's stays" {
+  (hollow, dot) = ("Z Z Z / Z 4 Z / Z Z Z", "1,1 1,1 1,1 1,1 1,1")
+  expect drawn(traced(hollow, 2.0)) == [dot]
+  expect left(hollow, 2.0, 4.0) == []
+
+  rock = each("4 4 4 / 4 2 4 / 4 4 4", "3e38 3e38 3e38 / 3e38 1 3e38 / 3e38 3e38 3e38")
+  expect drawn(left(rock, 2.0, 4.0)) == [dot]
+}
+
+test "a hollow's dot goes whatever the gaps round it held" {
+  rows = [
+    "0   0   0   0   0   0   0",
+    "0   NaN NaN NaN NaN NaN 0",
+    "0   NaN Z   Z   Z   NaN 0",
+    "0   NaN Z   4   Z   NaN 0",
+    "0   NaN Z   Z   Z   NaN 0",
+    "0   NaN NaN NaN NaN NaN 0",
+    "0   0   0   0   0   0   0",
+  ].join("/")
+
+  expect left(rows.replace("NaN", each("NaN", "4")), 2.0, 100.0) == []
 }
 
 test "a least area that makes no sense is refused, even with no contours" {
