@@ -2,7 +2,7 @@
 // could share a mistake with the package, so it isn't used here.
 import contours { Grid, Outline, Point }
 import random
-import ./samples { levels, ringed_bed, rough_bed, smooth_bed, with_dropouts }
+import ./samples { levels, ringed_bed, rough_bed, smooth_bed, with_cliffs, with_dropouts }
 
 type Span = Int where 2 <= it <= 12
 
@@ -309,7 +309,8 @@ test "a sure line that's left is also left whatever the gaps held" (
   rows: Span,
   seed: u64,
 ) {
-  grid = with_dropouts(each(any_bed(columns, rows, seed), ringed_bed(columns, rows, seed)), 8, seed)
+  bed = each(any_bed(columns, rows, seed), ringed_bed(columns, rows, seed))
+  grid = with_dropouts(each(bed, with_cliffs(bed, 0.0, -F32.max_value())), 8, seed)
   var rng = random.new(seed)
   truth = filled(grid, () => F32(rng.below(12) - 4))
   for level in levels {

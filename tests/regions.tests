@@ -3,7 +3,7 @@
 import contours { Contour, Grid, Outline, without_specks }
 import ../src/area { signed_area }
 import ./patches { Place, by_sides, by_sides_or_corners, flooded }
-import ./samples { levels, ringed_bed, rough_bed, speckled_bed, with_dropouts }
+import ./samples { levels, ringed_bed, rough_bed, speckled_bed, with_cliffs, with_dropouts }
 
 type Span = Int where 3 <= it <= 18
 
@@ -33,10 +33,9 @@ fn expected(outlines: [Outline], regions: [Region], least_area: F64) -> List<Out
   expect closed.size == regions.size
   for i, region in regions {
     area = signed_area(closed[i].points).abs()
-    looks_like_a_rock = area == 0.0 and closed[i].unsure_lines.is_empty()
 
     // The sounding above a region's first is in the region that surrounds it.
-    is_safe = (region.is_deep and not looks_like_a_rock) or gone.has(region.first.plus(0, -1))
+    is_safe = region.is_deep or gone.has(region.first.plus(0, -1))
     if area < least_area and is_safe { gone.add_all(region.places) } else { left.push(closed[i]) }
   }
 
@@ -58,14 +57,12 @@ fn expect_flooded_specks(grid: Grid) {
   }
 }
 
-// Beside land that's very high, points round to the soundings, and a narrow hollow has no area.
 test "specks on rough, speckled and ringed beds" (columns: Span, rows: Span, seed: u64) {
   bed = each(
     rough_bed(columns, rows, seed),
     speckled_bed(columns, rows, seed),
     ringed_bed(columns, rows, seed),
   )
-  land = each(F32(0), -F32.max_value())
-  grid = Grid.new(columns, rows, bed.depths.map(depth => if depth == 0.0 { land } else { depth }))
+  grid = each(bed, with_cliffs(bed, 0.0, -F32.max_value()), with_cliffs(bed, 4.0, F32.max_value()))
   expect_flooded_specks(each(grid, with_dropouts(grid, 20, seed), with_dropouts(grid, 4, seed)))
 }

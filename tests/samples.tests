@@ -61,6 +61,13 @@ pub fn ringed_bed(columns: Size, rows: Size, seed: u64) -> Grid {
   Grid.new(columns, rows, depths)
 }
 
+// Puts an extreme depth in place of an ordinary one. Points beside it round to the other sounding,
+// so a narrow hollow or shoal has no area.
+pub fn with_cliffs(grid: Grid, ordinary: F32, extreme: F32) -> Grid {
+  depths = grid.depths.map(depth => if depth == ordinary { extreme } else { depth })
+  Grid.new(grid.columns, grid.rows, depths)
+}
+
 // Drops about one sounding in every `rarity`.
 pub fn with_dropouts(grid: Grid, rarity: Int, seed: u64) -> Grid {
   var rng = random.new(~seed)
