@@ -30,6 +30,8 @@
 12. No open outline is left out, and no closed one that encloses the least area or more.
 13. Leaving the specks out of the noisy lake, of ten million soundings at twenty levels, takes under
     a second.
+14. When specks are left out of contours as they were traced, none round deeper water remains,
+    however small it is.
 
 ## Other rules
 - Within a contour, open outlines come before closed ones. Each kind is in the order of the squares
@@ -43,7 +45,5 @@
 - A speck is a closed outline that encloses less than the least area. One round deeper water is left
   out. One round a shoal or a gap stays, unless it's inside a speck of its level that's left out.
 - An outline's area is worked out exactly from its points, and includes any holes in it.
-- A speck with no area is taken for a rock that's exactly on the level, unless it has an unsure line.
-  So deeper water stays outlined if the land round it is so high that its area rounds to nothing.
 - Leaving out specks returns a contour for each one given, even if it's empty. A least area of 0 or
   -0 leaves everything in, and one that's negative, a NaN or an infinity is refused.

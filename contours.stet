@@ -23,6 +23,7 @@ import ./src/thinning { is_hollow_speck, is_thinned }
 pub type Grid = grid.Grid
 pub type GridError = grid.GridError
 pub type Contour = outline.Contour
+pub type Interior = outline.Interior
 pub type Outline = outline.Outline
 pub type Patch = outline.Patch
 pub type Point = outline.Point

@@ -9,7 +9,7 @@ import ./model {
   Piece, adds_route, are_points, are_traced, beyond, has_no_loose_end, is_edge_done, is_inside,
   is_left, is_next_start, is_piece, is_under_way, next, starts_at_edge,
 }
-import ./outline { Outline, Point }
+import ./outline { Interior, Outline, Point }
 import ./pen {
   Moves, Pen, are_moves, moves_are_right, moves_in, sides_are_shared, square_is_in_reach,
 }
@@ -44,6 +44,12 @@ type Tracer {
 spec fn Tracer.bed(self) -> Bed { @grid.bed(@level) }
 
 spec fn Entry.piece(self) -> Piece { Piece { x: @x, y: @y, entry: @side } }
+
+// What a closed outline that starts here goes round. It has deep water on its right, so it sets off
+// upward round a hollow, and to the left round a shoal.
+fn Entry.interior(self) -> Interior {
+  if @side is :bottom { :hollow } else { :shoal }
+}
 
 // Returns the open outlines and then the closed ones, each in the order of their first squares.
 pub fn outlines(grid: View, level: F32) -> List<Outline> {
@@ -263,6 +269,7 @@ inline fn Tracer.closed_entry(self, at: Size) -> Entry {
   proved require is_edge_done(@bed(), @drawn) and is_first_step(@slots, @steps, at)
   claim is_next_start(@bed(), @drawn, result.piece()) and not starts_at_edge(@bed(), result.piece())
   claim is_index_of(@bed(), @slots, result.at, result.piece())
+  claim model.interior(@bed(), result.piece()) == result.interior()
 
   proof first_step_is_next(@bed(), @slots, @drawn, @steps, at)
   Slot { x, y, .. } = @slots[at / tile_size]
@@ -288,6 +295,7 @@ simd fn Tracer.follow(edit self, start: Entry, is_closed: Bool) -> Outline {
   claim identical(@bed(), (old self).bed()) and @slots == old @slots
   claim adds_route(@bed(), old @drawn, @drawn, start.piece(), result.points, result.unsure_lines)
   claim result.is_closed == is_closed
+  claim result.interior == if is_closed { some(start.interior()) } else { none }
   claim are_fewer(@steps, old @steps)
   claim @pieces < old @pieces
   claim if is_edge_done(@bed(), old @drawn) { is_edge_done(@bed(), @drawn) }
@@ -331,12 +339,13 @@ simd fn Tracer.follow(edit self, start: Entry, is_closed: Bool) -> Outline {
 
   length: Length = @points.size - 1
   @pieces -= length
+  interior = if is_closed { some(start.interior()) } else { none }
   if @points.size <= @room / 2 {
-    return Outline { points: copy @points, is_closed, unsure_lines }
+    return Outline { points: copy @points, is_closed, unsure_lines, interior }
   }
 
   @room = 0
-  Outline { points: @points.take(), is_closed, unsure_lines }
+  Outline { points: @points.take(), is_closed, unsure_lines, interior }
 }
 
 // Follows an outline until it leaves the grid or is back at its start, and blanks its squares.

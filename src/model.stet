@@ -4,7 +4,7 @@
 part proofs/model
 
 import ./bed { Bed, index_is_inside, sounding }
-import ./outline { Outline, Point }
+import ./outline { Interior, Outline, Point }
 import ./square { Side }
 
 // A piece of outline, by its square and the side where it comes in.
@@ -127,6 +127,13 @@ pub spec fn unsure_lines(bed: Bed, route: [Piece]) -> [Int] {
     + if bed.is_unsurveyed(last.x, last.y) { [route.size - 1] } else { [] }
 }
 
+// What the outline that starts with this piece goes round. A closed one starts in the first square
+// that it crosses, so that square's bottom right sounding is the first that's inside it.
+pub spec fn interior(bed: Bed, start: Piece) -> Interior? {
+  if starts_at_edge(bed, start) { return none }
+  if bed.is_deep(start.x + 1, start.y + 1) { :hollow } else { :shoal }
+}
+
 // Whether these are the first outlines, and `drawn` has their routes, end to end.
 pub spec fn are_traced(bed: Bed, drawn: [Piece], outlines: [Outline]) -> Bool {
   last = outlines.last() else return drawn.size == 0
@@ -137,6 +144,7 @@ pub spec fn are_traced(bed: Bed, drawn: [Piece], outlines: [Outline]) -> Bool {
     and are_points(bed, drawn[start], drawn[start..], last.points)
     and last.unsure_lines == unsure_lines(bed, drawn[start..])
     and last.is_closed == not starts_at_edge(bed, drawn[start])
+    and last.interior == interior(bed, drawn[start])
 }
 
 pub spec fn is_all_drawn(bed: Bed, drawn: [Piece]) -> Bool {

@@ -11,7 +11,19 @@ pub data Point { x: F64, y: F64 }
 //
 // Line `i` runs from `points[i]` to `points[i + 1]`. `unsure_lines` lists, in order, those that
 // were traced through a square with a gap at any corner.
-pub data Outline { points: List<Point>, is_closed: Bool, unsure_lines: List<Size> = [] }
+//
+// Tracing gives every closed outline an `interior`, and no open one. The points alone can't say
+// what it is, since they may all be in one place, or have been mirrored.
+pub data Outline {
+  points: List<Point>,
+  is_closed: Bool,
+  unsure_lines: List<Size> = [],
+  interior: Interior? = none,
+}
+
+// What's just inside a closed outline. A hollow is deeper than the level, and a shoal isn't, or is
+// a gap.
+pub type Interior = hollow | shoal
 
 // Whether the line from `points[line]` to the next point is one of the unsure ones.
 pub fn Outline.is_unsure(self, line: Int) -> Bool {

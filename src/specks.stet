@@ -1,13 +1,10 @@
 // Leaves the smallest closed outlines out of a contour, where that charts no more water as deep.
 import ./area { signed_area }
-import ./outline { Outline, Point }
+import ./outline { Interior, Outline, Point }
 import ./thinning { is_hollow_speck, is_speck, is_thinned, stays_thinned }
 
-// What a speck goes round. A hollow is deeper than the level, and a shoal isn't, or is a gap.
-type Speck = hollow | shoal
-
 // Returns none if the outline is open, or encloses the least area or more.
-fn speck_of(outline: Outline, least_area: F64) -> Speck? {
+fn speck_of(outline: Outline, least_area: F64) -> Interior? {
   claim never panics
   claim terminates
   claim (result is not none) == is_speck(outline, least_area)
@@ -17,10 +14,8 @@ fn speck_of(outline: Outline, least_area: F64) -> Speck? {
   area = signed_area(outline.points)
   if not (area.abs() < least_area) { return none }
 
-  // An outline with no area runs neither way. A shoal's is only unsure if it goes round a gap,
-  // which takes two squares, so an unsure one is a hollow's. Any other may be a rock that's on the
-  // level.
-  is_hollow = if area == 0.0 { not outline.unsure_lines.is_empty() } else { area > 0.0 }
+  // An outline with no area runs neither way.
+  is_hollow = if area == 0.0 { outline.interior == :hollow } else { area > 0.0 }
   if is_hollow { :hollow } else { :shoal }
 }
 

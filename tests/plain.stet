@@ -2,7 +2,7 @@
 // its code shares only the package's types. Its claims say that it meets the same model.
 part proofs/plain
 
-import contours { Contour, Grid, Outline, Point }
+import contours { Contour, Grid, Interior, Outline, Point }
 import ../src/bed { Bed, index_is_inside, sounding }
 import ../src/grid { view }
 import ../src/model {
@@ -107,7 +107,9 @@ fn outlines(grid: Grid, level: F32) -> List<Outline> {
     proof model.route_leaves_no_loose_end(bed, drawn, route)
     proof gates_have_their_own_edges(bed, first, reached)
     prove (drawn + route)[drawn.size..] == route
-    found.push(Outline { points, is_closed: edge == start, unsure_lines })
+    interior = if edge == start { some(interior_from(grid, level, start)) } else { none }
+    prove interior == model.interior(bed, first) by { closed_start_ends_inside(bed, drawn, first) }
+    found.push(Outline { points, is_closed: edge == start, unsure_lines, interior })
     proof model.one_more_outline(bed, drawn, drawn + route, first, found)
     spec drawn = drawn + route
   }
@@ -187,6 +189,16 @@ fn crossing(grid: Grid, level: F32, edge: Edge) -> Point {
     x: F64(edge.from.0) + share * F64(edge.to.0 - edge.from.0),
     y: F64(edge.from.1) + share * F64(edge.to.1 - edge.from.1),
   }
+}
+
+// The bottom or right end of a closed outline's first edge is inside it.
+fn interior_from(grid: Grid, level: F32, start: Edge) -> Interior {
+  spec bed = view(grid).bed(level)
+
+  proved require is_in_grid(bed, start)
+  claim (result is :hollow) == bed.is_deep(start.to.0, start.to.1)
+
+  if depth(grid, start.to) > level { :hollow } else { :shoal }
 }
 
 // Whether the square that has these two sides has a gap at any corner.

@@ -30,8 +30,9 @@ fn enclosed_regions(grid: Grid, level: F32) -> List<Region> {
 fn expected(outlines: [Outline], regions: [Region], least_area: F64) -> List<Outline> {
   var left = outlines.filter(outline => not outline.is_closed), gone = Set<Place>()
   closed = outlines.filter(outline => outline.is_closed)
-  expect closed.size == regions.size
+  expect closed.size == regions.size and left.all(open => open.interior is none)
   for i, region in regions {
+    expect closed[i].interior == if region.is_deep { :hollow } else { :shoal }
     area = signed_area(closed[i].points).abs()
 
     // The sounding above a region's first is in the region that surrounds it.

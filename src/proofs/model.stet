@@ -210,7 +210,7 @@ pub proof fn one_more_outline(
   spec last = outlines[outlines.size - 1]
 
   require adds_route(bed, before, after, start, last.points, last.unsure_lines)
-  require last.is_closed == not starts_at_edge(bed, start)
+  require last.is_closed == not starts_at_edge(bed, start), last.interior == interior(bed, start)
 
   claim are_traced(bed, after, outlines)
 }

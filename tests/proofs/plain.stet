@@ -185,3 +185,13 @@ proof fn order_has_the_starts(bed: Bed, all: [Piece], drawn: [Piece], at: Int) {
   claim is_piece(bed, order[at])
   claim drawn.has(order[at]) or model.is_next_start(bed, drawn, order[at])
 }
+
+// A closed outline starts on the bottom or right side of its first square, and they end at the same
+// corner.
+proof fn closed_start_ends_inside(bed: Bed, drawn: [Piece], start: Piece) {
+  require is_small(bed), has_no_loose_end(bed, drawn), model.is_next_start(bed, drawn, start)
+  claim starts_at_edge(bed, start)
+    or (edge_of(start).to.0 == start.x + 1 and edge_of(start).to.1 == start.y + 1)
+
+  if not starts_at_edge(bed, start) { model.first_square_is_a_corner(bed, drawn, start) }
+}
