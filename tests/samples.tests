@@ -1,5 +1,5 @@
 // Grids for the other tests to trace.
-import contours { Grid, Point }
+import contours { Contour, Grid, Outline, Point }
 import random
 
 // Reads rows such as "4 4 / 4 NaN", from the top. Z is land so high that a point beside it rounds
@@ -20,6 +20,14 @@ pub fn survey(rows: Str, markers: [F32] = []) -> Grid {
 }
 
 pub fn written(points: [Point]) -> Text { points.map(point => "{point.x},{point.y}").join(" ") }
+
+// Changes each point, and nothing else.
+pub fn moved(traced: [Contour], move: fn(Point) -> Point) -> List<Contour> {
+  traced.map(contour => Contour {
+    level: contour.level,
+    outlines: contour.outlines.map(line => Outline { ..line, points: line.points.map(move) }),
+  })
+}
 
 // Noise with so few depths that most squares are saddles or have a sounding exactly on a level.
 pub fn rough_bed(columns: Size, rows: Size, seed: u64) -> Grid {

@@ -1,6 +1,6 @@
 // Small charts with their specks left out, which were worked out by hand.
 import contours { Contour, InvalidLeastArea, Outline, Point, without_specks }
-import ./samples { survey, written }
+import ./samples { moved, survey, written }
 
 fn traced(rows: Str, level: F32) -> List<Outline> {
   contours.trace_levels(survey(rows), [level])[0].outlines
@@ -122,6 +122,35 @@ test "a hollow's dot goes whatever the gaps round it held" {
   ].join("/")
 
   expect left(rows.replace("NaN", each("NaN", "4")), 2.0, 100.0) == []
+}
+
+test "with north at the top, a rock still stays and a hollow still goes" {
+  rock = contours.trace_levels(survey("4 4 4 / 4 0 4 / 4 4 4"), [3.0])
+  hollow = contours.trace_levels(survey("0 0 0 / 0 4 0 / 0 0 0"), [3.0])
+  found = without_specks(moved(rock + hollow, point => Point { ..point, y: 2.0 - point.y }), 2.0)
+  expect drawn(found[0].outlines) == ["1,1.75 0.25,1 1,0.25 1.75,1 1,1.75"]
+  expect found[1].outlines == []
+}
+
+test "a mirrored shoal goes if it's in a hollow that does, and one beside that stays" {
+  rows = "0 0 0 0 0 4 4 4 / 0 4 4 4 0 4 0 4 / 0 4 0 4 0 4 4 4 / 0 4 4 4 0 4 4 4 / 0 0 0 0 0 4 4 4"
+  all = contours.trace_levels(survey(rows), [2.0])
+  two = without_specks(all, 9.0)
+  expect all[0].outlines.size == 4
+  expect drawn(two[0].outlines)
+    == ["4.5,4 4.5,3 4.5,2 4.5,1 4.5,0", "6,0.5 5.5,1 6,1.5 6.5,1 6,0.5"]
+
+  expect without_specks(moved(all, point => Point { ..point, y: 4.0 - point.y }), 9.0)
+    == moved(two, point => Point { ..point, y: 4.0 - point.y })
+  expect without_specks(moved(all, point => Point { ..point, x: 7.0 - point.x }), 9.0)
+    == moved(two, point => Point { ..point, x: 7.0 - point.x })
+}
+
+test "a speck that an app has rebuilt without its interior stays, even in a hollow that goes" {
+  all = traced("0 0 0 0 0 / 0 4 4 4 0 / 0 4 0 4 0 / 0 4 4 4 0 / 0 0 0 0 0", 2.0)
+  rebuilt = Outline { points: all[each(0, 1)].points, is_closed: true }
+  expect without_specks([Contour { level: 2.0, outlines: [all[0], rebuilt] }], 100.0)[0].outlines
+    == [rebuilt]
 }
 
 test "a least area that makes no sense is refused, even with no contours" {
