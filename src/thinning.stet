@@ -2,14 +2,15 @@
 import ./area { signed_area }
 import ./outline { Outline }
 
+// An outline that doesn't say what it goes round doesn't count, so it has to stay.
 pub spec fn is_speck(outline: Outline, least_area: F64) -> Bool {
-  outline.is_closed and signed_area(outline.points).abs() < least_area
+  outline.is_closed
+    and outline.interior is not none
+    and signed_area(outline.points).abs() < least_area
 }
 
-// A hollow's outline runs clockwise, or has no area and was traced round one.
 pub spec fn is_hollow_speck(outline: Outline, least_area: F64) -> Bool {
-  area = signed_area(outline.points)
-  is_speck(outline, least_area) and (area > 0.0 or (area == 0.0 and outline.interior == :hollow))
+  is_speck(outline, least_area) and outline.interior == :hollow
 }
 
 // Whether `left` is `traced` with some outlines taken out, and nothing else changed.

@@ -1,9 +1,9 @@
 // Checks which specks are left out against a flood fill. That finds what each outline goes round,
 // and what it lies in, from the soundings and not from its points.
-import contours { Contour, Grid, Outline, without_specks }
+import contours { Contour, Grid, Outline, Point, without_specks }
 import ../src/area { signed_area }
 import ./patches { Place, by_sides, by_sides_or_corners, flooded }
-import ./samples { levels, ringed_bed, rough_bed, speckled_bed, with_cliffs, with_dropouts }
+import ./samples { levels, moved, ringed_bed, rough_bed, speckled_bed, with_cliffs, with_dropouts }
 
 type Span = Int where 3 <= it <= 18
 
@@ -43,11 +43,13 @@ fn expected(outlines: [Outline], regions: [Region], least_area: F64) -> List<Out
   left
 }
 
-fn expect_flooded_specks(grid: Grid) {
-  for contour in contours.trace_levels(grid, levels) {
+const least_areas: [F64] = [0.0, 0.125, 0.5, 2.0, 4.0, 20.0, 1000.0]
+
+fn expect_flooded_specks(grid: Grid, traced: [Contour]) {
+  for contour in traced {
     regions = enclosed_regions(grid, contour.level)
     var so_far: List<Contour> = [contour]
-    for least_area in [0.0, 0.125, 0.5, 2.0, 4.0, 20.0, 1000.0] {
+    for least_area in least_areas {
       found = without_specks([contour], least_area)
       expect found[0].outlines == expected(contour.outlines, regions, least_area)
 
@@ -58,12 +60,51 @@ fn expect_flooded_specks(grid: Grid) {
   }
 }
 
-test "specks on rough, speckled and ringed beds" (columns: Span, rows: Span, seed: u64) {
+// A test that calls this runs on every kind of bed, with and without cliffs and gaps.
+fn each_survey(columns: Span, rows: Span, seed: u64) -> Grid {
   bed = each(
     rough_bed(columns, rows, seed),
     speckled_bed(columns, rows, seed),
     ringed_bed(columns, rows, seed),
   )
   grid = each(bed, with_cliffs(bed, 0.0, -F32.max_value()), with_cliffs(bed, 4.0, F32.max_value()))
-  expect_flooded_specks(each(grid, with_dropouts(grid, 20, seed), with_dropouts(grid, 4, seed)))
+  each(grid, with_dropouts(grid, 20, seed), with_dropouts(grid, 4, seed))
+}
+
+test "specks on rough, speckled and ringed beds" (columns: Span, rows: Span, seed: u64) {
+  grid = each_survey(columns, rows, seed)
+  expect_flooded_specks(grid, contours.trace_levels(grid, levels))
+}
+
+test "specks whose points were mirrored, shifted or scaled" (columns: Span, rows: Span, seed: u64) {
+  grid = each_survey(columns, rows, seed)
+  traced = contours.trace_levels(grid, levels)
+  (scale, shift) = [(1.0, 0.0), (1.0, 17.0), (1.0, 0.3), (0.7, 5_000_000.1)][Int(seed % 4)]
+  for (across, down) in [(1.0, 1.0), (1.0, -1.0), (-1.0, 1.0), (-1.0, -1.0)] {
+    given = moved(traced, at => Point { x: shift + across * at.x, y: shift + scale * down * at.y })
+    expect_flooded_specks(grid, given)
+  }
+}
+
+// After these moves, a shoal may stay although the hollow that it's in goes.
+test "turning or reversing outlines loses no shoal" (columns: Span, rows: Span, seed: u64) {
+  grid = each_survey(columns, rows, seed)
+  (cos, sin) = [(1.0, 0.0), (0.0, 1.0), (0.5, 0.5), (0.6, -0.8)][Int(seed % 4)]
+  turned = moved(contours.trace_levels(grid, levels), at => Point {
+    x: cos * at.x - sin * at.y,
+    y: sin * at.x + cos * at.y,
+  })
+
+  for contour in turned {
+    regions = enclosed_regions(grid, contour.level)
+    reversed = contour.outlines.map(line => Outline { ..line, points: line.points.reversed() })
+    for outlines in [contour.outlines, reversed] {
+      for least_area in [2.0, 1000.0] {
+        found = without_specks([Contour { ..contour, outlines }], least_area)[0].outlines
+        needed = expected(outlines, regions, least_area)
+        expect needed.all(outline => found.has(outline))
+        expect found.all(outline => needed.has(outline) or outline.interior == :shoal)
+      }
+    }
+  }
 }
