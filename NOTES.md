@@ -1,11 +1,7 @@
 # Notes
 
 ## Open questions
-1. May a small shoal be left off the chart? The ticket on specks asks to leave out every closed
-   outline under the least area. But one that goes round a rock, an islet or a gap is all that marks
-   it, and without it the chart shows deep water there. Rules 4 and 8 forbid that, and the ticket
-   names neither, so those specks stay. To drop them too, those two rules would have to change. On
-   the made-up noisy lake, a least area of 4 leaves 1,322 of its 6,864 specks.
+None.
 
 ## Rules that must always hold
 1. I get exactly the contours that a plain version finds one square at a time.
@@ -32,6 +28,8 @@
     a second.
 14. When specks are left out of contours as they were traced, none round deeper water remains,
     however small it is.
+15. Whether contours are as traced or mirrored, no shoal or gap loses its outline, unless it's inside
+    a speck that's left out.
 
 ## Other rules
 - Within a contour, open outlines come before closed ones. Each kind is in the order of the squares
@@ -44,6 +42,6 @@
   rings' first points, row by row, and a patch's inner rings are in the order of theirs.
 - A speck is a closed outline that encloses less than the least area. One round deeper water is left
   out. One round a shoal or a gap stays, unless it's inside a speck of its level that's left out.
-- An outline's area is worked out exactly from its points, and includes any holes in it.
+- An outline's area is worked out exactly from the points given, and includes any holes in it.
 - Leaving out specks returns a contour for each one given, even if it's empty. A least area of 0 or
   -0 leaves everything in, and one that's negative, a NaN or an infinity is refused.

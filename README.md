@@ -68,7 +68,6 @@ hatched: (1, 0) (1, 1) (2, 1) (2, 0) (1, 0), less 0 holes
 
 Sonar noise makes specks, which are closed outlines that enclose less than some least area, in
 squares of the grid. Trace once, and call `without_specks` with a larger area for each wider view.
-Give it the contours as they were traced, before you move, scale or simplify their points.
 
 ```stet
 grid = contours.Grid.new(3, 3, [0.0, 0.0, 0.0, 0.0, 4.0, 0.0, 0.0, 0.0, 0.0])
@@ -91,6 +90,17 @@ there without it. It only goes if it's inside a speck round deeper water, which 
 specks remain: a least area of 4 takes the `lake` load below from 6,937 outlines to 1,395, of which
 1,322 are small shoals.
 
+**It's safe to mirror, shift or scale the points first,** as you might to put north at the top. The
+same specks go as if you hadn't, except that areas are measured from the points that you give.
+- Move all of a contour's points alike, and keep them and its outlines in order. x and y may each
+  have their own scale, so long as neighboring soundings don't round to the same place.
+- Change only the points, as in `Outline { ..outline, points }`. An outline's `interior` is what says
+  whether it's round deeper water, and one that has lost it always stays.
+- Make any other move after you leave out the specks. If you make it before, every speck round deeper
+  water still goes, but it can't always be told which shoals were inside those. Turning or reversing
+  outlines may then leave a shoal's speck that should have gone. Skewing or simplifying them may also
+  lose one that's close to a speck that goes.
+
 demo/main.stet draws a made-up lake, with its gaps hatched and its unsure lines dashed:
 
     stet build demo/main.stet -o tmp/demo && tmp/demo > tmp/lake.svg
@@ -100,6 +110,8 @@ demo/main.stet draws a made-up lake, with its gaps hatched and its unsure lines 
   passes between two neighboring soundings, placed in proportion to their depths.
 - **An outline** either has `is_closed` set and repeats its first point at the end, or has both ends
   at the edge of the grid. With row 0 drawn at the top, deeper water is on its right.
+- **A closed outline's `interior`** is `:hollow` if the water just inside it is deeper than the
+  level, and `:shoal` if that's shallow or a gap. An open outline has none.
 - **A sounding exactly on a level counts as shallow.** The outline then runs through it, so points
   may repeat and lines may touch. A lone rock at just that depth is a closed outline with no area.
 - **A square that could be joined two ways** keeps its two shallow corners joined, so the chart
@@ -174,6 +186,7 @@ src/model.stet, which says what a level's outlines have to be.
 | Each line from one point to the next stays in one square. At both its ends, the sounding on its right is deeper than the level, and the one on its left isn't. | src/chart.stet |
 | No line passes between two shallow corners on a square's diagonal. | src/square.stet |
 | If two lines share a square, at one level or at two, their ends never alternate round its border, as those of an X do. | src/chart.stet |
+| Every closed outline has an `interior`, and no open one. It's a hollow exactly when the bottom right sounding of the outline's first square is deeper than the level. | src/model.stet |
 | A gap is shallow at every level. Between a deep sounding and a gap, the point is exactly at the sounding. | src/chart.stet |
 | A line is listed as unsure exactly when its square has a gap at a corner, and `is_unsure` agrees with the list. | src/model.stet, src/chart.stet, src/outline.stet |
 | A line that isn't unsure would be drawn just the same, whatever depths the gaps held. | src/chart.stet |
@@ -187,19 +200,19 @@ src/model.stet, which says what a level's outlines have to be.
 |-|-|
 | Every outline that's left is as it was given, bit for bit and in the same order. | contours.stet, src/thinning.stet |
 | Open outlines stay, and so do closed ones that enclose the least area or more. | contours.stet, src/thinning.stet |
-| A speck goes if it runs clockwise, as one round deeper water does, or if it has no area and an unsure line. A contour with no such speck is unchanged. | contours.stet, src/thinning.stet |
+| Whatever its points are, a speck goes if its `interior` is a hollow, and stays if it has no `interior`. A contour with no hollow's speck is unchanged. | contours.stet, src/thinning.stet |
 
 Where the proofs stop:
 - **That a speck round a shoal or a gap stays is mostly just tested.** It's proved only for a contour
   that loses no speck round deeper water. For any other, which shoals stay is tested against a flood
-  fill. That leaving out specks charts no more water as deep is only tested too.
-- Those tests use contours as they were traced. If you flip their points first, as to put north at
-  the top, a shoal runs clockwise, and its speck is left out.
-- The proofs about specks take an outline's area, and which way it runs, from src/area.stet. That
-  this measures them exactly is only tested, against big integers.
-- A speck round deeper water stays if its area rounds to nothing and it has no unsure line, since it
-  looks just like a rock that's on the level. Whether such a dot stays can depend on what the gaps
-  held (see REVIEWS.md). That no other sure line which is left depends on a gap is only tested.
+  fill, for contours as they were traced, and mirrored, shifted and scaled. So is the rule that
+  turning or reversing them loses no shoal.
+- That the sounding which decides an outline's `interior` is really inside it is only tested, against
+  that flood fill.
+- It's only tested that leaving out specks charts no more water as deep, and that a sure line which
+  is left would be there whatever the gaps held.
+- The proofs about specks take an outline's area from src/area.stet. That this measures it exactly is
+  only tested, against big integers.
 - That contours never cross is only partly proved. The proof is about where the lines' ends are on a
   square's border, and the step from there to the lines themselves is only tested. So is the rule
   that outlines don't cross where they touch or run together, as they may beside a gap, or at a

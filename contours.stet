@@ -93,7 +93,11 @@ pub inline fn trace_levels(soundings: Grid, levels: [F32]) -> List<Contour> fail
 // encloses less than the least area, in squares of the grid.
 //
 // A speck round a shoal or a gap stays, since the chart would show deep water there without it. It
-// only goes if it's inside a speck that does.
+// only goes if it's inside a speck that does. An outline's `interior` says what it goes round, and
+// one that has none stays.
+//
+// The points may have been mirrored, shifted or scaled, and areas are measured from them as they're
+// given. Make any other move afterward.
 pub fn without_specks(traced: [Contour], least_area: F64) -> List<Contour> fails InvalidLeastArea {
   claim never panics
   claim terminates

@@ -1,22 +1,18 @@
 // Leaves the smallest closed outlines out of a contour, where that charts no more water as deep.
 import ./area { signed_area }
 import ./outline { Interior, Outline, Point }
-import ./thinning { is_hollow_speck, is_speck, is_thinned, stays_thinned }
+import ./thinning { is_hollow_speck, is_speck, is_thinned }
 
-// Returns none if the outline is open, or encloses the least area or more.
+// Returns none if the outline is open, encloses the least area or more, or doesn't say what it goes
+// round.
 fn speck_of(outline: Outline, least_area: F64) -> Interior? {
   claim never panics
   claim terminates
   claim (result is not none) == is_speck(outline, least_area)
   claim (result == :hollow) == is_hollow_speck(outline, least_area)
 
-  if not outline.is_closed { return none }
-  area = signed_area(outline.points)
-  if not (area.abs() < least_area) { return none }
-
-  // An outline with no area runs neither way.
-  is_hollow = if area == 0.0 { outline.interior == :hollow } else { area > 0.0 }
-  if is_hollow { :hollow } else { :shoal }
+  is_small = outline.is_closed and signed_area(outline.points).abs() < least_area
+  if is_small { outline.interior } else { none }
 }
 
 // A hollow's place is charted as shallow once it's left out, which is safe. A shoal's would be
@@ -30,69 +26,82 @@ pub fn without_specks(outlines: [Outline], least_area: F64) -> List<Outline> {
     identical(result, outlines)
   }
 
-  var left = List<Outline>(), hollows = Hollows {}
+  // A hollow is traced before the shoals in it, and after any shoal that it's in.
+  var left = List<Outline>(), shoals = Shoals.new(outlines)
   for at, outline in outlines {
     invariant is_thinned(left, outlines[..at], least_area)
     invariant if not outlines.any(other => is_hollow_speck(other, least_area)) {
-      identical(left, outlines[..at]) and hollows.entries.is_empty()
+      identical(left, outlines[..at]) and not shoals.is_covered.has(true)
     }
 
-    if speck_of(outline, least_area) == :hollow {
-      hollows.add(outline.points)
-    } else {
-      left.push(outline)
+    match speck_of(outline, least_area) {
+      :hollow => shoals.cover(outline.points)
+      :shoal if shoals.has_covered(outline) => {}
+      else => left.push(outline)
     }
   }
 
-  hollows.sort()
-  proof stays_thinned(left, outlines, least_area, outline => not hollows.hide(outline, least_area))
-  left.retain(outline => not hollows.hide(outline, least_area))
   left
 }
 
-// Where some hollows' outlines cross the rows of soundings. Going along a row from the left, you
-// enter a hollow where its outline runs up, and leave it where it runs down.
-//
-// Each row is taken to be a hair above its soundings, so that an outline which only touches it
-// crosses twice or not at all. No line leaves its square, so one that crosses has its lower end on
-// the row, and there's nothing to round.
-type Hollows { entries: List<Point> = [], exits: List<Point> = [] }
+// The first sounding of each shoal, sorted by row and then by column, and whether it's in a hollow
+// that has been left out. A shoal's own points won't do, since they may all be on that hollow's
+// outline.
+type Shoals { soundings: List<Point>, is_covered: List<Bool> }
+  claim @soundings.size == @is_covered.size
 
-fn Hollows.add(edit self, ring: [Point]) {
-  for i in 1..ring.size {
-    (from, to) = (ring[i - 1], ring[i])
-    if to.y < from.y and is_on_a_row(from) { @entries.push(from) }
-    if from.y < to.y and is_on_a_row(to) { @exits.push(to) }
+fn Shoals.new(outlines: [Outline]) -> Shoals {
+  claim not result.is_covered.has(true)
+
+  var soundings = outlines.filter_map(first_sounding)
+  soundings.sort_by(place => (place.y, place.x))
+  Shoals { is_covered: List.filled(soundings.size, false), soundings }
+}
+
+// A shoal's first point is in its first sounding's column, and its second is in that one's row.
+// That's still so once they're mirrored, shifted or scaled.
+fn first_sounding(outline: Outline) -> Point? {
+  if outline.interior != :shoal { return none }
+  [first, second, ..] = outline.points else return none
+  Point { x: first.x, y: second.y }
+}
+
+fn is_before(a: Point, b: Point) -> Bool { (a.y, a.x) < (b.y, b.x) }
+
+fn Shoals.has_covered(self, shoal: Outline) -> Bool {
+  claim if result { @is_covered.has(true) }
+
+  sounding = first_sounding(shoal) else return false
+  @is_covered.get(@soundings.partition_point(other => is_before(other, sounding))) == true
+}
+
+// Marks the soundings that are inside a hollow's outline.
+fn Shoals.cover(edit self, ring: [Point]) {
+  crossings = @crossings(ring) else return
+  for pair in 0..crossings.size / 2 {
+    (entry, exit) = (crossings[2 * pair], crossings[2 * pair + 1])
+    start = @soundings.partition_point(place => not is_before(entry, place))
+    end = @soundings.partition_point(place => is_before(place, exit))
+    for at in start..end { @is_covered[at] = true }
   }
 }
 
-fn is_on_a_row(point: Point) -> Bool { point.y == point.y.floor() }
-
-fn Hollows.sort(edit self) {
-  @entries.sort_by(point => (point.y, point.x))
-  @exits.sort_by(point => (point.y, point.x))
-}
-
-// Whether an outline is a shoal's speck inside one of the hollows, which have to be sorted.
-fn Hollows.hide(self, outline: Outline, least_area: F64) -> Bool {
-  claim never panics
-  claim terminates
-  claim if result { is_speck(outline, least_area) and not @entries.is_empty() }
-
-  @surround(outline) and speck_of(outline, least_area) == :shoal
-}
-
-// Whether a shoal is inside any of the hollows.
+// Returns where a ring crosses the soundings' rows, in order.
 //
-// All of its points may be on a hollow's outline, so this asks about its first sounding instead. A
-// closed outline's first two points are above that and to its left, in one order or the other.
-fn Hollows.surround(self, shoal: Outline) -> Bool {
-  [first, second, ..] = shoal.points else return false
-  sounding = Point { x: max(first.x, second.x), y: max(first.y, second.y) }
-  count_left_of(sounding, @entries) > count_left_of(sounding, @exits)
-}
+// Each row is taken to be a hair above its soundings, so that a ring which only touches it crosses
+// twice or not at all. No line leaves its square, so one that crosses has its lower end on the row,
+// and there's nothing to round. If one does step over a row, the points were moved in some other
+// way, such as by turning them. It can't then be told what's inside, and this returns none.
+fn Shoals.crossings(self, ring: [Point]) -> List<Point>? {
+  var crossings = List<Point>()
+  for i in 1..ring.size {
+    (from, to) = (ring[i - 1], ring[i])
+    (upper, lower) = if to.y < from.y { (to, from) } else { (from, to) }
+    next = @soundings.get(@soundings.partition_point(place => place.y <= upper.y)) else continue
+    if next.y < lower.y { return none }
+    if next.y == lower.y { crossings.push(lower) }
+  }
 
-fn count_left_of(place: Point, crossings: [Point]) -> Int {
-  row_start = crossings.partition_point(point => point.y < place.y)
-  crossings[row_start..].partition_point(point => point.y == place.y and point.x < place.x)
+  crossings.sort_by(point => (point.y, point.x))
+  crossings
 }

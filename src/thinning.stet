@@ -31,37 +31,3 @@ pub spec fn is_thinned(left: [Outline], traced: [Outline], least_area: F64) -> B
     )
     and not left.any(outline => is_hollow_speck(outline, least_area))
 }
-
-// Taking more specks out keeps all of that true.
-pub proof fn stays_thinned(
-  left: [Outline],
-  traced: [Outline],
-  least_area: F64,
-  stays: fn(Outline) -> Bool,
-) {
-  require is_thinned(left, traced, least_area)
-  require every outline in left { stays(outline) or is_speck(outline, least_area) }
-  claim is_thinned(left.filter(stays), traced, least_area)
-
-  stays_a_selection(left, traced, stays)
-  only_specks_go(left, least_area, stays)
-}
-
-proof fn stays_a_selection(left: [Outline], traced: [Outline], stays: fn(Outline) -> Bool) {
-  claim if is_selection(left, traced) { is_selection(left.filter(stays), traced) }
-
-  if left.size > 0 and traced.size > 0 {
-    stays_a_selection(left, traced[..traced.size - 1], stays)
-    stays_a_selection(left[..left.size - 1], traced[..traced.size - 1], stays)
-  }
-}
-
-proof fn only_specks_go(left: [Outline], least_area: F64, stays: fn(Outline) -> Bool) {
-  require every outline in left { stays(outline) or is_speck(outline, least_area) }
-  claim identical(
-    left.filter(stays).filter(outline => not is_speck(outline, least_area)),
-    left.filter(outline => not is_speck(outline, least_area)),
-  )
-
-  if left.size > 0 { only_specks_go(left[..left.size - 1], least_area, stays) }
-}

@@ -1,5 +1,5 @@
 // Times leaving the specks out of the noisy lake at full size, and checks what's left.
-import contours { Grid, Outline }
+import contours { Contour, Grid, Outline, Point }
 import ../demo/lake
 
 const columns = 4000
@@ -26,6 +26,11 @@ fn main() -> u8 {
       passed = false
     }
 
+    if contours.without_specks(mirrored(traced), least_area) != mirrored(found) {
+      Log.line("other outlines are left with north at the top")
+      passed = false
+    }
+
     for i, contour in traced {
       if not is_fair(contour.outlines, found[i].outlines, least_area) {
         Log.line("the wrong outlines are left at level {contour.level}")
@@ -35,6 +40,16 @@ fn main() -> u8 {
   }
 
   if passed { 0 } else { 1 }
+}
+
+fn mirrored(traced: [Contour]) -> List<Contour> {
+  traced.map(contour => Contour {
+    level: contour.level,
+    outlines: contour.outlines.map(outline => Outline {
+      ..outline,
+      points: outline.points.map(point => Point { x: point.x, y: -point.y }),
+    }),
+  })
 }
 
 // Whether only specks are missing, and every speck round deeper water is.

@@ -146,6 +146,17 @@ test "a mirrored shoal goes if it's in a hollow that does, and one beside that s
     == moved(two, point => Point { ..point, x: 7.0 - point.x })
 }
 
+test "a shoal that was turned and reversed isn't lost with a hollow inside it" {
+  rows = "4 4 4 4 4 4 4 / 4 2 1 1 0 1 4 / 4 1 4 4 1 0 4 / 4 0 NaN 1 1 4 4 / 4 4 4 4 4 4 4"
+  turned = traced(rows, 1.0).map(outline => Outline {
+    ..outline,
+    points: outline.points.reversed().map(at => Point { x: at.x - at.y, y: at.x + at.y }),
+  })
+
+  [shoal, _] = turned else panic("there are two outlines")
+  expect without_specks([Contour { level: 1.0, outlines: turned }], 1000.0)[0].outlines == [shoal]
+}
+
 test "a speck that an app has rebuilt without its interior stays, even in a hollow that goes" {
   all = traced("0 0 0 0 0 / 0 4 4 4 0 / 0 4 0 4 0 / 0 4 4 4 0 / 0 0 0 0 0", 2.0)
   rebuilt = Outline { points: all[each(0, 1)].points, is_closed: true }
