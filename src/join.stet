@@ -74,7 +74,8 @@ pub fn outlines(grid: View, level: F32) -> List<Outline> {
 
     spec before = tracer.drawn
     proof edge_entry_is_next(bed, tracer.slots, before, entries, at)
-    found.push(tracer.follow(entry, false))
+    (points, unsure_lines) = tracer.follow(entry)
+    found.push(Outline { points, is_closed: false, unsure_lines })
     proof edge_entry_is_drawn(
       bed,
       tracer.slots,
@@ -250,7 +251,8 @@ simd fn Tracer.add_closed_outlines(edit self, edit found: List<Outline>) {
           proof step_is_first(bed, slots, @steps, first, end, half, row, pending, left)
           entry = @closed_entry(at)
 
-          found.push(@follow(entry, true))
+          (points, unsure_lines) = @follow(entry)
+          found.push(Outline { points, is_closed: true, unsure_lines, interior: entry.interior() })
           left = @unfollowed(half)
         }
 
@@ -286,16 +288,14 @@ inline fn Tracer.unfollowed(self, half: Size) -> u64 {
   masks.bitmask_x64(k => steps[k] != step.blank)
 }
 
-// Returns the outline that starts here. One outline often has most of a level's
-// points. It then keeps the list that they were written to, since a copy would add a third to the
-// time. Any other is copied to a list of its own size.
-simd fn Tracer.follow(edit self, start: Entry, is_closed: Bool) -> Outline {
+// Returns the points and unsure lines of the outline that starts here. One outline often has most
+// of a level's points. It then keeps the list that they were written to, since a copy would add a
+// third to the time. Any other is copied to a list of its own size.
+simd fn Tracer.follow(edit self, start: Entry) -> (List<Point>, List<Size>) {
   proved require is_next_start(@bed(), @drawn, start.piece())
   proved require is_index_of(@bed(), @slots, start.at, start.piece())
   claim identical(@bed(), (old self).bed()) and @slots == old @slots
-  claim adds_route(@bed(), old @drawn, @drawn, start.piece(), result.points, result.unsure_lines)
-  claim result.is_closed == is_closed
-  claim result.interior == if is_closed { some(start.interior()) } else { none }
+  claim adds_route(@bed(), old @drawn, @drawn, start.piece(), result.0, result.1)
   claim are_fewer(@steps, old @steps)
   claim @pieces < old @pieces
   claim if is_edge_done(@bed(), old @drawn) { is_edge_done(@bed(), @drawn) }
@@ -339,13 +339,10 @@ simd fn Tracer.follow(edit self, start: Entry, is_closed: Bool) -> Outline {
 
   length: Length = @points.size - 1
   @pieces -= length
-  interior = if is_closed { some(start.interior()) } else { none }
-  if @points.size <= @room / 2 {
-    return Outline { points: copy @points, is_closed, unsure_lines, interior }
-  }
+  if @points.size <= @room / 2 { return (copy @points, unsure_lines) }
 
   @room = 0
-  Outline { points: @points.take(), is_closed, unsure_lines, interior }
+  (@points.take(), unsure_lines)
 }
 
 // Follows an outline until it leaves the grid or is back at its start, and blanks its squares.
