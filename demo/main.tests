@@ -36,3 +36,49 @@ test "a patch's holes are in the same path as its outer ring" {
     == "<path fill='url(#hatch)' d='M0.00,0.00 L0.00,3.00 L3.00,3.00 L3.00,0.00 L0.00,0.00 Z "
       + "M1.00,1.00 L2.00,1.00 L2.00,2.00 L1.00,2.00 L1.00,1.00 Z'/>\n"
 }
+
+fn attribute(element: Str, name: Str) -> Str? {
+  rest = try element.cut_text(" {name}='").1
+  rest.cut('\'').0
+}
+
+fn number(text: Str) -> F64 { text.to_float() else panic("not a number") }
+
+// A disc of ink that a chart is sure to have.
+data Dot { color: Text, width: F64, center: Point }
+
+// Returns them in the order that they're painted. By SVG's rules, a solid path has one at each of
+// its points if its ends and its corners are round. Any other may draw nothing, or just a sliver.
+fn dots_in(svg: Str) -> List<Dot> {
+  var dots = List<Dot>()
+  for path in svg.lines() {
+    is_round = ["stroke-linecap", "stroke-linejoin"].all(name => attribute(path, name) == "round")
+    if not is_round or attribute(path, "stroke-dasharray") is not none { continue }
+    [color, width, steps] = ["stroke", "stroke-width", "d"].filter_map(
+      name => attribute(path, name)
+    ) else panic("a path has all three")
+
+    for step in steps.words() {
+      (x, some(y)) = step.trim_chars(ascii_set("ML")).cut(',') else continue
+      dots.push(Dot { color, width: number(width), center: Point { x: number(x), y: number(y) } })
+    }
+  }
+
+  dots
+}
+
+fn shore_dot(center: Point) -> Dot { Dot { color: "rgb(110,80,40)", width: 1.6, center } }
+
+fn charted(grid: Grid, chosen: [F32]) -> Text {
+  chart(grid, contours.trace_levels(grid, chosen)).text()
+}
+
+test "a rock at the surface, or just above it, is a dot in the shore's color" {
+  rock = Grid.new(3, 3, [1.5, 1.5, 1.5, 1.5, each(0.0, -0.004), 1.5, 1.5, 1.5, 1.5])
+  expect dots_in(charted(rock, [0.0, 2.0])).has(shore_dot(Point { x: 1.0, y: 1.0 }))
+}
+
+test "so is one at the edge, whose outline is open" {
+  rock = Grid.new(3, 2, [1.5, 0.0, 1.5, 1.5, 1.5, 1.5])
+  expect dots_in(charted(rock, [0.0, 2.0])).has(shore_dot(Point { x: 1.0, y: 0.0 }))
+}
