@@ -1,4 +1,5 @@
 import system { FakeLog, FakeStdout }
+import ../tests/samples { rough_bed, with_cliffs, with_dropouts }
 
 test "the chart has a solid path for each level, dashed ones beside gaps, and hatched patches" {
   var stdout = FakeStdout.new()
@@ -81,4 +82,54 @@ test "a rock at the surface, or just above it, is a dot in the shore's color" {
 test "so is one at the edge, whose outline is open" {
   rock = Grid.new(3, 2, [1.5, 0.0, 1.5, 1.5, 1.5, 1.5])
   expect dots_in(charted(rock, [0.0, 2.0])).has(shore_dot(Point { x: 1.0, y: 0.0 }))
+}
+
+type Span = Int where 2 <= it <= 6
+
+// Returns the ends of an outline's sure lines.
+fn sure_points(outline: Outline) -> List<Point> {
+  var points = List<Point>()
+  for line in 0..outline.points.size - 1 {
+    if not outline.is_unsure(line) { points.extend(outline.points[line..line + 2]) }
+  }
+
+  points
+}
+
+test "every sure line leaves a whole mark, which no deeper line covers" (
+  columns: Span,
+  rows: Span,
+  seed: u64,
+) {
+  bed = rough_bed(columns, rows, seed)
+  steep = each(bed, with_cliffs(bed, 4.0, 500.0), with_cliffs(bed, 1.0, -F32.max_value()))
+  grid = each(steep, with_dropouts(steep, 6, seed))
+  chosen: [F32] = [2.0, 0.0, 3.0, 1.0]
+  svg = charted(grid, chosen)
+  dots = dots_in(svg)
+
+  for contour in contours.trace_levels(grid, chosen) {
+    (color, width) = (color_of(contour.level), if contour.level == 0.0 { 1.6 } else { 0.8 })
+    own = dots.filter(dot => dot.color == color and dot.width >= width)
+    for at in contour.outlines.flat_map(sure_points) {
+      expect own.any(dot => (dot.center.x - at.x).hypot(dot.center.y - at.y) < 0.01)
+    }
+
+    deeper = chosen.filter(level => level > contour.level).map(color_of)
+    first = dots.find_where(dot => dot.color == color) else continue
+    expect not dots[first..].any(dot => deeper.has(dot.color))
+  }
+
+  // None is cut off by the picture's edge.
+  [left, top, across, down] = view_box(svg) else panic("it has four numbers")
+  for dot in dots {
+    radius = dot.width / 2.0 - 1e-9
+    expect left <= dot.center.x - radius and dot.center.x + radius <= left + across
+    expect top <= dot.center.y - radius and dot.center.y + radius <= top + down
+  }
+}
+
+fn view_box(svg: Str) -> List<F64> {
+  rest = svg.cut_text(" viewBox=\"").1 else panic("a chart has one")
+  rest.cut('"').0.words().map(number)
 }
