@@ -101,7 +101,13 @@ same specks go as if you hadn't, except that areas are measured from the points 
   outlines may then leave a shoal's speck that should have gone. Skewing or simplifying them may also
   lose one that's close to a speck that goes.
 
-demo/main.stet draws a made-up lake, with its gaps hatched and its unsure lines dashed:
+**Draw an outline that has no size as a dot,** whether it's open or closed. A rock that's exactly on
+a level has all its points in one place, and one that's just above it has a ring too small to see.
+That may be all that marks it, and most ways of drawing a path show nothing there. In SVG, set both
+`stroke-linecap` and `stroke-linejoin` to `round`. Draw the shallowest level last, so that the deeper
+lines round a rock don't cover its dot.
+
+demo/main.stet does that. It draws a made-up lake, with its gaps hatched and its unsure lines dashed:
 
     stet build demo/main.stet -o tmp/demo && tmp/demo > tmp/lake.svg
 

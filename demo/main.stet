@@ -11,14 +11,17 @@ fn main() {
   Console.print(chart(grid, contours.trace_levels(grid, levels)).text())
 }
 
+// The shallowest lines are drawn last, so that those round a steep rock don't cover its dot. A
+// margin of one square leaves room for a dot at the edge.
 fn chart(grid: Grid, traced: [Contour]) -> Html {
+  solids = traced.sorted_by(contour => -contour.level).map(solid)
   """
-    <svg xmlns="http://www.w3.org/2000/svg" viewBox="0 0 {grid.columns - 1} {grid.rows - 1}">
+    <svg xmlns="http://www.w3.org/2000/svg" viewBox="-1 -1 {grid.columns + 1} {grid.rows + 1}">
     <pattern id="hatch" width="3" height="3" patternUnits="userSpaceOnUse">
     <path stroke="#999" stroke-width="0.4" d="M-1,1 L1,-1 M0,3 L3,0 M2,4 L4,2"/>
     </pattern>
-    <rect width="100%" height="100%" fill="{paper}"/>
-    {contours.unsurveyed_patches(grid).map(hatched)}{traced.map(dashed)}{traced.map(solid)}</svg>
+    <rect x="-1" y="-1" width="100%" height="100%" fill="{paper}"/>
+    {contours.unsurveyed_patches(grid).map(hatched)}{traced.map(dashed)}{solids}</svg>
     """
 }
 
@@ -41,10 +44,16 @@ fn dashed(contour: Contour) -> Html {
     """
 }
 
+// An outline may have all its points in one place, as a rock's does if it's exactly on the level.
+// Round ends and corners make that a dot. Without them, SVG draws nothing.
 fn solid(contour: Contour) -> Html {
   path = contour.outlines.flat_map(outline => paths_of(outline, false)).join(" ")
   width = if contour.level == 0.0 { 1.6 } else { 0.8 }
-  "<path fill='none' stroke='{color_of(contour.level)}' stroke-width='{width}' d='{path}'/>\n"
+  color = color_of(contour.level)
+  """
+    <path fill='none' stroke='{color}' stroke-width='{width}' stroke-linecap='round' stroke-linejoin='round' d='{path}'/>
+
+    """
 }
 
 // The shore is brown, and the other lines are a darker blue the deeper they are.
