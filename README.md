@@ -107,7 +107,8 @@ That may be all that marks it, and most ways of drawing a path show nothing ther
 `stroke-linecap` and `stroke-linejoin` to `round`. Draw the shallowest level last, so that the deeper
 lines round a rock don't cover its dot.
 
-demo/main.stet does that. It draws a made-up lake, with its gaps hatched and its unsure lines dashed:
+demo/main.stet does that. It draws a made-up lake that has such a rock, with its gaps hatched and its
+unsure lines dashed:
 
     stet build demo/main.stet -o tmp/demo && tmp/demo > tmp/lake.svg
 

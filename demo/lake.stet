@@ -5,13 +5,15 @@ import random
 
 // Surveys the lake at any resolution. It's about 42 meters deep, and is sounded to the centimeter,
 // so some soundings fall exactly on a whole meter. Land has a negative depth, and is left blank
-// where it's high. The sonar drops out now and then, and the boat missed most of one pass.
+// where it's high. The sonar drops out now and then, and the boat missed most of one pass. A rock
+// in the eastern basin just reaches the surface.
 pub fn survey(columns: Size, rows: Size) -> Grid {
   var depths = soundings(columns, rows, 0.0)
   add_gaps(edit depths, -4.0, 3000)
   for at, edit depth in depths {
     (x, y) = (F64(at % columns) / F64(columns), F64(at / columns) / F64(rows))
     if 0.2 < x < 0.45 and (y - 0.3 * x - 0.45).abs() < 0.02 { depth = F32.nan() }
+    if at == rows * 3 / 4 * columns + columns * 2 / 3 { depth = 0.0 }
   }
 
   Grid.with_gaps(columns, rows, depths, [blank])

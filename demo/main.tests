@@ -84,6 +84,13 @@ test "so is one at the edge, whose outline is open" {
   expect dots_in(charted(rock, [0.0, 2.0])).has(shore_dot(Point { x: 1.0, y: 0.0 }))
 }
 
+test "the demo's lake has such a rock" {
+  (grid, rock) = (lake.survey(480, 320), Point { x: 320.0, y: 240.0 })
+  shore = contours.trace_levels(grid, [0.0])[0].outlines
+  expect shore.any(outline => outline.points.all(point => point == rock))
+  expect dots_in(charted(grid, levels)).last_where(dot => dot.center == rock) == shore_dot(rock)
+}
+
 type Span = Int where 2 <= it <= 6
 
 // Returns the ends of an outline's sure lines.
