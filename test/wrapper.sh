@@ -30,6 +30,13 @@ export fn patches(columns: Int, rows: Int, depths: [F32]) -> List<Patch> fails G
 }
 END
 
+# Each type that the package names has to cross both ways, apart from Grid, which stays in Stet.
+for type in $(sed -nE 's/^pub (type|data) ([A-Za-z]+).*/\2/p' "$package/contours.stet"); do
+  if [ "$type" = Grid ]; then continue; fi
+  name=$(echo "$type" | tr A-Z a-z)
+  echo "export fn same_$name(take value: contours.$type) -> contours.$type { value }" >> phone.stet
+done
+
 for language in swift kotlin python rust; do
   stet build phone.stet --lib $language -o "dist/$language"
 done
