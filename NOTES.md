@@ -45,6 +45,8 @@ None.
 - An outline's area is worked out exactly from the points given, and includes any holes in it.
 - Leaving out specks returns a contour for each one given, even if it's empty. A least area of 0 or
   -0 leaves everything in, and one that's negative, a NaN or an infinity is refused.
+- A wrapper for another language can pass every public type except `Grid`. contours.stet is the only
+  module that a program can import.
 - On the demo's chart, every outline that has a sure line leaves a mark in its level's color, at
   least as wide as that level's line. Where marks overlap, the shallowest is on top. The picture has
   a margin of one square.

@@ -112,6 +112,20 @@ unsure lines dashed:
 
     stet build demo/main.stet -o tmp/demo && tmp/demo > tmp/lake.svg
 
+### From a phone app, Python or Rust
+Write a wrapper that exports the calls you need, and build it with `--lib swift`, `kotlin`, `python`
+or `rust`. It can take and return contours, outlines, points and patches, and fail with any of the
+three errors. A `Grid` can't be handed over, so make it inside the call.
+
+```stet
+import lake/contours { Contour, Grid, GridError, LevelNotFinite }
+
+export fn traced(columns: Int, rows: Int, depths: [F32], levels: [F32]) -> List<Contour>
+    fails GridError | LevelNotFinite {
+  contours.trace_levels(Grid.with_gaps(columns, rows, depths, []), levels)
+}
+```
+
 ## What you get
 - **Points** are in grid units: x is the column and y is the row. There's one wherever an outline
   passes between two neighboring soundings, placed in proportion to their depths.
@@ -240,6 +254,7 @@ Only tested:
 - The search for a level's tiles finds only those that it crosses. An extra one just costs time.
 - In a lake with a shore all round, the outlines enclose every deep sounding, and none that's
   shallower than the level, nor any gap. A deep sounding that's beside a gap is on an outline.
+- A wrapper that returns the package's types and errors builds for Swift, Kotlin, Python and Rust.
 - The wording of the errors, and the demo.
 
 Some indexes and sums are still checked at run time, though they're proved never to fail. `stet add`

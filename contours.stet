@@ -12,6 +12,7 @@ must only panic explicitly
 import parallel
 import ./src/chart { is_whole }
 import ./src/grid
+import ./src/grid_error
 import ./src/hatching { is_hatching }
 import ./src/join
 import ./src/model { is_contour }
@@ -21,7 +22,7 @@ import ./src/specks
 import ./src/thinning { is_hollow_speck, is_thinned }
 
 pub type Grid = grid.Grid
-pub type GridError = grid.GridError
+pub type GridError = grid_error.GridError
 pub type Contour = outline.Contour
 pub type Interior = outline.Interior
 pub type Outline = outline.Outline

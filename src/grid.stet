@@ -1,5 +1,6 @@
 // A lake's soundings, checked once so that tracing can trust them.
 import ./bed { Bed, all_finite, all_finite_or_gaps }
+import ./grid_error { GridError }
 import ./tiles { Tiles, non_finite_is_noticed }
 
 // What a grid holds where there's no sounding. It's shallower than every level, so the code that
@@ -60,20 +61,6 @@ pub inline fn View.is_unsurveyed(self, at: Int) -> Bool {
     | (@depths[at + 1] == gap)
     | (@depths[at + @columns] == gap)
     | (@depths[at + @columns + 1] == gap)
-}
-
-pub type GridError =
-  | wrong_size(columns: Int, rows: Int, soundings: Int)
-  | not_finite(column: Int, row: Int)
-
-GridError is Shown {
-  fn text(self) -> Text {
-    match self {
-      :wrong_size(columns, rows, soundings) =>
-        "{soundings} soundings don't make a grid of {columns} columns and {rows} rows"
-      :not_finite(column, row) => "the sounding in column {column} of row {row} isn't finite"
-    }
-  }
 }
 
 // Makes a grid from its soundings, row by row. A greater number is deeper, so give land a depth of

@@ -56,6 +56,3 @@ test "a grid with gaps has its sizes checked first" {
   expect Grid.with_gaps(-1, -1, [1.0], []) fails :wrong_size(-1, -1, 1)
   expect Grid.with_gaps(1 << 32, 1 << 32, [], []) fails :wrong_size(_, _, 0)
 }
-
-expect "{GridError.not_finite(2, 1)}" == "the sounding in column 2 of row 1 isn't finite"
-expect "{GridError.wrong_size(2, 4, 3)}" == "3 soundings don't make a grid of 2 columns and 4 rows"

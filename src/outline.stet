@@ -1,4 +1,9 @@
 // What tracing returns.
+//
+// A wrapper can only hand a type to Swift, Kotlin, Python or Rust if it's declared in a pub module.
+// Programs still have to get these from contours.stet, since they can't import from src/.
+
+pub module
 
 // A place on the grid. The sounding in column 3 of row 5 is at x = 3, y = 5.
 pub data Point { x: F64, y: F64 }
