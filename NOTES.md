@@ -1,7 +1,10 @@
 # Notes
 
 ## Open questions
-None.
+1. Is it all right that a pattern which lists an outline's three old fields, with no `..`, no longer
+   builds? The ticket on rocks lets an outline carry more, but also asks that today's programs still
+   build. A hollow's dot can't be told from a rock's without a new field, so `interior` was added.
+   Code that reads or builds outlines still compiles, and such a pattern only needs `..`.
 
 ## Rules that must always hold
 1. I get exactly the contours that a plain version finds one square at a time.
@@ -28,8 +31,8 @@ None.
     a second.
 14. When specks are left out of contours as they were traced, none round deeper water remains,
     however small it is.
-15. Whether contours are as traced or mirrored, no shoal or gap loses its outline, unless it's inside
-    a speck that's left out.
+15. Whether contours are as traced or mirrored, no shoal or gap loses its outline, unless it's
+    inside a speck that's left out.
 
 ## Other rules
 - Within a contour, open outlines come before closed ones. Each kind is in the order of the squares

@@ -94,21 +94,21 @@ specks remain: a least area of 4 takes the `lake` load below from 6,937 outlines
 same specks go as if you hadn't, except that areas are measured from the points that you give.
 - Move all of a contour's points alike, and keep them and its outlines in order. x and y may each
   have their own scale, so long as neighboring soundings don't round to the same place.
-- Change only the points, as in `Outline { ..outline, points }`. An outline's `interior` is what says
-  whether it's round deeper water, and one that has lost it always stays.
-- Make any other move after you leave out the specks. If you make it before, every speck round deeper
-  water still goes, but it can't always be told which shoals were inside those. Turning or reversing
-  outlines may then leave a shoal's speck that should have gone. Skewing or simplifying them may also
-  lose one that's close to a speck that goes.
+- Change only the points, as in `Outline { ..outline, points }`. An outline's `interior` is what
+  says whether it's round deeper water, and one that has lost it always stays.
+- Make any other move after you leave out the specks. If you make it before, every speck round
+  deeper water still goes, but it can't always be told which shoals were inside those. Turning or
+  reversing outlines may then leave a shoal's speck that should have gone. Skewing or simplifying
+  them may also lose one that's close to a speck that goes.
 
 **Draw an outline that has no size as a dot,** whether it's open or closed. A rock that's exactly on
 a level has all its points in one place, and one that's just above it has a ring too small to see.
 That may be all that marks it, and most ways of drawing a path show nothing there. In SVG, set both
-`stroke-linecap` and `stroke-linejoin` to `round`. Draw the shallowest level last, so that the deeper
-lines round a rock don't cover its dot.
+`stroke-linecap` and `stroke-linejoin` to `round`. Draw the shallowest level last, so that the
+deeper lines round a rock don't cover its dot.
 
-demo/main.stet does that. It draws a made-up lake that has such a rock, with its gaps hatched and its
-unsure lines dashed:
+demo/main.stet does that. It draws a made-up lake that has such a rock, with its gaps hatched and
+its unsure lines dashed:
 
     stet build demo/main.stet -o tmp/demo && tmp/demo > tmp/lake.svg
 
@@ -132,7 +132,8 @@ export fn traced(columns: Int, rows: Int, depths: [F32], levels: [F32]) -> List<
 - **An outline** either has `is_closed` set and repeats its first point at the end, or has both ends
   at the edge of the grid. With row 0 drawn at the top, deeper water is on its right.
 - **A closed outline's `interior`** is `:hollow` if the water just inside it is deeper than the
-  level, and `:shoal` if that's shallow or a gap. An open outline has none.
+  level, and `:shoal` if that's shallow or a gap. An open outline has none. End a pattern for an
+  `Outline` with `..`, unless it names all four fields.
 - **A sounding exactly on a level counts as shallow.** The outline then runs through it, so points
   may repeat and lines may touch. A lone rock at just that depth is a closed outline with no area.
 - **A square that could be joined two ways** keeps its two shallow corners joined, so the chart
@@ -228,12 +229,12 @@ Where the proofs stop:
   that loses no speck round deeper water. For any other, which shoals stay is tested against a flood
   fill, for contours as they were traced, and mirrored, shifted and scaled. So is the rule that
   turning or reversing them loses no shoal.
-- That the sounding which decides an outline's `interior` is really inside it is only tested, against
-  that flood fill.
+- That the sounding which decides an outline's `interior` is really inside it is only tested,
+  against that flood fill.
 - It's only tested that leaving out specks charts no more water as deep, and that a sure line which
   is left would be there whatever the gaps held.
-- The proofs about specks take an outline's area from src/area.stet. That this measures it exactly is
-  only tested, against big integers.
+- The proofs about specks take an outline's area from src/area.stet. That this measures it exactly
+  is only tested, against big integers.
 - That contours never cross is only partly proved. The proof is about where the lines' ends are on a
   square's border, and the step from there to the lines themselves is only tested. So is the rule
   that outlines don't cross where they touch or run together, as they may beside a gap, or at a
