@@ -1,51 +1,42 @@
-fn grid_of(rows: [List<F32>]) -> Grid { Grid.new(rows[0].size, rows.size, rows.flatten()) }
-
-// Writes each outline at one level as text, such as "open 0.5,0 0.5,1".
-fn traced(rows: [List<F32>], level: F32) -> List<Text> {
-  trace_levels(grid_of(rows), [level])[0].outlines.map(line => {
-    points = line.points.map(point => "{point.x},{point.y}").join(" ")
-    "{if line.is_closed { "closed" } else { "open" }} {points}"
-  })
-}
+import ./tests/answers { traced }
+import ./tests/samples { grid_of }
 
 test "a slope's contour runs from edge to edge, placed in proportion" {
-  expect traced([[0.0, 4.0], [0.0, 2.0], [0.0, 8.0]], 1.0) == ["open 0.125,2 0.5,1 0.25,0"]
+  expect traced(grid_of("0 4 / 0 2 / 0 8"), 1.0) == ["open 0.125,2 0.5,1 0.25,0"]
 }
 
 test "a basin is circled clockwise, and a shoal the other way" {
-  basin = traced([[0.0, 0.0, 0.0], [0.0, 4.0, 0.0], [0.0, 0.0, 0.0]], 2.0)
+  basin = traced(grid_of("0 0 0 / 0 4 0 / 0 0 0"), 2.0)
   expect basin == ["closed 0.5,1 1,0.5 1.5,1 1,1.5 0.5,1"]
 
-  shoal = traced([[4.0, 4.0, 4.0], [4.0, 0.0, 4.0], [4.0, 4.0, 4.0]], 2.0)
+  shoal = traced(grid_of("4 4 4 / 4 0 4 / 4 4 4"), 2.0)
   expect shoal == ["closed 1,0.5 0.5,1 1,1.5 1.5,1 1,0.5"]
 }
 
 test "a rock exactly on the level is kept, as an outline with no area" {
-  expect traced([[4.0, 4.0, 4.0], [4.0, 2.0, 4.0], [4.0, 4.0, 4.0]], 2.0)
-    == ["closed 1,1 1,1 1,1 1,1 1,1"]
+  expect traced(grid_of("4 4 4 / 4 2 4 / 4 4 4"), 2.0) == ["closed 1,1 1,1 1,1 1,1 1,1"]
 }
 
 test "level 0 gives the shore when land has depth 0" {
-  expect traced([[0.0, 0.0, 0.0], [0.0, 4.0, 0.0], [0.0, 0.0, 0.0]], 0.0)
-    == ["closed 0,1 1,0 2,1 1,2 0,1"]
+  expect traced(grid_of("0 0 0 / 0 4 0 / 0 0 0"), 0.0) == ["closed 0,1 1,0 2,1 1,2 0,1"]
 }
 
 test "a flat bed has no contour, even at its own depth" {
-  expect traced([[2.0, 2.0], [2.0, 2.0]], each(1.0, 2.0, 3.0)).is_empty()
+  expect traced(grid_of("2 2 / 2 2"), each(1.0, 2.0, 3.0)).is_empty()
 }
 
 test "no channel is drawn across a saddle, however deep its other corners are" {
-  expect traced([[9.0, 1.0], [1.0, 9.0]], 2.0) == ["open 0.875,0 0,0.875", "open 0.125,1 1,0.125"]
+  expect traced(grid_of("9 1 / 1 9"), 2.0) == ["open 0.875,0 0,0.875", "open 0.125,1 1,0.125"]
 }
 
 test "a closed outline is found when it starts in a saddle that an open one has crossed" {
-  expect traced([[4.0, 0.0, 0.0], [0.0, 4.0, 0.0], [0.0, 0.0, 0.0]], 2.0)
+  expect traced(grid_of("4 0 0 / 0 4 0 / 0 0 0"), 2.0)
     == ["open 0.5,0 0,0.5", "closed 0.5,1 1,0.5 1.5,1 1,1.5 0.5,1"]
 }
 
 test "the largest soundings don't overflow" {
   (low, high) = (-F32.max_value(), F32.max_value())
-  expect traced([[high, low], [high, low]], 0.0) == ["open 0.5,0 0.5,1"]
+  expect traced(grid_of("{high} {low} / {high} {low}"), 0.0) == ["open 0.5,0 0.5,1"]
 }
 
 test "a grid with no squares has no outlines" {
@@ -55,7 +46,7 @@ test "a grid with no squares has no outlines" {
 }
 
 test "levels come back as given, even if they're unsorted or repeated" {
-  slope = grid_of([[0.0, 4.0], [0.0, 4.0]])
+  slope = grid_of("0 4 / 0 4")
   found = trace_levels(slope, [3.0, 1.0, 3.0])
   expect found.map(contour => contour.level) == [3.0, 1.0, 3.0]
   expect found.map(contour => contour.outlines[0].points[0].x) == [0.75, 0.25, 0.75]
@@ -64,13 +55,13 @@ test "levels come back as given, even if they're unsorted or repeated" {
 
 test "a level that isn't finite is refused" {
   bad = each(F32.nan(), F32.infinity(), -F32.infinity())
-  expect trace_levels(grid_of([[0.0]]), [1.0, bad]) fails LevelNotFinite { index: 1 }
+  expect trace_levels(grid_of("0"), [1.0, bad]) fails LevelNotFinite { index: 1 }
 }
 
 expect "{LevelNotFinite { index: 1 }}" == "the level at index 1 isn't finite"
 
 test "grids are equal when their sizes and soundings are" {
-  expect grid_of([[0.0, 1.0]]) == grid_of([[-0.0, 1.0]])
-  expect grid_of([[0.0, 1.0]]) != grid_of([[0.0], [1.0]])
-  expect grid_of([[0.0, 1.0]]) != grid_of([[1.0, 0.0]])
+  expect grid_of("0 1") == grid_of("-0 1")
+  expect grid_of("0 1") != grid_of("0 / 1")
+  expect grid_of("0 1") != grid_of("1 0")
 }

@@ -1,5 +1,6 @@
 import system { FakeLog, FakeStdout }
-import ../tests/samples { rough_bed, with_cliffs, with_dropouts }
+import ../tests/answers { outlines_at, sure_segments_of }
+import ../tests/samples { grid_of, rough_bed, survey, with_cliffs, with_dropouts }
 
 test "the chart has a solid path for each level, dashed ones beside gaps, and hatched patches" {
   var stdout = FakeStdout.new()
@@ -18,21 +19,21 @@ test "the chart has a solid path for each level, dashed ones beside gaps, and ha
 }
 
 test "only a closed outline's path is closed" {
-  peak = Grid.new(3, 3, [4.0, 0.0, 0.0, 0.0, 4.0, 0.0, 0.0, 0.0, 0.0])
-  expect contours.trace_levels(peak, [2.0])[0].outlines.flat_map(line => paths_of(line, false))
+  peak = grid_of("4 0 0 / 0 4 0 / 0 0 0")
+  expect outlines_at(peak, 2.0).flat_map(line => paths_of(line, false))
     == ["M0.50,0.00 L0.00,0.50", "M0.50,1.00 L1.00,0.50 L1.50,1.00 L1.00,1.50 L0.50,1.00 Z"]
 }
 
 test "an outline is split into its sure and unsure runs" {
-  slope = Grid.with_gaps(5, 2, [0.0, 0.0, 9.0, 0.0, 0.0, 4.0, 4.0, 4.0, 4.0, 4.0], [9.0])
-  outline = contours.trace_levels(slope, [2.0])[0].outlines[0]
+  slope = survey("0 0 9 0 0 / 4 4 4 4 4", [9.0])
+  outline = outlines_at(slope, 2.0)[0]
   expect paths_of(outline, false) == ["M0.00,0.50 L1.00,0.50", "M3.00,0.50 L4.00,0.50"]
   expect paths_of(outline, true) == ["M1.00,0.50 L2.00,1.00 L3.00,0.50"]
 }
 
 test "a patch's holes are in the same path as its outer ring" {
-  depths = List.filled_by(16, at => if at is 5 | 6 | 9 | 10 { F32(1) } else { F32.nan() })
-  path = hatched(contours.unsurveyed_patches(Grid.with_gaps(4, 4, depths, []))[0])
+  grid = survey("NaN NaN NaN NaN / NaN 1 1 NaN / NaN 1 1 NaN / NaN NaN NaN NaN")
+  path = hatched(contours.unsurveyed_patches(grid)[0])
   expect path.text()
     == "<path fill='url(#hatch)' d='M0.00,0.00 L0.00,3.00 L3.00,3.00 L3.00,0.00 L0.00,0.00 Z "
       + "M1.00,1.00 L2.00,1.00 L2.00,2.00 L1.00,2.00 L1.00,1.00 Z'/>\n"
@@ -75,33 +76,23 @@ fn charted(grid: Grid, chosen: [F32]) -> Text {
 }
 
 test "a rock at the surface, or just above it, is a dot in the shore's color" {
-  rock = Grid.new(3, 3, [1.5, 1.5, 1.5, 1.5, each(0.0, -0.004), 1.5, 1.5, 1.5, 1.5])
+  rock = grid_of("1.5 1.5 1.5 / 1.5 {each("0", "-0.004")} 1.5 / 1.5 1.5 1.5")
   expect dots_in(charted(rock, [0.0, 2.0])).has(shore_dot(Point { x: 1.0, y: 1.0 }))
 }
 
 test "so is one at the edge, whose outline is open" {
-  rock = Grid.new(3, 2, [1.5, 0.0, 1.5, 1.5, 1.5, 1.5])
+  rock = grid_of("1.5 0 1.5 / 1.5 1.5 1.5")
   expect dots_in(charted(rock, [0.0, 2.0])).has(shore_dot(Point { x: 1.0, y: 0.0 }))
 }
 
 test "the demo's lake has such a rock" {
   (grid, rock) = (lake.survey(480, 320), Point { x: 320.0, y: 240.0 })
-  shore = contours.trace_levels(grid, [0.0])[0].outlines
+  shore = outlines_at(grid, 0.0)
   expect shore.any(outline => outline.points.all(point => point == rock))
   expect dots_in(charted(grid, levels)).last_where(dot => dot.center == rock) == shore_dot(rock)
 }
 
 type Span = Int where 2 <= it <= 6
-
-// Returns the ends of an outline's sure lines.
-fn sure_points(outline: Outline) -> List<Point> {
-  var points = List<Point>()
-  for line in 0..outline.points.size - 1 {
-    if not outline.is_unsure(line) { points.extend(outline.points[line..line + 2]) }
-  }
-
-  points
-}
 
 test "every sure line leaves a whole mark, which no deeper line covers" (
   columns: Span,
@@ -118,8 +109,10 @@ test "every sure line leaves a whole mark, which no deeper line covers" (
   for contour in contours.trace_levels(grid, chosen) {
     (color, width) = (color_of(contour.level), if contour.level == 0.0 { 1.6 } else { 0.8 })
     own = dots.filter(dot => dot.color == color and dot.width >= width)
-    for at in contour.outlines.flat_map(sure_points) {
-      expect own.any(dot => (dot.center.x - at.x).hypot(dot.center.y - at.y) < 0.01)
+    for line in contour.outlines.flat_map(sure_segments_of) {
+      for at in [line.from, line.to] {
+        expect own.any(dot => (dot.center.x - at.x).hypot(dot.center.y - at.y) < 0.01)
+      }
     }
 
     deeper = chosen.filter(level => level > contour.level).map(color_of)

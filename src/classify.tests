@@ -1,4 +1,5 @@
 import random
+import ../tests/samples { grid_of }
 import ./grid { Grid, view }
 import ./square { Corners }
 
@@ -17,12 +18,12 @@ fn all_crossed(grid: Grid, level: F32) -> List<(Int, u8)> {
 }
 
 test "a sounding exactly on the level is shallow" {
-  grid = Grid.new(3, 2, [1.0, 2.0, 3.0, 1.0, 2.0, 2.0])
+  grid = grid_of("1 2 3 / 1 2 2")
   expect all_crossed(grid, 2.0) == [(1, step.toward(:top))]
 }
 
 test "the end of one row and the start of the next don't make a square" {
-  grid = Grid.new(3, 3, [0.0, 0.0, 9.0, 0.0, 0.0, 9.0, 0.0, 0.0, 9.0])
+  grid = grid_of("0 0 9 / 0 0 9 / 0 0 9")
   expect all_crossed(grid, 5.0) == [(1, step.toward(:top)), (4, step.toward(:top))]
 }
 
@@ -42,7 +43,7 @@ test "a tile on the left edge comes after one on the right edge" {
 }
 
 test "a saddle counts as two pieces" {
-  grid = Grid.new(3, 2, [9.0, 0.0, 0.0, 0.0, 9.0, 0.0])
+  grid = grid_of("9 0 0 / 0 9 0")
   expect Squares.new(view(grid), 5.0).pieces == 3
 }
 

@@ -1,6 +1,7 @@
 // Times leaving the specks out of the noisy lake at full size, and checks what's left.
-import contours { Contour, Grid, Outline, Point }
+import contours { Grid, Outline, Point }
 import ../demo/lake
+import ../tests/answers { moved }
 
 const columns = 4000
 const rows = 2500
@@ -26,7 +27,7 @@ fn main() -> u8 {
       passed = false
     }
 
-    if contours.without_specks(mirrored(traced), least_area) != mirrored(found) {
+    if contours.without_specks(moved(traced, north_up), least_area) != moved(found, north_up) {
       Log.line("other outlines are left with north at the top")
       passed = false
     }
@@ -42,15 +43,7 @@ fn main() -> u8 {
   if passed { 0 } else { 1 }
 }
 
-fn mirrored(traced: [Contour]) -> List<Contour> {
-  traced.map(contour => Contour {
-    level: contour.level,
-    outlines: contour.outlines.map(outline => Outline {
-      ..outline,
-      points: outline.points.map(point => Point { x: point.x, y: -point.y }),
-    }),
-  })
-}
+fn north_up(point: Point) -> Point { Point { ..point, y: -point.y } }
 
 // Whether only specks are missing, and every speck round deeper water is.
 fn is_fair(traced: [Outline], left: [Outline], least_area: F64) -> Bool {

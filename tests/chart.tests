@@ -2,32 +2,15 @@
 // could share a mistake with the package, so it isn't used here.
 import contours { Grid, Outline, Point }
 import random
-import ./samples { levels, ringed_bed, rough_bed, smooth_bed, with_cliffs, with_dropouts }
+import ./answers { Segment, outlines_at, outlines_left, segments_of, sure_segments_of }
+import ./samples {
+  each_dropout_rate, grid_of, levels, ringed_bed, rough_bed, smooth_bed, with_cliffs, with_dropouts,
+}
 
 type Span = Int where 2 <= it <= 12
 
-data Segment { from: Point, to: Point }
-
 fn any_bed(columns: Span, rows: Span, seed: u64) -> Grid {
   if seed % 2 == 0 { rough_bed(columns, rows, seed) } else { smooth_bed(columns, rows, seed) }
-}
-
-// A test that calls this runs on the bed as it is, with a few gaps, and with many.
-fn surveyed(bed: Grid, seed: u64) -> Grid {
-  each(bed, with_dropouts(bed, 20, seed), with_dropouts(bed, 3, seed))
-}
-
-fn outlines_at(grid: Grid, level: F32) -> List<Outline> {
-  contours.trace_levels(grid, [level])[0].outlines
-}
-
-fn segments_of(outlines: [Outline]) -> List<Segment> {
-  outlines.flat_map(line => {
-    List.filled_by(line.points.size - 1, i => Segment {
-      from: line.points[i],
-      to: line.points[i + 1],
-    })
-  })
 }
 
 fn depth(grid: Grid, x: Int, y: Int) -> F32 { grid.depths[y * grid.columns + x] }
@@ -37,7 +20,7 @@ fn is_on_edge(grid: Grid, point: Point) -> Bool {
 }
 
 test "every outline closes or ends at the edge" (columns: Span, rows: Span, seed: u64) {
-  grid = surveyed(any_bed(columns, rows, seed), seed)
+  grid = each_dropout_rate(any_bed(columns, rows, seed), 3, seed)
   for line in levels.flat_map(level => outlines_at(grid, level)) {
     [first, .., last] = line.points else panic("an outline has at least two points")
     expect if line.is_closed {
@@ -53,7 +36,7 @@ test "each interval that a level lies in is crossed exactly once" (
   rows: Span,
   seed: u64,
 ) {
-  grid = surveyed(any_bed(columns, rows, seed), seed)
+  grid = each_dropout_rate(any_bed(columns, rows, seed), 3, seed)
   for level in levels {
     var points = outlines_at(grid, level).flat_map(line => copy line.points[Int(line.is_closed)..])
     for at in 0..columns * rows {
@@ -109,7 +92,7 @@ test "outlines enclose the deep soundings, and no shallow one or gap" (
   rows: Span,
   seed: u64,
 ) {
-  grid = surveyed(with_shore(any_bed(columns, rows, seed)), seed)
+  grid = each_dropout_rate(with_shore(any_bed(columns, rows, seed)), 3, seed)
   for level in levels {
     segments = segments_of(outlines_at(grid, level))
     for at, sounding in grid.depths {
@@ -130,7 +113,7 @@ test "outlines enclose the deep soundings, and no shallow one or gap" (
 }
 
 test "the water between two diagonal shoals is never deep" (columns: Span, rows: Span, seed: u64) {
-  grid = surveyed(with_shore(rough_bed(columns, rows, seed)), seed)
+  grid = each_dropout_rate(with_shore(rough_bed(columns, rows, seed)), 3, seed)
   for level in levels {
     segments = segments_of(outlines_at(grid, level))
     for y in 0..rows - 1 {
@@ -153,7 +136,7 @@ test "no two lines cross, at one level or at different ones" (
   rows: Span,
   seed: u64,
 ) {
-  grid = surveyed(any_bed(columns, rows, seed), seed)
+  grid = each_dropout_rate(any_bed(columns, rows, seed), 3, seed)
   segments = levels.flat_map(level => segments_of(outlines_at(grid, level)))
   for i, a in segments {
     expect not segments[..i].any(b => a.splits(b) and b.splits(a))
@@ -193,13 +176,7 @@ fn cross_where_they_touch(outlines: [Outline]) -> Bool {
 }
 
 test "two holes that meet at a sounding would cross if they were joined as a figure of eight" {
-  rows: List<List<F32>> = [
-    [0.0, 0.0, 0.0, 0.0, 0.0],
-    [0.0, 4.0, 2.0, 4.0, 0.0],
-    [0.0, 0.0, 0.0, 0.0, 0.0],
-  ]
-
-  holes = outlines_at(Grid.new(5, 3, rows.flatten()), 2.0)
+  holes = outlines_at(grid_of("0 0 0 0 0 / 0 4 2 4 0 / 0 0 0 0 0"), 2.0)
   expect holes.size == 2 and not cross_where_they_touch(holes)
 
   // The same lines, with the second hole's taken backward.
@@ -213,7 +190,7 @@ test "two holes that meet at a sounding would cross if they were joined as a fig
 test "outlines that touch don't cross there" (columns: Span, rows: Span, seed: u64) {
   land = each(F32(0), -F32.max_value())
   depths = any_bed(columns, rows, seed).depths.map(depth => if depth == 0.0 { land } else { depth })
-  grid = surveyed(Grid.new(columns, rows, depths), seed)
+  grid = each_dropout_rate(Grid.new(columns, rows, depths), 3, seed)
   expect not cross_where_they_touch(levels.flat_map(level => outlines_at(grid, level)))
 }
 
@@ -237,15 +214,6 @@ fn are_near(a: Point, b: Point) -> Bool { (a.x - b.x).hypot(a.y - b.y) < 0.00001
 fn filled(grid: Grid, guess: fn() -> F32) -> Grid {
   depths = grid.depths.map(depth => if depth.is_finite() { depth } else { guess() })
   Grid.new(grid.columns, grid.rows, depths)
-}
-
-fn sure_segments_of(outline: Outline) -> List<Segment> {
-  var sure = List<Segment>()
-  for line, segment in segments_of([outline]) {
-    if not outline.is_unsure(line) { sure.push(segment) }
-  }
-
-  sure
 }
 
 // Traces each square that has all four soundings as a grid of its own, and counts the lines.
@@ -279,17 +247,16 @@ test "a sure line is drawn the same whatever the gaps held" (columns: Span, rows
   }
 }
 
-fn outlines_left(grid: Grid, level: F32, least_area: F64) -> List<Outline> {
-  contours.without_specks(contours.trace_levels(grid, [level]), least_area)[0].outlines
-}
-
 const least_areas: [F64] = [0.3, 2.5, 12.0, 1000.0]
 
 // A shoal that's lost would show as a count that rose, and one that's stranded in shallow water as
 // a count of -1.
 test "leaving out specks charts no more water as deep" (columns: Span, rows: Span, seed: u64) {
-  grid =
-    surveyed(with_shore(each(any_bed(columns, rows, seed), ringed_bed(columns, rows, seed))), seed)
+  grid = each_dropout_rate(
+    with_shore(each(any_bed(columns, rows, seed), ringed_bed(columns, rows, seed))),
+    3,
+    seed,
+  )
   for level in levels {
     before = segments_of(outlines_at(grid, level))
     for least_area in least_areas {

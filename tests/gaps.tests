@@ -1,17 +1,11 @@
 // Small surveys with gaps, whose charts were worked out by hand.
 import contours { Grid }
-import ./samples { soundings, survey, written }
-
-// Writes each outline at one level as text, such as "open 0.5,0 0.5,1".
-fn traced(grid: Grid, level: F32) -> List<Text> {
-  contours.trace_levels(grid, [level])[0].outlines.map(line => {
-    "{if line.is_closed { "closed" } else { "open" }} {written(line.points)}"
-  })
-}
+import ./answers { outlines_at, traced, written }
+import ./samples { grid_of, survey }
 
 // Writes a - for each of an outline's lines that's sure, and a ? for each that isn't.
 fn sureness(grid: Grid, level: F32) -> List<Text> {
-  contours.trace_levels(grid, [level])[0].outlines.map(outline => {
+  outlines_at(grid, level).map(outline => {
     var marks = ""
     for line in 0..outline.points.size - 1 {
       marks.push(if outline.is_unsure(line) { '?' } else { '-' })
@@ -40,7 +34,7 @@ test "a number that isn't given as a marker is a depth" {
   grid = survey("4 4 4 / 4 1000000 4 / 4 4 4")
   expect traced(grid, 2.0) == []
   expect sureness(grid, 5.0) == ["----"]
-  [hole] = contours.trace_levels(grid, [5.0])[0].outlines else panic("there's one outline")
+  [hole] = outlines_at(grid, 5.0) else panic("there's one outline")
   expect hole.is_closed
   expect patches(grid) == []
 }
@@ -51,9 +45,9 @@ test "an outline goes round a gap that's in its way" {
   expect traced(grid, 1.0) == ["open 0,0.25 1,0.25 1,1 2,2 3,1 3,0.25 4,0.25"]
   expect traced(grid, 3.0) == ["open 0,0.75 1,0.75 1,1 2,2 3,1 3,0.75 4,0.75"]
   expect sureness(grid, 1.0) == ["-????-"] and sureness(grid, 3.0) == ["-????-"]
-  expect contours.trace_levels(grid, [1.0])[0].outlines[0].unsure_lines == [1, 2, 3, 4]
+  expect outlines_at(grid, 1.0)[0].unsure_lines == [1, 2, 3, 4]
   expect patches(grid) == ["1,0 1,2 3,2 3,0 1,0"]
-  expect Grid.new(5, 3, soundings(rows).flatten()) fails :not_finite(2, 1)
+  expect grid_of(rows) fails :not_finite(2, 1)
 }
 
 test "a line through a square with a gap is unsure, though neither end is beside the gap" {

@@ -2,8 +2,9 @@
 // and what it lies in, from the soundings and not from its points.
 import contours { Contour, Grid, Outline, Point, without_specks }
 import ../src/area { signed_area }
+import ./answers { moved }
 import ./patches { Place, by_sides, by_sides_or_corners, flooded }
-import ./samples { levels, moved, ringed_bed, rough_bed, speckled_bed, with_cliffs, with_dropouts }
+import ./samples { each_dropout_rate, levels, ringed_bed, rough_bed, speckled_bed, with_cliffs }
 
 type Span = Int where 3 <= it <= 18
 
@@ -68,7 +69,7 @@ fn each_survey(columns: Span, rows: Span, seed: u64) -> Grid {
     ringed_bed(columns, rows, seed),
   )
   grid = each(bed, with_cliffs(bed, 0.0, -F32.max_value()), with_cliffs(bed, 4.0, F32.max_value()))
-  each(grid, with_dropouts(grid, 20, seed), with_dropouts(grid, 4, seed))
+  each_dropout_rate(grid, 4, seed)
 }
 
 test "specks on rough, speckled and ringed beds" (columns: Span, rows: Span, seed: u64) {

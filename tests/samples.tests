@@ -1,10 +1,10 @@
 // Grids for the other tests to trace.
-import contours { Contour, Grid, Outline, Point }
+import contours { Grid }
 import random
 
 // Reads rows such as "4 4 / 4 NaN", from the top. Z is land so high that a point beside it rounds
 // to the other sounding.
-pub fn soundings(rows: Str) -> List<List<F32>> {
+fn soundings(rows: Str) -> List<List<F32>> {
   rows.split('/').map(row => row.words().map(word => match word {
     "NaN" => F32.nan()
     "Z" => -3.4e38
@@ -14,19 +14,15 @@ pub fn soundings(rows: Str) -> List<List<F32>> {
   }))
 }
 
+// Makes a grid of such rows by `Grid.new`, so they can't have gaps.
+pub fn grid_of(rows: Str) -> Grid {
+  depths = soundings(rows)
+  Grid.new(depths[0].size, depths.size, depths.flatten())
+}
+
 pub fn survey(rows: Str, markers: [F32] = []) -> Grid {
   depths = soundings(rows)
   Grid.with_gaps(depths[0].size, depths.size, depths.flatten(), markers)
-}
-
-pub fn written(points: [Point]) -> Text { points.map(point => "{point.x},{point.y}").join(" ") }
-
-// Changes each point, and nothing else.
-pub fn moved(traced: [Contour], move: fn(Point) -> Point) -> List<Contour> {
-  traced.map(contour => Contour {
-    level: contour.level,
-    outlines: contour.outlines.map(line => Outline { ..line, points: line.points.map(move) }),
-  })
 }
 
 // Noise with so few depths that most squares are saddles or have a sounding exactly on a level.
@@ -81,6 +77,11 @@ pub fn with_dropouts(grid: Grid, rarity: Int, seed: u64) -> Grid {
   var rng = random.new(~seed)
   depths = grid.depths.map(depth => if rng.below(rarity) == 0 { F32.nan() } else { depth })
   Grid.with_gaps(grid.columns, grid.rows, depths, [])
+}
+
+// A test that calls this runs on the grid as it is, with a few gaps, and with one in `rarity`.
+pub fn each_dropout_rate(grid: Grid, rarity: Int, seed: u64) -> Grid {
+  each(grid, with_dropouts(grid, 20, seed), with_dropouts(grid, rarity, seed))
 }
 
 // The levels that suit these beds: on their soundings, between them, and out of their range.

@@ -1,14 +1,7 @@
 // Small charts with their specks left out, which were worked out by hand.
 import contours { Contour, InvalidLeastArea, Outline, Point, without_specks }
-import ./samples { moved, survey, written }
-
-fn traced(rows: Str, level: F32) -> List<Outline> {
-  contours.trace_levels(survey(rows), [level])[0].outlines
-}
-
-fn left(rows: Str, level: F32, least_area: F64) -> List<Outline> {
-  without_specks(contours.trace_levels(survey(rows), [level]), least_area)[0].outlines
-}
+import ./answers { moved, outlines_at, outlines_left, written }
+import ./samples { survey }
 
 fn drawn(outlines: [Outline]) -> List<Text> { outlines.map(outline => written(outline.points)) }
 
@@ -22,92 +15,93 @@ test "an outline of exactly the least area stays, and so does a contour that's l
 }
 
 test "the outlines that are left keep their order" {
-  rows = "0 0 0 0 0 0 0 0 / 0 4 4 0 4 0 8 0 / 0 0 0 0 0 0 0 0"
-  all = traced(rows, 2.0)
+  grid = survey("0 0 0 0 0 0 0 0 / 0 4 4 0 4 0 8 0 / 0 0 0 0 0 0 0 0")
+  all = outlines_at(grid, 2.0)
   expect all.map(outline => outline.points[0]) == [0.5, 3.5, 5.25].map(x => Point { x, y: 1.0 })
-  expect left(rows, 2.0, 1.0) == [all[0], all[2]]
-  expect left(rows, 2.0, 1.25) == [all[0]]
+  expect outlines_left(grid, 2.0, 1.0) == [all[0], all[2]]
+  expect outlines_left(grid, 2.0, 1.25) == [all[0]]
 }
 
 test "an open outline stays, however short it is" {
-  expect drawn(left("4 0 / 0 0", 2.0, 100.0)) == ["0.5,0 0,0.5"]
+  expect drawn(outlines_left(survey("4 0 / 0 0"), 2.0, 100.0)) == ["0.5,0 0,0.5"]
 
-  dot = left("NaN NaN / 4 NaN", 2.0, 100.0)
+  dot = outlines_left(survey("NaN NaN / 4 NaN"), 2.0, 100.0)
   expect drawn(dot) == ["0,1 0,1"]
   expect dot[0].unsure_lines == [0]
 }
 
 test "a shoal's outline stays, whether or not it's a speck" {
-  expect drawn(left("4 4 4 / 4 0 4 / 4 4 4", 3.0, each(1.0, 1.125, 2.0, 100.0)))
+  expect drawn(outlines_left(survey("4 4 4 / 4 0 4 / 4 4 4"), 3.0, each(1.0, 1.125, 2.0, 100.0)))
     == ["1,0.25 0.25,1 1,1.75 1.75,1 1,0.25"]
 }
 
 test "a hollow beside a gap is measured as it's drawn" {
-  rows = "0 0 0 0 0 / 0 4 0 4 NaN / 0 0 0 0 0"
-  all = traced(rows, 2.0)
+  grid = survey("0 0 0 0 0 / 0 4 0 4 NaN / 0 0 0 0 0")
+  all = outlines_at(grid, 2.0)
   expect drawn(all[1..]) == ["2.5,1 3,0.5 3,1 3,1.5 2.5,1"] and all[1].unsure_lines == [1, 2]
-  expect left(rows, 2.0, 0.25) == all
-  expect left(rows, 2.0, 0.3) == [all[0]]
+  expect outlines_left(grid, 2.0, 0.25) == all
+  expect outlines_left(grid, 2.0, 0.3) == [all[0]]
 }
 
 test "a lone sounding among gaps is left out by any least area but 0" {
-  rows = "NaN NaN NaN / NaN 4 NaN / NaN NaN NaN"
-  expect drawn(left(rows, 2.0, each(0.0, -0.0))) == ["1,1 1,1 1,1 1,1 1,1"]
-  expect left(rows, 2.0, each(0.001, F64(0).nextafter(1.0))) == []
+  grid = survey("NaN NaN NaN / NaN 4 NaN / NaN NaN NaN")
+  expect drawn(outlines_left(grid, 2.0, each(0.0, -0.0))) == ["1,1 1,1 1,1 1,1 1,1"]
+  expect outlines_left(grid, 2.0, each(0.001, F64(0).nextafter(1.0))) == []
 }
 
 test "a rock that's exactly on the level stays, though it has the same points" {
-  expect drawn(left("4 4 4 / 4 2 4 / 4 4 4", 2.0, 0.001)) == ["1,1 1,1 1,1 1,1 1,1"]
+  expect drawn(outlines_left(survey("4 4 4 / 4 2 4 / 4 4 4"), 2.0, 0.001))
+    == ["1,1 1,1 1,1 1,1 1,1"]
 }
 
 test "the outline round a gap stays" {
-  ring = left("4 4 4 / 4 NaN 4 / 4 4 4", 2.0, 100.0)
+  ring = outlines_left(survey("4 4 4 / 4 NaN 4 / 4 4 4"), 2.0, 100.0)
   expect drawn(ring) == ["1,0 0,1 1,2 2,1 1,0"]
   expect ring[0].unsure_lines == [0, 1, 2, 3]
 }
 
 test "a shoal goes with the hollow that it's in, and not before" {
   middle = each("0", "2", "NaN")
-  rows = "0 0 0 0 0 / 0 4 4 4 0 / 0 4 {middle} 4 0 / 0 4 4 4 0 / 0 0 0 0 0"
-  expect traced(rows, 2.0).size == 2
-  expect left(rows, 2.0, 8.5) == traced(rows, 2.0)
-  expect left(rows, 2.0, 8.6) == []
+  grid = survey("0 0 0 0 0 / 0 4 4 4 0 / 0 4 {middle} 4 0 / 0 4 4 4 0 / 0 0 0 0 0")
+  expect outlines_at(grid, 2.0).size == 2
+  expect outlines_left(grid, 2.0, 8.5) == outlines_at(grid, 2.0)
+  expect outlines_left(grid, 2.0, 8.6) == []
 }
 
 test "so does a gap whose points are all on the hollow's outline" {
-  rows =
-    "NaN NaN NaN NaN NaN / NaN 4 4 4 NaN / NaN 4 NaN 4 NaN / NaN 4 4 4 NaN / NaN NaN NaN NaN NaN"
-  expect drawn(left(rows, 2.0, 4.0))[1] == "2,1 1,2 2,3 3,2 2,1"
-  expect left(rows, 2.0, 4.1) == []
+  gaps = "NaN NaN NaN NaN NaN"
+  grid = survey("{gaps} / NaN 4 4 4 NaN / NaN 4 NaN 4 NaN / NaN 4 4 4 NaN / {gaps}")
+  expect drawn(outlines_left(grid, 2.0, 4.0))[1] == "2,1 1,2 2,3 3,2 2,1"
+  expect outlines_left(grid, 2.0, 4.1) == []
 }
 
 test "a shoal stays when a hollow inside it goes, though they have the same points" {
-  rows = "4 4 4 4 4 / 4 2 2 2 4 / 4 2 4 2 4 / 4 2 2 2 4 / 4 4 4 4 4"
-  [shoal, hollow] = traced(rows, 2.0) else panic("there are two outlines")
+  grid = survey("4 4 4 4 4 / 4 2 2 2 4 / 4 2 4 2 4 / 4 2 2 2 4 / 4 4 4 4 4")
+  [shoal, hollow] = outlines_at(grid, 2.0) else panic("there are two outlines")
   expect hollow.points.all(point => shoal.points.has(point))
-  expect left(rows, 2.0, 100.0) == [shoal]
+  expect outlines_left(grid, 2.0, 100.0) == [shoal]
 }
 
 test "a hollow that rounding has flattened goes, as does one that it touches" {
-  rows = "0 0 0 -1e38 0 / 0 4 2 4 0 / 0 0 0 -1e38 0"
-  expect traced(rows, 2.0).size == 2
-  expect left(rows, 2.0, 100.0) == []
+  grid = survey("0 0 0 -1e38 0 / 0 4 2 4 0 / 0 0 0 -1e38 0")
+  expect outlines_at(grid, 2.0).size == 2
+  expect outlines_left(grid, 2.0, 100.0) == []
 }
 
 test "a hollow that's barely under the level goes, though it's only a dot" {
   land = "-1 -1 -1 -1 -1"
-  rows = "{land} / {land} / -1 -1 5e-17 -1 -1 / {land} / {land}"
-  expect drawn(left(rows, 0.0, 0.0)) == ["2,2 2,2 2,2 2,2 2,2"]
-  expect left(rows, 0.0, 4.0) == []
+  grid = survey("{land} / {land} / -1 -1 5e-17 -1 -1 / {land} / {land}")
+  expect drawn(outlines_left(grid, 0.0, 0.0)) == ["2,2 2,2 2,2 2,2 2,2"]
+  expect outlines_left(grid, 0.0, 4.0) == []
 }
 
 test "a hollow's dot goes, and a rock's stays" {
-  (hollow, dot) = ("Z Z Z / Z 4 Z / Z Z Z", "1,1 1,1 1,1 1,1 1,1")
-  expect drawn(traced(hollow, 2.0)) == [dot]
-  expect left(hollow, 2.0, 4.0) == []
+  (hollow, dot) = (survey("Z Z Z / Z 4 Z / Z Z Z"), "1,1 1,1 1,1 1,1 1,1")
+  expect drawn(outlines_at(hollow, 2.0)) == [dot]
+  expect outlines_left(hollow, 2.0, 4.0) == []
 
-  rock = each("4 4 4 / 4 2 4 / 4 4 4", "3e38 3e38 3e38 / 3e38 1 3e38 / 3e38 3e38 3e38")
-  expect drawn(left(rock, 2.0, 4.0)) == [dot]
+  rock = survey(each("4 4 4 / 4 2 4 / 4 4 4", "3e38 3e38 3e38 / 3e38 1 3e38 / 3e38 3e38 3e38"))
+  expect drawn(outlines_left(rock, 2.0, 4.0)) == [dot]
 }
 
 test "a hollow's dot goes whatever the gaps round it held" {
@@ -121,7 +115,7 @@ test "a hollow's dot goes whatever the gaps round it held" {
     "0   0   0   0   0   0   0",
   ].join("/")
 
-  expect left(rows.replace("NaN", each("NaN", "4")), 2.0, 100.0) == []
+  expect outlines_left(survey(rows.replace("NaN", each("NaN", "4"))), 2.0, 100.0) == []
 }
 
 test "with north at the top, a rock still stays and a hollow still goes" {
@@ -147,8 +141,8 @@ test "a mirrored shoal goes if it's in a hollow that does, and one beside that s
 }
 
 test "a shoal that was turned and reversed isn't lost with a hollow inside it" {
-  rows = "4 4 4 4 4 4 4 / 4 2 1 1 0 1 4 / 4 1 4 4 1 0 4 / 4 0 NaN 1 1 4 4 / 4 4 4 4 4 4 4"
-  turned = traced(rows, 1.0).map(outline => Outline {
+  grid = survey("4 4 4 4 4 4 4 / 4 2 1 1 0 1 4 / 4 1 4 4 1 0 4 / 4 0 NaN 1 1 4 4 / 4 4 4 4 4 4 4")
+  turned = outlines_at(grid, 1.0).map(outline => Outline {
     ..outline,
     points: outline.points.reversed().map(at => Point { x: at.x - at.y, y: at.x + at.y }),
   })
@@ -158,7 +152,7 @@ test "a shoal that was turned and reversed isn't lost with a hollow inside it" {
 }
 
 test "a speck that an app has rebuilt without its interior stays, even in a hollow that goes" {
-  all = traced("0 0 0 0 0 / 0 4 4 4 0 / 0 4 0 4 0 / 0 4 4 4 0 / 0 0 0 0 0", 2.0)
+  all = outlines_at(survey("0 0 0 0 0 / 0 4 4 4 0 / 0 4 0 4 0 / 0 4 4 4 0 / 0 0 0 0 0"), 2.0)
   rebuilt = Outline { points: all[each(0, 1)].points, is_closed: true }
   expect without_specks([Contour { level: 2.0, outlines: [all[0], rebuilt] }], 100.0)[0].outlines
     == [rebuilt]
