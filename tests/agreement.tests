@@ -35,7 +35,7 @@ test "every grid of 3 by 3 with gaps, and soundings above and below the level" {
   }
 }
 
-test "widths on either side of a whole word" {
+test "the narrowest grids, and those that are about four or eight tiles wide" {
   expect_agreement(rough_bed(each(2, 3, 63, 64, 65, 127, 128, 129), each(2, 3, 9), 1), levels)
 }
 

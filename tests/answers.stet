@@ -48,3 +48,14 @@ pub fn sure_segments_of(outline: Outline) -> List<Segment> {
 
   sure
 }
+
+// Positive if the point is on the segment's right, with row 0 at the top.
+pub fn Segment.side_of(self, point: Point) -> F64 {
+  (@to.x - @from.x) * (point.y - @from.y) - (@to.y - @from.y) * (point.x - @from.x)
+}
+
+// Counts how many times closed outlines go clockwise around a point.
+pub fn winding(segments: [Segment], point: Point) -> Int {
+  segments.count(s => s.from.y <= point.y < s.to.y and s.side_of(point) > 0.0)
+    - segments.count(s => s.to.y <= point.y < s.from.y and s.side_of(point) < 0.0)
+}

@@ -2,16 +2,12 @@
 // could share a mistake with the package, so it isn't used here.
 import contours { Grid, Outline, Point }
 import random
-import ./answers { Segment, outlines_at, outlines_left, segments_of, sure_segments_of }
+import ./answers { Segment, outlines_at, segments_of, sure_segments_of, winding }
 import ./samples {
-  each_dropout_rate, grid_of, levels, ringed_bed, rough_bed, smooth_bed, with_cliffs, with_dropouts,
+  any_bed, each_dropout_rate, filled, grid_of, levels, rough_bed, with_dropouts, with_shore,
 }
 
 type Span = Int where 2 <= it <= 12
-
-fn any_bed(columns: Span, rows: Span, seed: u64) -> Grid {
-  if seed % 2 == 0 { rough_bed(columns, rows, seed) } else { smooth_bed(columns, rows, seed) }
-}
 
 fn depth(grid: Grid, x: Int, y: Int) -> F32 { grid.depths[y * grid.columns + x] }
 
@@ -60,27 +56,6 @@ test "each interval that a level lies in is crossed exactly once" (
 
     expect points == []
   }
-}
-
-// Positive if the point is on the segment's right, with row 0 at the top.
-fn Segment.side_of(self, point: Point) -> F64 {
-  (@to.x - @from.x) * (point.y - @from.y) - (@to.y - @from.y) * (point.x - @from.x)
-}
-
-// Counts how many times closed outlines go clockwise around a point.
-fn winding(segments: [Segment], point: Point) -> Int {
-  segments.count(s => s.from.y <= point.y < s.to.y and s.side_of(point) > 0.0)
-    - segments.count(s => s.to.y <= point.y < s.from.y and s.side_of(point) < 0.0)
-}
-
-// Replaces the outermost soundings with land, so that every outline closes.
-fn with_shore(grid: Grid) -> Grid {
-  depths = List.filled_by(grid.depths.size, at => {
-    place = Point { x: F64(at % grid.columns), y: F64(at / grid.columns) }
-    if is_on_edge(grid, place) { F32(-9) } else { grid.depths[at] }
-  })
-
-  Grid.new(grid.columns, grid.rows, depths)
 }
 
 fn is_beside_a_gap(grid: Grid, x: Int, y: Int) -> Bool {
@@ -211,11 +186,6 @@ test "outlines that run together beside gaps don't cross" (columns: Span, rows: 
 
 fn are_near(a: Point, b: Point) -> Bool { (a.x - b.x).hypot(a.y - b.y) < 0.00001 }
 
-fn filled(grid: Grid, guess: fn() -> F32) -> Grid {
-  depths = grid.depths.map(depth => if depth.is_finite() { depth } else { guess() })
-  Grid.new(grid.columns, grid.rows, depths)
-}
-
 // Traces each square that has all four soundings as a grid of its own, and counts the lines.
 fn count_in_surveyed_squares(grid: Grid, level: F32) -> Int {
   var count = 0
@@ -244,48 +214,5 @@ test "a sure line is drawn the same whatever the gaps held" (columns: Span, rows
 
     // Calling every line unsure would pass that, so they're counted too.
     expect sure.size == count_in_surveyed_squares(grid, level)
-  }
-}
-
-const least_areas: [F64] = [0.3, 2.5, 12.0, 1000.0]
-
-// A shoal that's lost would show as a count that rose, and one that's stranded in shallow water as
-// a count of -1.
-test "leaving out specks charts no more water as deep" (columns: Span, rows: Span, seed: u64) {
-  grid = each_dropout_rate(
-    with_shore(each(any_bed(columns, rows, seed), ringed_bed(columns, rows, seed))),
-    3,
-    seed,
-  )
-  for level in levels {
-    before = segments_of(outlines_at(grid, level))
-    for least_area in least_areas {
-      after = segments_of(outlines_left(grid, level, least_area))
-      if after.size == before.size { continue }
-      for at in 0..columns * rows {
-        // It's just off the sounding, which may be on an outline.
-        place = Point { x: F64(at % columns) + 0.003, y: F64(at / columns) + 0.007 }
-        expect 0 <= winding(after, place) <= winding(before, place)
-      }
-    }
-  }
-}
-
-test "a sure line that's left is also left whatever the gaps held" (
-  columns: Span,
-  rows: Span,
-  seed: u64,
-) {
-  bed = each(any_bed(columns, rows, seed), ringed_bed(columns, rows, seed))
-  grid = with_dropouts(each(bed, with_cliffs(bed, 0.0, -F32.max_value())), 8, seed)
-  var rng = random.new(seed)
-  truth = filled(grid, () => F32(rng.below(12) - 4))
-  for level in levels {
-    for least_area in least_areas {
-      lines = segments_of(outlines_left(truth, level, least_area))
-      expect outlines_left(grid, level, least_area)
-        .flat_map(sure_segments_of)
-        .all(line => lines.has(line))
-    }
   }
 }

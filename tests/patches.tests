@@ -1,32 +1,13 @@
 // Checks the patches against a flood fill, which follows no rings.
 import contours { Grid, Point }
+import ./flood { Place, by_sides, by_sides_or_corners, flooded }
 import ./samples { rough_bed, with_dropouts }
 
 type Span = Int where 2 <= it <= 30
 type Rarity = Int where 2 <= it <= 16
 
-// A sounding, or the square that has it at its top left.
-pub data Place { y: Int, x: Int }
-
-pub Place is Ordered
-
-pub fn Place.plus(self, x: Int, y: Int) -> Place { Place { x: @x + x, y: @y + y } }
-
 // One side of a square, by the squares on a ring's left and right as it runs along it.
 data Border { left: Place, right: Place }
-
-pub const by_sides: [(Int, Int)] = [(1, 0), (0, 1), (-1, 0), (0, -1)]
-
-pub const by_sides_or_corners: [(Int, Int)] = [
-  (1, 0),
-  (1, 1),
-  (0, 1),
-  (-1, 1),
-  (-1, 0),
-  (-1, -1),
-  (0, -1),
-  (1, -1),
-]
 
 // The grid's squares and a frame of others round them, row by row.
 fn framed_squares(grid: Grid) -> List<Place> {
@@ -38,23 +19,6 @@ fn is_unsurveyed(grid: Grid, square: Place) -> Bool {
   if not (0 <= square.x < grid.columns - 1 and 0 <= square.y < grid.rows - 1) { return false }
   at = square.y * grid.columns + square.x
   [0, 1, grid.columns, grid.columns + 1].any(corner => not grid.depths[at + corner].is_finite())
-}
-
-// Groups the squares that these steps join, in the order of each group's first square.
-pub fn flooded(squares: [Place], steps: [(Int, Int)]) -> List<Set<Place>> {
-  var dry = Set.of(squares), groups = List<Set<Place>>()
-  for first in squares {
-    var group = Set<Place>(), pending: List<Place> = [first]
-    while pending.pop() is some(square) {
-      if not dry.swap_remove(square) { continue }
-      group.add(square)
-      for (x, y) in steps { pending.push(square.plus(x, y)) }
-    }
-
-    if not group.is_empty() { groups.push(group) }
-  }
-
-  groups
 }
 
 fn borders_between(patch: Set<Place>, beyond: Set<Place>) -> List<Border> {

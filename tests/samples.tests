@@ -43,6 +43,11 @@ pub fn smooth_bed(columns: Size, rows: Size, seed: u64) -> Grid {
   Grid.new(columns, rows, depths)
 }
 
+// A rough bed or a smooth one, as the seed decides.
+pub fn any_bed(columns: Size, rows: Size, seed: u64) -> Grid {
+  if seed % 2 == 0 { rough_bed(columns, rows, seed) } else { smooth_bed(columns, rows, seed) }
+}
+
 // A smooth bed with a few soundings that are far from their neighbors.
 pub fn speckled_bed(columns: Size, rows: Size, seed: u64) -> Grid {
   var rng = random.new(seed)
@@ -65,6 +70,16 @@ pub fn ringed_bed(columns: Size, rows: Size, seed: u64) -> Grid {
   Grid.new(columns, rows, depths)
 }
 
+// Replaces the outermost soundings with land, so that every outline closes.
+pub fn with_shore(grid: Grid) -> Grid {
+  depths = List.filled_by(grid.depths.size, at => {
+    (x, y) = (at % grid.columns, at / grid.columns)
+    if 0 < x < grid.columns - 1 and 0 < y < grid.rows - 1 { grid.depths[at] } else { F32(-9) }
+  })
+
+  Grid.new(grid.columns, grid.rows, depths)
+}
+
 // Puts an extreme depth in place of an ordinary one. Points beside it round to the other sounding,
 // so a narrow hollow or shoal has no area.
 pub fn with_cliffs(grid: Grid, ordinary: F32, extreme: F32) -> Grid {
@@ -82,6 +97,12 @@ pub fn with_dropouts(grid: Grid, rarity: Int, seed: u64) -> Grid {
 // A test that calls this runs on the grid as it is, with a few gaps, and with one in `rarity`.
 pub fn each_dropout_rate(grid: Grid, rarity: Int, seed: u64) -> Grid {
   each(grid, with_dropouts(grid, 20, seed), with_dropouts(grid, rarity, seed))
+}
+
+// Puts a guess in each gap.
+pub fn filled(grid: Grid, guess: fn() -> F32) -> Grid {
+  depths = grid.depths.map(depth => if depth.is_finite() { depth } else { guess() })
+  Grid.new(grid.columns, grid.rows, depths)
 }
 
 // The levels that suit these beds: on their soundings, between them, and out of their range.

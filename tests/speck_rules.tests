@@ -1,10 +1,17 @@
-// Checks which specks are left out against a flood fill. That finds what each outline goes round,
-// and what it lies in, from the soundings and not from its points.
+// The rules for leaving out specks, tried on generated beds.
+//
+// The first tests check which specks go against a flood fill. That finds what each outline goes
+// round, and what it lies in, from the soundings and not from its points. The last two check what a
+// boater relies on, from the lines that are left.
 import contours { Contour, Grid, Outline, Point, without_specks }
+import random
 import ../src/area { signed_area }
-import ./answers { moved }
-import ./patches { Place, by_sides, by_sides_or_corners, flooded }
-import ./samples { each_dropout_rate, levels, ringed_bed, rough_bed, speckled_bed, with_cliffs }
+import ./answers { moved, outlines_at, outlines_left, segments_of, sure_segments_of, winding }
+import ./flood { Place, by_sides, by_sides_or_corners, flooded }
+import ./samples {
+  any_bed, each_dropout_rate, filled, levels, ringed_bed, rough_bed, speckled_bed, with_cliffs,
+  with_dropouts, with_shore,
+}
 
 type Span = Int where 3 <= it <= 18
 
@@ -106,6 +113,53 @@ test "turning or reversing outlines loses no shoal" (columns: Span, rows: Span, 
         expect needed.all(outline => found.has(outline))
         expect found.all(outline => needed.has(outline) or outline.interior == :shoal)
       }
+    }
+  }
+}
+
+// The tests below compare every line with every sounding, or with every other line.
+type SmallSpan = Int where 2 <= it <= 12
+
+const fewer_least_areas: [F64] = [0.3, 2.5, 12.0, 1000.0]
+
+// A shoal that's lost would show as a count that rose, and one that's stranded in shallow water as
+// a count of -1.
+test "leaving out specks charts no more water as deep" (
+  columns: SmallSpan,
+  rows: SmallSpan,
+  seed: u64,
+) {
+  bed = each(any_bed(columns, rows, seed), ringed_bed(columns, rows, seed))
+  grid = each_dropout_rate(with_shore(bed), 3, seed)
+  for level in levels {
+    before = segments_of(outlines_at(grid, level))
+    for least_area in fewer_least_areas {
+      after = segments_of(outlines_left(grid, level, least_area))
+      if after.size == before.size { continue }
+      for at in 0..columns * rows {
+        // It's just off the sounding, which may be on an outline.
+        place = Point { x: F64(at % columns) + 0.003, y: F64(at / columns) + 0.007 }
+        expect 0 <= winding(after, place) <= winding(before, place)
+      }
+    }
+  }
+}
+
+test "a sure line that's left is also left whatever the gaps held" (
+  columns: SmallSpan,
+  rows: SmallSpan,
+  seed: u64,
+) {
+  bed = each(any_bed(columns, rows, seed), ringed_bed(columns, rows, seed))
+  grid = with_dropouts(each(bed, with_cliffs(bed, 0.0, -F32.max_value())), 8, seed)
+  var rng = random.new(seed)
+  truth = filled(grid, () => F32(rng.below(12) - 4))
+  for level in levels {
+    for least_area in fewer_least_areas {
+      lines = segments_of(outlines_left(truth, level, least_area))
+      expect outlines_left(grid, level, least_area)
+        .flat_map(sure_segments_of)
+        .all(line => lines.has(line))
     }
   }
 }
