@@ -21,6 +21,16 @@ test "level 0 gives the shore when land has depth 0" {
   expect traced(grid_of("0 0 0 / 0 4 0 / 0 0 0"), 0.0) == ["closed 0,1 1,0 2,1 1,2 0,1"]
 }
 
+test "a level may be above the water" {
+  expect traced(grid_of("-4 0 / -4 0"), -1.0) == ["open 0.75,1 0.75,0"]
+}
+
+test "a level of -0 is traced as 0 is, and keeps its sign" {
+  (slope, level) = (grid_of("0 4 / 0 4"), -F32(0))
+  expect traced(slope, level) == ["open 0,1 0,0"]
+  expect trace_levels(slope, [level])[0].level.bits() == 0x8000_0000
+}
+
 test "a flat bed has no contour, even at its own depth" {
   expect traced(grid_of("2 2 / 2 2"), each(1.0, 2.0, 3.0)).is_empty()
 }

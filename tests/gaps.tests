@@ -75,6 +75,19 @@ test "gaps in opposite corners" {
   expect patches(grid) == ["0,0 0,1 1,1 1,2 2,2 2,1 1,1 1,0 0,0"]
 }
 
+test "two markers at the edge make two outlines and two patches" {
+  grid = survey("4 9 4 4 4 4 / 4 4 4 4 4 -9999", [9.0, -9999.0])
+  expect traced(grid, 2.0) == ["open 0,0 1,1 2,0", "open 5,0 4,1"]
+  expect sureness(grid, 2.0) == ["??", "?"]
+  expect patches(grid) == ["0,0 0,1 2,1 2,0 0,0", "4,0 4,1 5,1 5,0 4,0"]
+}
+
+test "a line that an outline doesn't have isn't unsure" {
+  outline = outlines_at(survey("4 9 4 4 4 4 / 4 4 4 4 4 -9999", [9.0, -9999.0]), 2.0)[0]
+  expect outline.points.size == 3
+  expect not outline.is_unsure(each(-1, 2))
+}
+
 test "a gap inside a blank shore, which are shallow even at a level above their marker" {
   depths = List.filled_by(81, at => {
     if at % 9 is 0 | 8 or at / 9 is 0 | 8 { F32(-9999) } else if at == 40 { F32.nan() } else { 3.0 }

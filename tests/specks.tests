@@ -1,5 +1,6 @@
 // Small charts with their specks left out, which were worked out by hand.
 import contours { Contour, InvalidLeastArea, Outline, Point, without_specks }
+import ../src/area { signed_area }
 import ./answers { moved, outlines_at, outlines_left, written }
 import ./samples { survey }
 
@@ -82,6 +83,36 @@ test "a shoal stays when a hollow inside it goes, though they have the same poin
   expect outlines_left(grid, 2.0, 100.0) == [shoal]
 }
 
+test "a shoal in a hollow in a shoal goes with the hollow, and the outer one stays" {
+  rows = [
+    "4 4 4 4 4 4 4",
+    "4 0 0 0 0 0 4",
+    "4 0 4 4 4 0 4",
+    "4 0 4 0 4 0 4",
+    "4 0 4 4 4 0 4",
+    "4 0 0 0 0 0 4",
+    "4 4 4 4 4 4 4",
+  ].join("/")
+
+  grid = survey(rows)
+  all = outlines_at(grid, 2.0)
+  expect all.filter_map(outline => outline.interior) == [:shoal, :hollow, :shoal]
+  expect all.map(outline => signed_area(outline.points).abs()) == [24.5, 8.5, 0.5]
+  expect all.all(outline => outline.is_closed)
+  expect outlines_left(grid, 2.0, 8.5) == all
+  expect outlines_left(grid, 2.0, each(9.0, 100.0)) == [all[0]]
+}
+
+test "each level loses its own specks, even if the levels are unsorted or repeated" {
+  grid = survey("0 0 0 0 0 / 0 4 4 4 0 / 0 4 3 4 0 / 0 4 4 4 0 / 0 0 0 0 0")
+  all = contours.trace_levels(grid, [3.5, 2.0, 3.5])
+  expect all.map(contour => contour.outlines.size) == [2, 1, 2]
+
+  left = without_specks(all, 6.0)
+  expect left.map(contour => contour.level) == [3.5, 2.0, 3.5]
+  expect left.map(contour => contour.outlines.size) == [0, 1, 0]
+}
+
 test "a hollow that rounding has flattened goes, as does one that it touches" {
   grid = survey("0 0 0 -1e38 0 / 0 4 2 4 0 / 0 0 0 -1e38 0")
   expect outlines_at(grid, 2.0).size == 2
@@ -124,6 +155,14 @@ test "with north at the top, a rock still stays and a hollow still goes" {
   found = without_specks(moved(rock + hollow, point => Point { ..point, y: 2.0 - point.y }), 2.0)
   expect drawn(found[0].outlines) == ["1,1.75 0.25,1 1,0.25 1.75,1 1,1.75"]
   expect found[1].outlines == []
+}
+
+test "a hollow that's put on a map is measured in the map's units" {
+  hollow = contours.trace_levels(survey("0 0 0 / 0 4 0 / 0 0 0"), [2.0])
+  mapped = moved(hollow, point => Point { x: 10.0 * point.x + 500_000.0, y: 100.0 - 2.0 * point.y })
+  expect drawn(without_specks(mapped, 10.0)[0].outlines)
+    == ["500005,98 500010,99 500015,98 500010,97 500005,98"]
+  expect without_specks(mapped, 10.5)[0].outlines == []
 }
 
 test "a mirrored shoal goes if it's in a hollow that does, and one beside that stays" {
