@@ -1,12 +1,12 @@
 // Why the search through a band's steps finds each closed outline at its first square.
-part of join
+part of closed
 
 // What holds from one closed outline to the next.
-spec fn Tracer.is_closing(self, bed: Bed, slots: [Slot], found: [Outline]) -> Bool {
-  identical(@bed(), bed)
-    and @slots == slots
-    and is_edge_done(bed, @drawn)
-    and are_traced(bed, @drawn, found)
+spec fn is_closing(tracer: Tracer, bed: Bed, slots: [Slot], found: [Outline]) -> Bool {
+  identical(tracer.bed(), bed)
+    and tracer.slots == slots
+    and is_edge_done(bed, tracer.drawn)
+    and are_traced(bed, tracer.drawn, found)
 }
 
 spec fn is_blank(steps: [u8], at: Int) -> Bool { (steps.get(at) else step.blank) == step.blank }

@@ -1,8 +1,8 @@
 // How the steps keep track of the pieces that are left, and why they lead to the right squares.
-part of join
+part of tracer
 
 // Whether a step's index stands for the square of a piece, or for none if that's outside the grid.
-spec fn is_index_of(bed: Bed, slots: [Slot], at: Int, piece: Piece) -> Bool {
+pub spec fn is_index_of(bed: Bed, slots: [Slot], at: Int, piece: Piece) -> Bool {
   0 <= at < slots.size * tile_size
     and is_square(bed, slots, at) == is_inside(bed, piece)
     and (if is_inside(bed, piece) { x_at(slots, at) == piece.x and y_at(slots, at) == piece.y })
@@ -14,7 +14,7 @@ proof fn squares_are_stored_once(bed: Bed, slots: [Slot], a: Int, b: Int) {
   claim a == b
 }
 
-spec fn slot_at(slots: [Slot], x: Int, y: Int) -> Int {
+pub spec fn slot_at(slots: [Slot], x: Int, y: Int) -> Int {
   opaque
 
   claim if any s in 1..slots.size { slots[s].is_at(x, y) } {
@@ -24,7 +24,7 @@ spec fn slot_at(slots: [Slot], x: Int, y: Int) -> Int {
   slots.find_last_where(slot => slot.is_at(x, y)) else 0
 }
 
-spec fn index_of(slots: [Slot], piece: Piece) -> Int {
+pub spec fn index_of(slots: [Slot], piece: Piece) -> Int {
   opaque
 
   (column, row) = (piece.x % width, piece.y % height)
@@ -46,7 +46,7 @@ proof fn side_crosses_tile(bed: Bed, x: Int, y: Int, side: Side, left: Int, top:
 }
 
 // Every piece is in a tile that's stored.
-proof fn piece_is_stored(bed: Bed, slots: [Slot], piece: Piece) {
+pub proof fn piece_is_stored(bed: Bed, slots: [Slot], piece: Piece) {
   spec left = piece.x - piece.x % width
   spec top = piece.y - piece.y % height
 
@@ -119,7 +119,7 @@ proof fn slot_on_the_left(bed: Bed, slots: [Slot], slot: Int) {
 }
 
 // The sides by which the pieces that are left come into a square.
-spec data Entries { top: Bool, right: Bool, bottom: Bool, left: Bool }
+pub spec data Entries { top: Bool, right: Bool, bottom: Bool, left: Bool }
 
 spec fn Entries.has(self, side: Side) -> Bool {
   match side {
@@ -139,7 +139,7 @@ spec fn Entries.without(self, side: Side) -> Entries {
   }
 }
 
-spec fn entries_left(bed: Bed, drawn: [Piece], x: Int, y: Int) -> Entries {
+pub spec fn entries_left(bed: Bed, drawn: [Piece], x: Int, y: Int) -> Entries {
   Entries {
     top: is_left(bed, drawn, Piece { x, y, entry: :top }),
     right: is_left(bed, drawn, Piece { x, y, entry: :right }),
@@ -148,7 +148,7 @@ spec fn entries_left(bed: Bed, drawn: [Piece], x: Int, y: Int) -> Entries {
   }
 }
 
-spec fn step_for(corners: Corners, entries: Entries, row: Int) -> u8 {
+pub spec fn step_for(corners: Corners, entries: Entries, row: Int) -> u8 {
   opaque
 
   count = Int(entries.top) + Int(entries.right) + Int(entries.bottom) + Int(entries.left)
@@ -177,12 +177,12 @@ spec fn step_left(bed: Bed, slots: [Slot], drawn: [Piece], at: Int) -> u8 {
 }
 
 // Whether the steps stand for just the pieces that haven't been drawn.
-spec fn are_steps_left(bed: Bed, slots: [Slot], drawn: [Piece], steps: [u8]) -> Bool {
+pub spec fn are_steps_left(bed: Bed, slots: [Slot], drawn: [Piece], steps: [u8]) -> Bool {
   steps.size == slots.size * tile_size
     and every at, byte in steps { byte == step_left(bed, slots, drawn, at) }
 }
 
-proof fn all_is_left_at_first(bed: Bed, slots: [Slot], steps: [u8]) {
+pub proof fn all_is_left_at_first(bed: Bed, slots: [Slot], steps: [u8]) {
   require steps.size == slots.size * tile_size
   require every at, byte in steps { byte == classify.stored_step(bed, slots, at) }
   claim are_steps_left(bed, slots, [], steps)
@@ -261,13 +261,28 @@ proof fn piece_is_taken(
 }
 
 // A step is blank just if its square has no piece left.
-proof fn blank_means_done(bed: Bed, slots: [Slot], drawn: [Piece], steps: [u8], at: Int) {
+pub proof fn blank_means_done(bed: Bed, slots: [Slot], drawn: [Piece], steps: [u8], at: Int) {
   require are_steps_left(bed, slots, drawn, steps), 0 <= at < steps.size
 
   spec entries = entries_left(bed, drawn, x_at(slots, at), y_at(slots, at))
   claim (steps[at] != step.blank)
     == (is_square(bed, slots, at)
       and (entries.top or entries.right or entries.bottom or entries.left))
+}
+
+pub proof fn no_steps_means_all_drawn(bed: Bed, slots: [Slot], drawn: [Piece], steps: [u8]) {
+  require are_laid_out(bed, slots), are_steps_left(bed, slots, drawn, steps)
+  claim if steps.sum(step.pieces_in) == 0 { model.is_all_drawn(bed, drawn) }
+
+  if steps.sum(step.pieces_in) == 0 {
+    prove every byte in steps { byte == step.blank }
+    prove every piece: Piece { not is_left(bed, drawn, piece) } by {
+      if is_piece(bed, piece) {
+        piece_is_stored(bed, slots, piece)
+        blank_means_done(bed, slots, drawn, steps, index_of(slots, piece))
+      }
+    }
+  }
 }
 
 // When the piece that the walk has reached isn't left, it finds a blank step, and so stops.
@@ -292,7 +307,7 @@ proof fn walk_stops(
 }
 
 // Whether each step that was blank still is.
-spec fn are_fewer(steps: [u8], before: [u8]) -> Bool {
+pub spec fn are_fewer(steps: [u8], before: [u8]) -> Bool {
   steps.size == before.size and every at, byte in before {
     if byte == step.blank { steps[at] == step.blank }
   }

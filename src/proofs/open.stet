@@ -1,20 +1,5 @@
-// Why each outline starts where the model says that it does.
-part of join
-
-proof fn no_steps_means_all_drawn(bed: Bed, slots: [Slot], drawn: [Piece], steps: [u8]) {
-  require are_laid_out(bed, slots), are_steps_left(bed, slots, drawn, steps)
-  claim if steps.sum(step.pieces_in) == 0 { model.is_all_drawn(bed, drawn) }
-
-  if steps.sum(step.pieces_in) == 0 {
-    prove every byte in steps { byte == step.blank }
-    prove every piece: Piece { not is_left(bed, drawn, piece) } by {
-      if is_piece(bed, piece) {
-        piece_is_stored(bed, slots, piece)
-        blank_means_done(bed, slots, drawn, steps, index_of(slots, piece))
-      }
-    }
-  }
-}
+// Why each open outline starts where the model says that it does.
+part of open
 
 spec fn is_edge_entry(bed: Bed, slots: [Slot], entry: Entry) -> Bool {
   is_piece(bed, entry.piece())
