@@ -86,15 +86,7 @@ pub simd fn add_outlines(edit tracer: Tracer, edit found: List<Outline>) {
           at = 64 * half + masks.first_set_bit(left & (first_row << row))
           proof step_is_first(bed, slots, tracer.steps, first, end, half, row, pending, left)
           entry = closed_entry(tracer, at)
-
-          (points, unsure_lines) = tracer.follow(entry)
-          found.push(Outline {
-            points,
-            is_closed: true,
-            unsure_lines,
-            interior: interior_from(entry),
-          })
-
+          tracer.add_outline(entry, interior_from(entry), edit found)
           left = unfollowed(tracer, half)
         }
 

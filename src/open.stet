@@ -27,8 +27,7 @@ pub inline fn add_outlines(edit tracer: Tracer, edit found: List<Outline>) {
 
     spec before = tracer.drawn
     proof edge_entry_is_next(bed, tracer.slots, before, entries, at)
-    (points, unsure_lines) = tracer.follow(entry)
-    found.push(Outline { points, is_closed: false, unsure_lines })
+    tracer.add_outline(entry, none, edit found)
     proof edge_entry_is_drawn(
       bed,
       tracer.slots,

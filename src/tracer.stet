@@ -5,10 +5,10 @@ import ./bed { Bed }
 import ./classify { Slot, Squares, are_in_order, are_laid_out, is_square, tile_size, x_at, y_at }
 import ./grid { View }
 import ./model {
-  Piece, adds_route, are_points, beyond, has_no_loose_end, is_edge_done, is_inside, is_left,
-  is_next_start, is_piece, is_under_way, next, starts_at_edge,
+  Piece, adds_route, are_points, are_traced, beyond, has_no_loose_end, is_edge_done, is_inside,
+  is_left, is_next_start, is_piece, is_under_way, next, starts_at_edge,
 }
-import ./outline { Point }
+import ./outline { Interior, Outline, Point }
 import ./pen { Moves, Pen, are_moves, moves_are_right, moves_in, sides_are_shared }
 import ./square { Corners, Side }
 import ./step
@@ -51,107 +51,103 @@ pub inline fn Tracer.new(grid: View, level: F32, take squares: Squares) -> Trace
   Tracer { grid, level, moves: moves_in(grid.columns), slots, steps, pieces }
 }
 
-// Returns the points and unsure lines of the outline that starts here. One outline often has most
-// of a level's points. It then keeps the list that they were written to, since a copy would add a
-// third to the time. Any other is copied to a list of its own size.
-pub simd fn Tracer.follow(edit self, start: Entry) -> (List<Point>, List<Size>) {
+// Adds the outline that starts here, which is closed if it has an interior.
+pub inline fn Tracer.add_outline(
+  edit self,
+  start: Entry,
+  interior: Interior?,
+  edit found: List<Outline>,
+) {
+  proved require are_traced(@bed(), @drawn, found) and is_next_start(@bed(), @drawn, start.piece())
+  proved require is_index_of(@bed(), @slots, start.at, start.piece())
+  proved require interior == model.interior(@bed(), start.piece())
+  claim are_traced(@bed(), @drawn, found)
+
+  Trail { points, unsure_lines } = @follow(start)
+  found.push(Outline { points, is_closed: interior is not none, unsure_lines, interior })
+}
+
+// What following an outline finds out. This comes back from a call in registers. A whole Outline
+// doesn't, and returning one cost about 5% on a bed of pure noise.
+data Trail { points: List<Point>, unsure_lines: List<Size> }
+
+// Follows the outline that starts here, in room that's kept from one outline to the next.
+simd fn Tracer.follow(edit self, start: Entry) -> Trail {
   proved require is_next_start(@bed(), @drawn, start.piece())
   proved require is_index_of(@bed(), @slots, start.at, start.piece())
   claim identical(@bed(), (old self).bed()) and @slots == old @slots
-  claim adds_route(@bed(), old @drawn, @drawn, start.piece(), result.0, result.1)
+  claim adds_route(@bed(), old @drawn, @drawn, start.piece(), result.points, result.unsure_lines)
   claim are_fewer(@steps, old @steps)
   claim @pieces < old @pieces
   claim if is_edge_done(@bed(), old @drawn) { is_edge_done(@bed(), @drawn) }
 
-  spec bed = @bed()
   if @room == 0 {
     @room = @pieces + 1
     @points.reserve_exact(@room)
   }
 
-  @points.clear()
+  // The list is moved out for the walk, so that its size can stay in a register.
+  var points = @points.take()
+  points.clear()
 
   // Each call gets its own copy of the loop, so a grid without gaps never tests for one.
   unsure_lines = if @grid.has_gaps {
-    walk(
-      @grid,
-      true,
-      @level,
-      @moves,
-      @slots,
-      start,
-      @pieces,
-      edit @steps,
-      edit @points,
-      edit @drawn,
-    )
+    @walk(start, true, edit points)
   } else {
-    walk(
-      @grid,
-      false,
-      @level,
-      @moves,
-      @slots,
-      start,
-      @pieces,
-      edit @steps,
-      edit @points,
-      edit @drawn,
-    )
+    @walk(start, false, edit points)
   }
 
-  length: Length = @points.size - 1
-  @pieces -= length
-  if @points.size <= @room / 2 { return (copy @points, unsure_lines) }
+  // One outline often has most of a level's points. It then keeps the list that they were written
+  // to, since a copy would add a third to the time. Any other is copied to a list of its own size.
+  if points.size > @room / 2 {
+    @room = 0
+    return Trail { points, unsure_lines }
+  }
 
-  @room = 0
-  (@points.take(), unsure_lines)
+  trail = Trail { points: copy points, unsure_lines }
+  @points = points
+  trail
 }
 
 // Follows an outline until it leaves the grid or is back at its start, and blanks its squares.
 // Only steps decide where it goes, never coordinates, so points that coincide can't mislead it.
-// Returns the numbers of its unsure lines.
-inline fn walk(
-  grid: View,
-  has_gaps: Bool,
-  level: F32,
-  moves: Moves,
-  slots: [Slot],
+// Leaves the outline in `points`, and returns the numbers of its unsure lines.
+inline fn Tracer.walk(
+  edit self,
   start: Entry,
-  pieces: Size,
-  edit steps: [u8],
+  has_gaps: Bool,
   edit points: List<Point>,
-  edit drawn: ProofOnly<List<Piece>>,
 ) -> List<Size> {
-  spec bed = grid.bed(level)
+  proved require has_gaps == @grid.has_gaps and points.is_empty()
+  proved require is_next_start(@bed(), @drawn, start.piece())
+  proved require is_index_of(@bed(), @slots, start.at, start.piece())
+  claim identical(@bed(), (old self).bed()) and @slots == old @slots
+  claim adds_route(@bed(), old @drawn, @drawn, start.piece(), points, result)
+  claim @pieces == old @pieces - (points.size - 1)
+  claim are_fewer(@steps, old @steps)
 
-  proved require has_gaps == grid.has_gaps
-  proved require are_moves(moves, grid.columns) and are_laid_out(bed, slots)
-  proved require are_steps_left(bed, slots, drawn, steps) and has_no_loose_end(bed, drawn)
-  proved require is_next_start(bed, drawn, start.piece())
-    and is_index_of(bed, slots, start.at, start.piece())
-  proved require points.is_empty() and pieces == steps.sum(step.pieces_in)
-  claim adds_route(bed, old drawn, drawn, start.piece(), points, result)
-  claim are_steps_left(bed, slots, drawn, steps) and has_no_loose_end(bed, drawn)
-  claim steps.sum(step.pieces_in) == (old steps).sum(step.pieces_in) - (points.size - 1)
-  claim are_fewer(steps, old steps)
-
+  spec bed = @bed()
+  spec drawn = @drawn
   spec var route: List<Piece> = []
   spec var reached = start.piece()
 
-  (depths, wide_level) = (grid.depths, F64(level))
+  // With names of their own, these stay in registers while the loop writes to the steps.
+  (grid, slots, pieces) = (@grid, @slots[..], @pieces)
+  (depths, wide_level) = (grid.depths, F64(@level))
+  edit steps = @steps[..]
+
   var at = start.at, previous = step.reversed(step.toward(start.side))
   var pen = Pen.new(start.x, start.y, grid.columns), unsure = List<Size>()
-  proof moves_are_right(bed, moves, pen, start.x, start.y, start.side)
+  proof moves_are_right(bed, @moves, pen, start.x, start.y, start.side)
   proof sides_are_shared(bed, reached)
-  points.push(pen.crossing(moves[step.toward(start.side)], depths, has_gaps, wide_level))
+  points.push(pen.crossing(@moves[step.toward(start.side)], depths, has_gaps, wide_level))
 
   // The two rare cases are tested one after the other, and not together, so that each costs just
   // one mispredicted branch. Counting the pieces shows that it ends, as `must terminate` needs.
   for count in 0..pieces {
     // `route` has the pieces that this outline has drawn, and `reached` is the one at `at`.
     invariant is_under_way(bed, drawn, start.piece(), route, reached)
-    invariant are_steps_left(bed, slots, drawn + route, steps) and are_fewer(steps, old steps)
+    invariant are_steps_left(bed, slots, drawn + route, steps) and are_fewer(steps, old @steps)
     invariant is_index_of(bed, slots, at, reached) and pen.is_at(reached.x, reached.y, grid.columns)
     invariant previous == step.reversed(step.toward(reached.entry))
     invariant are_points(bed, start.piece(), route, points)
@@ -191,10 +187,10 @@ inline fn walk(
     }
 
     prove at == following and exit == step.toward(side)
-    proof moves_are_right(bed, moves, pen, reached.x, reached.y, side)
-    points.push(pen.crossing(moves[exit], depths, has_gaps, wide_level))
+    proof moves_are_right(bed, @moves, pen, reached.x, reached.y, side)
+    points.push(pen.crossing(@moves[exit], depths, has_gaps, wide_level))
     if has_gaps and grid.is_unsurveyed(pen.sounding) { unsure.push(count) }
-    pen.advance(moves[exit])
+    pen.advance(@moves[exit])
     previous = exit
 
     proof model.goes_on(bed, drawn, start.piece(), route, reached)
@@ -208,6 +204,8 @@ inline fn walk(
 
   proof model.ends_well(bed, drawn, start.piece(), route, reached)
   proof model.route_leaves_no_loose_end(bed, drawn, route)
-  drawn = proof_only(drawn + route)
+  length: Length = points.size - 1
+  @pieces -= length
+  @drawn = proof_only(drawn + route)
   unsure
 }
