@@ -44,90 +44,72 @@ pub inline fn add_outlines(edit tracer: Tracer, edit found: List<Outline>) {
 fn edge_entries(tracer: Tracer) -> List<Entry> {
   claim are_edge_entries(tracer.bed(), tracer.slots, result)
 
+  spec bed = tracer.bed()
   (last_x, last_y) = (tracer.grid.columns - 2, tracer.grid.rows - 2)
   var found = List<Entry>()
-  proof none_are_listed(tracer.bed(), tracer.slots)
-  for number in 1..tracer.slots.size {
-    invariant are_listed(tracer.bed(), tracer.slots, found, number, 0, 0)
+  proof none_are_listed(bed, tracer.slots)
+  for slot in 1..tracer.slots.size {
+    invariant are_listed(bed, tracer.slots, found, slot, 0, 0)
 
-    Slot { x: left, y: top, .. } = tracer.slots[number]
+    Slot { x: left, y: top, .. } = tracer.slots[slot]
     (right, bottom) = (min(left + width - 1, last_x), min(top + height - 1, last_y))
     if left > right or top > bottom {
-      proof slot_is_listed(tracer.bed(), tracer.slots, found, number, 0)
+      proof slot_is_listed(bed, tracer.slots, found, slot, 0)
       continue
     }
 
-    add_entries(tracer, number, :top, top == 0, left, top, right - left + 1, edit found)
-    add_entries(tracer, number, :right, right == last_x, right, top, bottom - top + 1, edit found)
-    add_entries(
-      tracer,
-      number,
-      :bottom,
-      bottom == last_y,
-      left,
-      bottom,
-      right - left + 1,
-      edit found,
-    )
-    add_entries(tracer, number, :left, left == 0, left, top, bottom - top + 1, edit found)
+    // A loop over the sides isn't unrolled, which would slow a narrow grid down.
+    tile = Tile { slot, left, top, right, bottom }
+    if top == 0 { add_entries(tracer, tile, :top, edit found) }
+    proof side_is_listed(bed, tracer.slots, found, tile, :top)
+    if right == last_x { add_entries(tracer, tile, :right, edit found) }
+    proof side_is_listed(bed, tracer.slots, found, tile, :right)
+    if bottom == last_y { add_entries(tracer, tile, :bottom, edit found) }
+    proof side_is_listed(bed, tracer.slots, found, tile, :bottom)
+    if left == 0 { add_entries(tracer, tile, :left, edit found) }
+    proof side_is_listed(bed, tracer.slots, found, tile, :left)
   }
 
   spec unsorted = found
-  prove every entry in found { 0 <= model.rank(tracer.bed(), entry.piece()) < 1 << 51 } by {
-    square_is_in_reach(tracer.bed(), entry.x, entry.y)
+  prove every entry in found { 0 <= model.rank(bed, entry.piece()) < 1 << 51 } by {
+    square_is_in_reach(bed, entry.x, entry.y)
   }
 
   found.sort_by_int(entry => 4 * (entry.y * tracer.grid.columns + entry.x) + Int(entry.side))
-  proof all_are_listed(tracer.bed(), tracer.slots, unsorted, found)
+  proof all_are_listed(bed, tracer.slots, unsorted, found)
   found
 }
 
-// Adds the entries along one side of a slot's tile, which has `count` squares from `x` and `y` on.
-inline fn add_entries(
-  tracer: Tracer,
-  slot: Size,
-  side: Side,
-  is_edge: Bool,
-  x: Size,
-  y: Size,
-  count: Size,
-  edit to: List<Entry>,
-) {
-  proved require is_edge_of_tile(
-    tracer.bed(),
-    tracer.slots,
-    slot,
-    x,
-    y,
-    side,
-    if is_edge { count } else { 0 },
-  )
-  proved require are_listed(tracer.bed(), tracer.slots, to, slot, Int(side), 0)
-  claim are_listed(tracer.bed(), tracer.slots, to, slot, Int(side) + 1, 0)
+// The squares of a slot's tile that are in the grid, by their first and last columns and rows.
+data Tile { slot: Size, left: Size, top: Size, right: Size, bottom: Size }
 
-  if not is_edge {
-    proof side_is_listed(tracer.bed(), tracer.slots, to, slot, x, y, side, 0)
-    return
-  }
+// Adds the entries along a side of a tile that's at the edge of the grid.
+inline fn add_entries(tracer: Tracer, tile: Tile, side: Side, edit to: List<Entry>) {
+  spec bed = tracer.bed()
 
-  (along_x, along_y) = if side is :top | :bottom { (1, 0) } else { (0, 1) }
-  for k in 0..count {
-    invariant are_listed(tracer.bed(), tracer.slots, to, slot, Int(side), k)
+  proved require tile.is_in(bed, tracer.slots) and tile.is_at_edge(bed, side)
+  proved require are_listed(bed, tracer.slots, to, tile.slot, Int(side), 0)
+  claim are_listed(bed, tracer.slots, to, tile.slot, Int(side), tile.length(side))
+
+  for k in 0..tile.length(side) {
+    invariant are_listed(bed, tracer.slots, to, tile.slot, Int(side), k)
+
+    (x, y) = match side {
+      :top => (tile.left + k, tile.top)
+      :right => (tile.right, tile.top + k)
+      :bottom => (tile.left + k, tile.bottom)
+      :left => (tile.left, tile.top + k)
+    }
 
     spec before = to
-    add_entry(tracer, slot, x + k * along_x, y + k * along_y, side, edit to)
-    proof square_is_listed(
-      tracer.bed(),
-      tracer.slots,
-      before,
-      to,
-      slot,
-      Piece { x: x + k * along_x, y: y + k * along_y, entry: side },
-      k,
-    )
+    add_entry(tracer, tile.slot, x, y, side, edit to)
+    proof square_is_listed(bed, tracer.slots, before, to, tile.slot, Piece { x, y, entry: side }, k)
   }
+}
 
-  proof side_is_listed(tracer.bed(), tracer.slots, to, slot, x, y, side, count)
+// How many squares are along a side.
+inline fn Tile.length(self, side: Side) -> Int {
+  if side is :top | :bottom { @right - @left + 1 } else { @bottom - @top + 1 }
 }
 
 // Adds a side of a square in the given slot, if an outline comes in there.

@@ -113,34 +113,20 @@ proof fn none_are_listed(bed: Bed, slots: [Slot]) {
   pieces_have_slots(bed, slots)
 }
 
-// Whether the `count` squares from this place on are those of the tile that have `side` on the
-// edge.
-spec fn is_edge_of_tile(
-  bed: Bed,
-  slots: [Slot],
-  slot: Int,
-  x: Int,
-  y: Int,
-  side: Side,
-  count: Int,
-) -> Bool {
-  if not 1 <= slot < slots.size { return false }
-  (left, top) = (slots[slot].x, slots[slot].y)
-  (across, down) = (min(width, bed.columns - 1 - left), min(height, bed.rows - 1 - top))
-  left % width == 0
-    and top % height == 0
-    and across > 0
-    and down > 0
-    and x == left + (if side is :right { across - 1 } else { 0 })
-    and y == top + (if side is :bottom { down - 1 } else { 0 })
-    and count
-      == if not starts_at_edge(bed, Piece { x, y, entry: side }) {
-        0
-      } else if side is :top | :bottom {
-        across
-      } else {
-        down
-      }
+// Whether these really are the squares of its slot's tile, and there are some.
+spec fn Tile.is_in(self, bed: Bed, slots: [Slot]) -> Bool {
+  1 <= @slot < slots.size
+    and slots[@slot].is_at(@left, @top)
+    and @left % width == 0
+    and @top % height == 0
+    and bed.has_square(@left, @top)
+    and @right == min(@left + width - 1, bed.columns - 2)
+    and @bottom == min(@top + height - 1, bed.rows - 2)
+}
+
+spec fn Tile.is_at_edge(self, bed: Bed, side: Side) -> Bool {
+  (x, y) = if side is :top | :left { (@left, @top) } else { (@right, @bottom) }
+  starts_at_edge(bed, Piece { x, y, entry: side })
 }
 
 spec fn adds_entry(bed: Bed, before: [Entry], after: [Entry], slot: Int, piece: Piece) -> Bool {
@@ -183,19 +169,14 @@ proof fn square_is_listed(
   }
 }
 
-proof fn side_is_listed(
-  bed: Bed,
-  slots: [Slot],
-  found: [Entry],
-  slot: Int,
-  x: Int,
-  y: Int,
-  side: Side,
-  count: Int,
-) {
-  require are_laid_out(bed, slots), is_edge_of_tile(bed, slots, slot, x, y, side, count)
-  require are_listed(bed, slots, found, slot, Int(side), count)
-  claim are_listed(bed, slots, found, slot, Int(side) + 1, 0)
+// A side is done after all its squares, or at once if it isn't at the edge.
+proof fn side_is_listed(bed: Bed, slots: [Slot], found: [Entry], tile: Tile, side: Side) {
+  spec count = if tile.is_at_edge(bed, side) { tile.length(side) } else { 0 }
+
+  require are_laid_out(bed, slots), tile.is_in(bed, slots)
+  require are_listed(bed, slots, found, tile.slot, Int(side), count)
+
+  claim are_listed(bed, slots, found, tile.slot, Int(side) + 1, 0)
 }
 
 // A slot is done after its four sides, or at once if its tile has no squares.
