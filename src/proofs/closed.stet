@@ -2,46 +2,57 @@
 part of closed
 
 // What holds from one closed outline to the next.
-spec fn is_closing(tracer: Tracer, bed: Bed, slots: [Slot], found: [Outline]) -> Bool {
-  identical(tracer.bed(), bed)
-    and tracer.slots == slots
-    and is_edge_done(bed, tracer.drawn)
-    and are_traced(bed, tracer.drawn, found)
+spec fn is_closing(tracer: Tracer, found: [Outline]) -> Bool {
+  is_edge_done(tracer.bed(), tracer.drawn) and are_traced(tracer.bed(), tracer.drawn, found)
+}
+
+// Whether a tracer is on the same squares as before, and has only blanked some of them.
+spec fn is_later(tracer: Tracer, before: Tracer) -> Bool {
+  identical(tracer.bed(), before.bed())
+    and tracer.slots == before.slots
+    and are_fewer(tracer.steps, before.steps)
 }
 
 spec fn is_blank(steps: [u8], at: Int) -> Bool { (steps.get(at) else step.blank) == step.blank }
 
 // As in the search, `first`, `end` and `half` count halves of tiles.
 spec fn is_blank_before(steps: [u8], first: Int) -> Bool {
-  every at in 0..64 * first { is_blank(steps, at) }
+  every at in 0..half_size * first { is_blank(steps, at) }
 }
 
 spec fn is_mask_of(steps: [u8], half: Int, mask: u64) -> Bool {
-  every at in 64 * half..64 * half + 64 { has_bit(mask, at % 64) == not is_blank(steps, at) }
+  every at in half_size * half..half_size * half + half_size {
+    has_bit(mask, at % half_size) == not is_blank(steps, at)
+  }
 }
 
 // Whether the mask has a bit for each place where any of these halves has a step.
 spec fn are_pending(steps: [u8], first: Int, end: Int, mask: u64) -> Bool {
-  every at in 64 * first..64 * end { is_blank(steps, at) or has_bit(mask, at % 64) }
+  every at in half_size * first..half_size * end {
+    is_blank(steps, at) or has_bit(mask, at % half_size)
+  }
 }
 
 // Whether the mask has no bit in its top `rows` rows.
 spec fn is_below(mask: u64, rows: Int) -> Bool {
-  every k in 0..64 {
+  every k in 0..half_size {
     if has_bit(mask, k) { k % height >= rows }
   }
 }
 
 spec fn are_rows_done(steps: [u8], first: Int, end: Int, rows: Int) -> Bool {
-  every at in 64 * first..64 * end { is_blank(steps, at) or at % height >= rows }
+  every at in half_size * first..half_size * end { is_blank(steps, at) or at % height >= rows }
 }
 
 spec fn is_rest_of_band(slots: [Slot], first: Int, end: Int) -> Bool {
   opaque
 
-  2 <= first < end <= 2 * slots.size
-    and (every half in first..end { slots[half / 2].y == slots[first / 2].y })
-    and (end == 2 * slots.size or slots[end / 2].y != slots[first / 2].y)
+  halves_per_tile <= first < end <= halves_per_tile * slots.size
+    and (every half in first..end {
+      slots[half / halves_per_tile].y == slots[first / halves_per_tile].y
+    })
+    and (end == halves_per_tile * slots.size
+      or slots[end / halves_per_tile].y != slots[first / halves_per_tile].y)
 }
 
 // Whether this is the first square, row by row, that has a piece left.
@@ -57,12 +68,12 @@ spec fn is_first_step(slots: [Slot], steps: [u8], at: Int) -> Bool {
 
 proof fn some_step_is_left(steps: [u8], first: Int) {
   require steps.sum(step.pieces_in) > 0, is_blank_before(steps, first)
-  claim 64 * first < steps.size
+  claim half_size * first < steps.size
 }
 
 proof fn row_masks_are_rows(mask: u64, row: Int) {
   require 0 <= row < height
-  claim every k in 0..64 {
+  claim every k in 0..half_size {
     has_bit(mask & (first_row << row), k) == (has_bit(mask, k) and k % height == row)
   }
 }
@@ -84,18 +95,21 @@ proof fn step_is_first(
   require are_pending(steps, first, half, pending), is_below(pending, row + 1)
   require is_mask_of(steps, half, left), left & (first_row << row) != 0
 
-  spec at = 64 * half + masks.first_set_bit(left & (first_row << row))
+  spec at = half_size * half + masks.first_set_bit(left & (first_row << row))
   claim is_first_step(slots, steps, at)
 
   row_masks_are_rows(left, row)
-  prove slots[at / tile_size].y == slots[first / 2].y by { prove at / tile_size == half / 2 }
+  prove slots[at / tile_size].y == slots[first / halves_per_tile].y by {
+    prove at / tile_size == half / halves_per_tile
+  }
+
   prove every other in 0..steps.size {
     if not is_blank(steps, other) {
       y_at(slots, at) < y_at(slots, other)
         or (y_at(slots, at) == y_at(slots, other) and x_at(slots, at) <= x_at(slots, other))
     }
   } by {
-    prove other >= 64 * first and other / tile_size == other / 64 / 2
+    prove other >= half_size * first and other / tile_size == other / half_size / halves_per_tile
   }
 }
 
@@ -113,10 +127,10 @@ proof fn half_is_done(
   require is_mask_of(steps, half, left), left & (first_row << row) == 0
   claim are_pending(steps, first, half + 1, pending | left) and is_below(pending | left, row + 1)
 
-  prove every k in 0..64 {
+  prove every k in 0..half_size {
     if has_bit(left, k) { k % height > row }
   } by {
-    prove not is_blank(steps, 64 * half + k)
+    prove not is_blank(steps, half_size * half + k)
   }
 }
 
