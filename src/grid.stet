@@ -1,7 +1,7 @@
 // A lake's soundings, checked once so that tracing can trust them.
 import ./bed { Bed, all_finite, all_finite_or_gaps }
 import ./grid_error { GridError }
-import ./tiles { Tiles, non_finite_is_noticed }
+import ./tiles { Tiles }
 
 // What a grid holds where there's no sounding. It's shallower than every level, so the code that
 // classifies squares needs no case for it.
@@ -14,13 +14,14 @@ pub type Grid {
   pub readonly rows: Size,
   pub readonly depths: List<F32>,
   tiles: Tiles,
-  has_gaps: Bool,
 }
   claim @depths.size == @columns * @rows
-  claim all_finite_or_gaps(@depths) and (@has_gaps or all_finite(@depths))
+  claim all_finite_or_gaps(@depths) and if @tiles.are_finite { all_finite(@depths) }
+  // Tracing needs only this: each tile's range covers its soundings.
   claim @tiles.measure(@depths, @columns, @rows)
+  // Wider ranges would cover them too. But `==` compares the tiles, so the same soundings always
+  // have to give the same ones.
   claim identical(@tiles, Tiles.new(@depths, @columns, @rows))
-  claim @has_gaps == not @tiles.are_finite()
 
 pub Grid is Equal
 
@@ -49,7 +50,7 @@ pub inline fn view(grid: Grid) -> View {
     rows: grid.rows,
     depths: grid.depths,
     tiles: grid.tiles,
-    has_gaps: grid.has_gaps,
+    has_gaps: not grid.tiles.are_finite,
   }
 }
 
@@ -67,38 +68,30 @@ pub inline fn View.is_unsurveyed(self, at: Int) -> Bool {
 // zero or less. Every finite number is taken as a depth, and a NaN is refused. For a survey that
 // has gaps, use `Grid.with_gaps`.
 pub inline fn Grid.new(columns: Int, rows: Int, take depths: List<F32>) -> Grid fails GridError {
-  spec fits =
-    0 <= columns <= 1 << 56 and 0 <= rows <= 1 << 56 and columns * rows == (old depths).size
+  spec given = old depths
 
   claim never panics
   claim terminates
-  claim if fits and (old depths).all(depth => depth.is_finite()) { succeeds }
-  claim if succeeds { fits }
-  claim (fails :wrong_size(_, _, _)) == not fits
+  claim succeeds == (fits(columns, rows, given) and given.all(depth => depth.is_finite()))
+  claim (fails :wrong_size(_, _, _)) == not fits(columns, rows, given)
   claim if fails :not_finite(column, row) {
     0 <= column < columns
-      and (old depths).find_where(depth => not depth.is_finite()) == row * columns + column
+      and given.find_where(depth => not depth.is_finite()) == row * columns + column
   }
 
-  claim if succeeds { (old depths).all(depth => depth.is_finite()) }
   claim if succeeds {
-    result.columns == columns and result.rows == rows and identical(result.depths, old depths)
+    result.columns == columns and result.rows == rows and identical(result.depths, given)
   }
 
   if not is_size_of(columns, rows, depths) { fail :wrong_size(columns, rows, depths.size) }
 
   // The tiles only tell that some sounding isn't finite, so a second pass finds the first.
   tiles = Tiles.new(depths, columns, rows)
-  has_gaps = not tiles.are_finite()
-  if has_gaps and depths.find_where(depth => not depth.is_finite()) is some(at) {
+  if not tiles.are_finite and depths.find_where(depth => not depth.is_finite()) is some(at) {
     fail :not_finite(at % columns, at / columns)
   }
 
-  prove if tiles.are_finite() { depths.all(depth => depth.is_finite()) } by {
-    non_finite_is_noticed(tiles, depths, columns, rows)
-  }
-
-  Grid { columns, rows, depths, tiles, has_gaps }
+  Grid { columns, rows, depths, tiles }
 }
 
 // Makes a grid from a survey that may have gaps. A sounding is a gap if it's a NaN or equals one of
@@ -110,12 +103,12 @@ pub inline fn Grid.with_gaps(
   markers: [F32],
 ) -> Grid fails GridError {
   spec given = old depths
-  spec fits = 0 <= columns <= 1 << 56 and 0 <= rows <= 1 << 56 and columns * rows == given.size
 
   claim never panics
   claim terminates
-  claim succeeds == (fits and not given.any(depth => is_stray_infinity(depth, markers)))
-  claim (fails :wrong_size(_, _, _)) == not fits
+  claim succeeds
+    == (fits(columns, rows, given) and not given.any(depth => is_stray_infinity(depth, markers)))
+  claim (fails :wrong_size(_, _, _)) == not fits(columns, rows, given)
   claim if fails :not_finite(column, row) {
     0 <= column < columns
       and given.find_where(depth => is_stray_infinity(depth, markers)) == row * columns + column
@@ -143,12 +136,12 @@ pub inline fn Grid.with_gaps(
   }
 
   tiles = Tiles.new(depths, columns, rows)
-  has_gaps = not tiles.are_finite()
-  prove has_gaps or all_finite(depths) by {
-    if not has_gaps { non_finite_is_noticed(tiles, depths, columns, rows) }
-  }
+  Grid { columns, rows, depths, tiles }
+}
 
-  Grid { columns, rows, depths, tiles, has_gaps }
+// Whether there are just enough soundings for a grid of these sizes.
+spec fn fits(columns: Int, rows: Int, depths: [F32]) -> Bool {
+  0 <= columns <= 1 << 56 and 0 <= rows <= 1 << 56 and columns * rows == depths.size
 }
 
 spec fn is_stray_infinity(depth: F32, markers: [F32]) -> Bool {

@@ -48,7 +48,7 @@ test "the first infinity that isn't a marker is refused" {
   expect Grid.with_gaps(2, 2, given, []) fails :not_finite(1, 0)
   expect Grid.with_gaps(2, 2, given, [-infinity]) fails :not_finite(1, 0)
   expect Grid.with_gaps(2, 2, given, [infinity]) fails :not_finite(1, 1)
-  expect Grid.with_gaps(2, 2, given, [infinity, -infinity]).has_gaps
+  expect view(Grid.with_gaps(2, 2, given, [infinity, -infinity])).has_gaps
 }
 
 test "a grid with gaps has its sizes checked first" {

@@ -24,7 +24,12 @@ data Block { summary: Ranges = Ranges {}, groups: [Ranges; 16] = [Ranges {}; 16]
 
 const block_size = 256
 
-pub type Tiles { blocks: List<Block> }
+// `are_finite` tells that no sounding is a NaN or an infinity.
+pub type Tiles { blocks: List<Block>, pub readonly are_finite: Bool }
+  claim @are_finite == every block in @blocks {
+    (every low in block.summary.lows { low > -F32.infinity() })
+      and every high in block.summary.highs { high < F32.infinity() }
+  }
 
 pub Tiles is Equal
 
@@ -32,6 +37,9 @@ pub Tiles is Equal
 pub fn Tiles.new(depths: [F32], columns: Size, rows: Size) -> Tiles {
   require depths.size == columns * rows
   claim result.measure(depths, columns, rows)
+  claim if result.are_finite { all_finite(depths) } by {
+    non_finite_is_noticed(result, depths, columns, rows)
+  }
 
   count = columns.ceil_div(width) * rows.ceil_div(height)
   blocks = parallel.filled_by(count.ceil_div(block_size), block => {
@@ -39,19 +47,7 @@ pub fn Tiles.new(depths: [F32], columns: Size, rows: Size) -> Tiles {
     measure_block(depths, columns, rows, first, min(block_size, count - first))
   })
 
-  Tiles { blocks }
-}
-
-pub fn Tiles.are_finite(self) -> Bool {
-  claim result == every block in @blocks {
-    (every low in block.summary.lows { low > -F32.infinity() })
-      and every high in block.summary.highs { high < F32.infinity() }
-  }
-
-  @blocks.all(block => {
-    block.summary.lows.all(low => low > -F32.infinity())
-      and block.summary.highs.all(high => high < F32.infinity())
-  })
+  Tiles { are_finite: blocks.all(block => block.summary.are_finite()), blocks }
 }
 
 // Returns the tiles that have both a deep sounding and a shallow one, in order.
@@ -118,6 +114,10 @@ inline fn Ranges.crossed_by(self, level: F32) -> u64 {
   claim every k in 0..64 { has_bit(result, k) == (k < 16 and @range(k).spans(level)) }
 
   masks.bitmask_x16(k => (@lows[k] <= level) & (level < @highs[k]))
+}
+
+fn Ranges.are_finite(self) -> Bool {
+  @lows.all(low => low > -F32.infinity()) and @highs.all(high => high < F32.infinity())
 }
 
 inline fn Ranges.set(edit self, lane: Size, range: Range) {

@@ -58,11 +58,11 @@ test "a sounding that isn't finite is noticed wherever it is" {
   for at in 0..columns * rows {
     var depths = List.filled(columns * rows, F32(1))
     depths[at] = bad
-    expect not Tiles.new(depths, columns, rows).are_finite()
+    expect not Tiles.new(depths, columns, rows).are_finite
   }
 }
 
 test "the largest soundings are finite" {
   depths = List.filled(35 * 19, each(F32.max_value(), -F32.max_value()))
-  expect Tiles.new(depths, 35, 19).are_finite()
+  expect Tiles.new(depths, 35, 19).are_finite
 }

@@ -141,9 +141,9 @@ proof fn tile_is_measured(tiles: Tiles, depths: [F32], columns: Int, rows: Int, 
 }
 
 // No NaN or infinity gets past the tiles, wherever it is.
-pub proof fn non_finite_is_noticed(tiles: Tiles, depths: [F32], columns: Int, rows: Int) {
+proof fn non_finite_is_noticed(tiles: Tiles, depths: [F32], columns: Int, rows: Int) {
   require 0 <= columns, 0 <= rows, depths.size == columns * rows
-  require tiles.measure(depths, columns, rows), tiles.are_finite()
+  require tiles.measure(depths, columns, rows), tiles.are_finite
   claim all_finite(depths)
 
   prove every at in 0..depths.size { depths[at].is_finite() } by {
