@@ -132,8 +132,8 @@ pub inline fn unsurveyed_patches(soundings: Grid) -> List<Patch> {
   claim never panics
   claim terminates
 
-  // They cover every unsurveyed square exactly once, and nothing else. The level plays no part.
-  claim is_hatching(grid.view(soundings).bed(0.0), result)
+  // They cover every unsurveyed square exactly once, and nothing else.
+  claim is_hatching(grid.view(soundings).bed_at_any_level(), result)
 
   rings.patches(grid.view(soundings))
 }

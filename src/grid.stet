@@ -44,6 +44,10 @@ pub spec fn View.bed(self, level: F32) -> Bed {
   Bed { depths: @depths, columns: @columns, rows: @rows, level }
 }
 
+// For claims about the patches, which have no level. They only ask a bed where its gaps are, and
+// that's the same at every level.
+pub spec fn View.bed_at_any_level(self) -> Bed { @bed(0.0) }
+
 pub inline fn view(grid: Grid) -> View {
   View {
     columns: grid.columns,

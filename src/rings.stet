@@ -23,7 +23,7 @@ type Owners = List<Size?>
 // Scans the rows of squares, and follows each ring from the first side of it that's met. A new ring
 // on the way into unsurveyed squares is a patch's outer one, and one on the way out is a hole's.
 pub fn patches(grid: View) -> List<Patch> {
-  spec bed = grid.bed(0.0)
+  spec bed = grid.bed_at_any_level()
 
   claim is_hatching(bed, result)
 
@@ -89,7 +89,7 @@ fn follow(
   edit owners: Owners,
   edit drawn: ProofOnly<List<Piece>>,
 ) -> List<Point> {
-  spec bed = grid.bed(0.0)
+  spec bed = grid.bed_at_any_level()
   spec start = Piece { x: left, y: top, entry: from }
 
   proved require 0 <= left < grid.columns and 0 <= top < grid.rows - 1
@@ -167,7 +167,7 @@ fn surveyed_round(grid: View, x: Size, y: Size) -> Corners {
 }
 
 inline fn is_unsurveyed(grid: View, x: Int, y: Int) -> Bool {
-  claim result == grid.bed(0.0).is_unsurveyed(x, y)
+  claim result == grid.bed_at_any_level().is_unsurveyed(x, y)
 
   0 <= x < grid.columns - 1 and 0 <= y < grid.rows - 1 and grid.is_unsurveyed(y * grid.columns + x)
 }
