@@ -2,13 +2,12 @@
 import math
 import ./outline { Point }
 
-// Returns the area inside a ring whose last point repeats its first, in squares of the grid. It's
-// positive if the ring runs clockwise with row 0 at the top, as one round deeper water does.
+// Returns the area inside a ring whose last point repeats its first, whichever way it runs.
 //
-// A plain sum would round differently all over the grid, and could get a thin ring's sign wrong.
-// So this one is exact, and is then rounded toward zero. Its size is therefore less than another
-// F64 just when the true area's is.
-pub fn signed_area(ring: [Point]) -> F64 {
+// A plain sum would round differently all over the grid, so two rings of one size could fall on
+// either side of a least area. This one is exact, and is then rounded down. It's therefore less
+// than another F64 just when the true area is.
+pub fn enclosed_area(ring: [Point]) -> F64 {
   claim never panics
   claim terminates
 
@@ -19,8 +18,9 @@ pub fn signed_area(ring: [Point]) -> F64 {
     sum.add_product(-0.5 * to.x, from.y)
   }
 
+  // The sum is negative if the ring runs counterclockwise.
   nearest = sum.value()
   sum.add(-nearest)
   is_overstated = sum.value().sign() * nearest.sign() < 0.0
-  if is_overstated { nearest.nextafter(0.0) } else { nearest }
+  if is_overstated { nearest.nextafter(0.0).abs() } else { nearest.abs() }
 }

@@ -5,29 +5,29 @@ fn ring_of(corners: [(F64, F64)]) -> List<Point> {
   (corners + [corners[0]]).map(((x, y)) => Point { x, y })
 }
 
-test "a clockwise ring's area is positive, and the other way it's negative" {
+test "a ring has the same area whichever way it runs" {
   ring = ring_of([(0.5, 1.0), (1.0, 0.5), (1.5, 1.0), (1.0, 1.5)])
-  expect signed_area(ring) == 0.5
-  expect signed_area(ring.reversed()) == -0.5
+  expect enclosed_area(ring) == 0.5
+  expect enclosed_area(ring.reversed()) == 0.5
 }
 
 test "a ring that only goes out and back has no area" {
   bent = ring_of([(3000.1, 2000.0), (3001.0, 2000.3), (3002.0, 2000.7), (3001.0, 2000.3)])
-  expect signed_area(bent) == 0.0
-  expect signed_area(ring_of([(3000.1, 2000.0)])) == 0.0
-  expect signed_area([]) == 0.0
+  expect enclosed_area(bent) == 0.0
+  expect enclosed_area(ring_of([(3000.1, 2000.0)])) == 0.0
+  expect enclosed_area([]) == 0.0
 }
 
 test "a tiny ring is measured exactly, however far out it is" {
   (at, side) = (each(1.0, 3999.0, 10_000_000.0), F64(1).ldexp(-28))
   ring = ring_of([(at, at), (at + side, at), (at + side, at + side), (at, at + side)])
-  expect signed_area(ring) == side * side
+  expect enclosed_area(ring) == side * side
 }
 
 test "an area that's a hair under 1 isn't rounded up to it" {
   ring = ring_of([(1e-80, 0.0), (1.0, 0.0), (1.0, 1.0), (1e-80, 1.0)])
-  expect signed_area(ring) == F64(1).nextafter(0.0)
-  expect signed_area(ring.reversed()) == F64(-1).nextafter(0.0)
+  expect enclosed_area(ring) == F64(1).nextafter(0.0)
+  expect enclosed_area(ring.reversed()) == F64(1).nextafter(0.0)
 }
 
 // This many binary places hold any traced coordinate exactly.
@@ -37,7 +37,7 @@ fn scaled(number: F64, bits: Int) -> Integer {
   Integer.from_float(number.ldexp(bits)) else panic("it's finite")
 }
 
-test "the area is what whole numbers give, rounded toward zero" (size: u8, seed: u64) {
+test "the area is what whole numbers give, rounded down" (size: u8, seed: u64) {
   var rng = random.new(seed)
   (origin, spread) = each((0.0, 1e-70), (0.0, 3.0), (2500.0, 0.001), (2500.0, 40.0))
   ring =
@@ -51,9 +51,9 @@ test "the area is what whole numbers give, rounded toward zero" (size: u8, seed:
     doubled = doubled.add(width.mul(heights))
   }
 
-  area = signed_area(ring)
-  (low, high) = (area.abs(), area.abs().nextafter(F64.infinity()))
-  expect area.sign() == F64(doubled.sign())
+  area = enclosed_area(ring)
+  (low, high) = (area, area.nextafter(F64.infinity()))
+  expect area.sign() == F64(doubled.abs().sign())
   expect scaled(low, 2 * places + 1).compare(doubled.abs()) <= 0
   expect scaled(high, 2 * places + 1).compare(doubled.abs()) > 0
 }

@@ -1,5 +1,5 @@
 // Leaves the smallest closed outlines out of a contour, where that charts no more water as deep.
-import ./area { signed_area }
+import ./area { enclosed_area }
 import ./outline { Interior, Outline, Point }
 import ./thinning { is_hollow_speck, is_speck, is_thinned }
 
@@ -11,7 +11,7 @@ fn speck_of(outline: Outline, least_area: F64) -> Interior? {
   claim (result is not none) == is_speck(outline, least_area)
   claim (result == :hollow) == is_hollow_speck(outline, least_area)
 
-  is_small = outline.is_closed and signed_area(outline.points).abs() < least_area
+  is_small = outline.is_closed and enclosed_area(outline.points) < least_area
   if is_small { outline.interior } else { none }
 }
 

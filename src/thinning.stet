@@ -1,12 +1,10 @@
 // What has to be true of a contour once its specks are left out. None of this is ever run.
-import ./area { signed_area }
+import ./area { enclosed_area }
 import ./outline { Outline }
 
 // An outline that doesn't say what it goes round doesn't count, so it has to stay.
 pub spec fn is_speck(outline: Outline, least_area: F64) -> Bool {
-  outline.is_closed
-    and outline.interior is not none
-    and signed_area(outline.points).abs() < least_area
+  outline.is_closed and outline.interior is not none and enclosed_area(outline.points) < least_area
 }
 
 pub spec fn is_hollow_speck(outline: Outline, least_area: F64) -> Bool {

@@ -5,7 +5,7 @@
 // boater relies on, from the lines that are left.
 import contours { Contour, Grid, Outline, Point, without_specks }
 import random
-import ../src/area { signed_area }
+import ../src/area { enclosed_area }
 import ./answers { moved, outlines_at, outlines_left, segments_of, sure_segments_of, winding }
 import ./flood { Place, by_sides, by_sides_or_corners, flooded }
 import ./samples {
@@ -41,7 +41,7 @@ fn expected(outlines: [Outline], regions: [Region], least_area: F64) -> List<Out
   expect closed.size == regions.size and left.all(open => open.interior is none)
   for i, region in regions {
     expect closed[i].interior == if region.is_deep { :hollow } else { :shoal }
-    area = signed_area(closed[i].points).abs()
+    area = enclosed_area(closed[i].points)
 
     // The sounding above a region's first is in the region that surrounds it.
     is_safe = region.is_deep or gone.has(region.first.plus(0, -1))

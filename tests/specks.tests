@@ -1,6 +1,6 @@
 // Small charts with their specks left out, which were worked out by hand.
 import contours { Contour, InvalidLeastArea, Outline, Point, without_specks }
-import ../src/area { signed_area }
+import ../src/area { enclosed_area }
 import ./answers { moved, outlines_at, outlines_left, written }
 import ./samples { survey }
 
@@ -97,7 +97,7 @@ test "a shoal in a hollow in a shoal goes with the hollow, and the outer one sta
   grid = survey(rows)
   all = outlines_at(grid, 2.0)
   expect all.filter_map(outline => outline.interior) == [:shoal, :hollow, :shoal]
-  expect all.map(outline => signed_area(outline.points).abs()) == [24.5, 8.5, 0.5]
+  expect all.map(outline => enclosed_area(outline.points)) == [24.5, 8.5, 0.5]
   expect all.all(outline => outline.is_closed)
   expect outlines_left(grid, 2.0, 8.5) == all
   expect outlines_left(grid, 2.0, each(9.0, 100.0)) == [all[0]]
