@@ -3,9 +3,9 @@ import ./area { enclosed_area }
 import ./outline { Interior, Outline, Point }
 import ./thinning { is_hollow_speck, is_speck, is_thinned }
 
-// Returns none if the outline is open, encloses the least area or more, or doesn't say what it goes
-// round.
-fn speck_of(outline: Outline, least_area: F64) -> Interior? {
+// Returns what a speck goes round. It's none if the outline is open, encloses the least area or
+// more, or doesn't say.
+fn interior_if_speck(outline: Outline, least_area: F64) -> Interior? {
   claim never panics
   claim terminates
   claim (result is not none) == is_speck(outline, least_area)
@@ -34,7 +34,7 @@ pub fn without_specks(outlines: [Outline], least_area: F64) -> List<Outline> {
       identical(left, outlines[..at]) and not shoals.is_covered.has(true)
     }
 
-    match speck_of(outline, least_area) {
+    match interior_if_speck(outline, least_area) {
       :hollow => shoals.cover(outline.points)
       :shoal if shoals.has_covered(outline) => {}
       else => left.push(outline)
@@ -53,25 +53,32 @@ type Shoals { soundings: List<Point>, is_covered: List<Bool> }
 fn Shoals.new(outlines: [Outline]) -> Shoals {
   claim not result.is_covered.has(true)
 
-  var soundings = outlines.filter_map(first_sounding)
-  soundings.sort_by(place => (place.y, place.x))
+  var soundings = outlines.filter_map(first_sounding_of_shoal)
+  soundings.sort_by(row_by_row)
   Shoals { is_covered: List.filled(soundings.size, false), soundings }
 }
 
-// A shoal's first point is in its first sounding's column, and its second is in that one's row.
-// That's still so once they're mirrored, shifted or scaled.
-fn first_sounding(outline: Outline) -> Point? {
+// Returns the first sounding inside a shoal's outline, or none for any other outline.
+//
+// That sounding is the bottom right corner of the square where the outline starts. A shoal's comes
+// in by that square's right side, which is in the sounding's column, and leaves by its bottom side,
+// which is in the sounding's row. So the first point has its x, and the second has its y. That's
+// still so once they're mirrored, shifted or scaled.
+fn first_sounding_of_shoal(outline: Outline) -> Point? {
   if outline.interior != :shoal { return none }
   [first, second, ..] = outline.points else return none
   Point { x: first.x, y: second.y }
 }
 
-fn is_before(a: Point, b: Point) -> Bool { (a.y, a.x) < (b.y, b.x) }
+// The key that orders points by row, and then by column.
+fn row_by_row(point: Point) -> (F64, F64) { (point.y, point.x) }
+
+fn is_before(a: Point, b: Point) -> Bool { row_by_row(a) < row_by_row(b) }
 
 fn Shoals.has_covered(self, shoal: Outline) -> Bool {
   claim if result { @is_covered.has(true) }
 
-  sounding = first_sounding(shoal) else return false
+  sounding = first_sounding_of_shoal(shoal) else return false
   @is_covered.get(@soundings.partition_point(other => is_before(other, sounding))) == true
 }
 
@@ -102,6 +109,6 @@ fn Shoals.crossings(self, ring: [Point]) -> List<Point>? {
     if next.y == lower.y { crossings.push(lower) }
   }
 
-  crossings.sort_by(point => (point.y, point.x))
+  crossings.sort_by(row_by_row)
   crossings
 }
