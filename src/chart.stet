@@ -2,6 +2,7 @@
 part proofs/chart, proofs/gaps, proofs/nesting
 
 import ./bed { Bed, index_is_inside, sounding }
+import ./hatching { is_at }
 import ./model {
   Drawing, Piece, are_traced, beyond, coordinate, entry_point, is_all_drawn, is_contour, is_inside,
   is_piece, next, share, starts_at_edge,
@@ -27,18 +28,42 @@ spec fn is_on_edge(point: Point, columns: Int, rows: Int) -> Bool {
     or point.y == coordinate(rows - 1)
 }
 
-// Whether a point is on the side by which a piece comes in.
-pub spec fn is_on_side(point: Point, piece: Piece) -> Bool {
-  (x, y) = (piece.x + Int(piece.entry is :right), piece.y + Int(piece.entry is :bottom))
-  (end_x, end_y) = (piece.x + Int(piece.entry is not :left), piece.y + Int(piece.entry is not :top))
-  coordinate(x) <= point.x <= coordinate(end_x) and coordinate(y) <= point.y <= coordinate(end_y)
+// The line from one sounding to its neighbor on the right, or to the one below.
+pub spec data Interval { x: Int, y: Int, is_down: Bool }
+
+// The column and row of that neighbor.
+spec fn Interval.end_x(self) -> Int { @x + Int(not @is_down) }
+
+spec fn Interval.end_y(self) -> Int { @y + Int(@is_down) }
+
+// The side by which a piece comes in.
+spec fn interval_of(piece: Piece) -> Interval {
+  Interval {
+    x: piece.x + Int(piece.entry is :right),
+    y: piece.y + Int(piece.entry is :bottom),
+    is_down: piece.entry is :left | :right,
+  }
+}
+
+// Whether both its ends are in the grid, and on opposite sides of the level.
+spec fn Interval.is_crossed(self, bed: Bed) -> Bool {
+  0 <= @x
+    and @end_x() < bed.columns
+    and 0 <= @y
+    and @end_y() < bed.rows
+    and bed.is_deep(@x, @y) != bed.is_deep(@end_x(), @end_y())
+}
+
+spec fn Interval.has(self, point: Point) -> Bool {
+  coordinate(@x) <= point.x <= coordinate(@end_x())
+    and coordinate(@y) <= point.y <= coordinate(@end_y())
 }
 
 // Both ends of a piece are on its square, between the right soundings, however the sums round.
 pub proof fn pieces_stay_in_their_squares(bed: Bed, piece: Piece) {
   require bed.is_valid(), is_piece(bed, piece)
-  claim is_on_side(entry_point(bed, piece), piece)
-  claim is_on_side(entry_point(bed, next(bed, piece)), next(bed, piece))
+  claim interval_of(piece).has(entry_point(bed, piece))
+  claim interval_of(next(bed, piece)).has(entry_point(bed, next(bed, piece)))
 
   crossing_is_on_its_side(bed, piece)
 }
@@ -57,24 +82,7 @@ pub proof fn outlines_are_whole(bed: Bed, outlines: [Outline]) {
   }
 }
 
-// The line from one sounding to its neighbor on the right, or to the one below.
-pub spec data Interval { x: Int, y: Int, is_down: Bool }
-
 pub spec data Intervals { intervals: List<Interval> }
-
-spec fn Interval.is_crossed(self, bed: Bed) -> Bool {
-  (end_x, end_y) = (@x + Int(not @is_down), @y + Int(@is_down))
-  0 <= @x
-    and end_x < bed.columns
-    and 0 <= @y
-    and end_y < bed.rows
-    and bed.is_deep(@x, @y) != bed.is_deep(end_x, end_y)
-}
-
-spec fn Interval.has(self, point: Point) -> Bool {
-  coordinate(@x) <= point.x <= coordinate(@x + Int(not @is_down))
-    and coordinate(@y) <= point.y <= coordinate(@y + Int(@is_down))
-}
 
 // A closed outline's last point only repeats its first, so it's left out.
 spec fn points_of(outlines: [Outline]) -> [Point] {
@@ -222,12 +230,9 @@ pub proof fn gaps_are_never_deep(bed: Bed, x: Int, y: Int) {
 
 // If a piece comes in by a side that has a gap at one end, whether it does so at the other end.
 spec fn keeps_off_gaps(bed: Bed, piece: Piece) -> Bool {
-  (x, y) = (piece.x + Int(piece.entry is :right), piece.y + Int(piece.entry is :bottom))
-  (end_x, end_y) = (piece.x + Int(piece.entry is not :left), piece.y + Int(piece.entry is not :top))
-  point = entry_point(bed, piece)
-  (if bed.is_gap(x, y) {
-    point.x == coordinate(end_x) and point.y == coordinate(end_y)
-  }) and (if bed.is_gap(end_x, end_y) { point.x == coordinate(x) and point.y == coordinate(y) })
+  (side, point) = (interval_of(piece), entry_point(bed, piece))
+  (if bed.is_gap(side.x, side.y) { is_at(point, side.end_x(), side.end_y()) })
+    and (if bed.is_gap(side.end_x(), side.end_y()) { is_at(point, side.x, side.y) })
 }
 
 // Between a deep sounding and a gap, the point is exactly at the sounding.

@@ -32,30 +32,21 @@ proof fn fraction_stays_between(n: Int, part: F64) {
   prove F64(n) + 1.0 == F64(n + 1)
 }
 
-// Whether a piece comes in between two of the grid's soundings that are on opposite sides of the
-// level.
-spec fn is_crossing(bed: Bed, piece: Piece) -> Bool {
-  (x, y) = (piece.x + Int(piece.entry is :right), piece.y + Int(piece.entry is :bottom))
-  (end_x, end_y) = (piece.x + Int(piece.entry is not :left), piece.y + Int(piece.entry is not :top))
-  0 <= x
-    and end_x < bed.columns
-    and 0 <= y
-    and end_y < bed.rows
-    and bed.is_deep(x, y) != bed.is_deep(end_x, end_y)
+// The soundings at its two ends.
+spec fn Interval.depths(self, bed: Bed) -> (F32, F32) {
+  (sounding(bed.depths, bed.columns, @x, @y), sounding(bed.depths, bed.columns, @end_x(), @end_y()))
 }
 
 proof fn crossing_is_on_its_side(bed: Bed, piece: Piece) {
-  require bed.is_valid(), is_crossing(bed, piece)
-  claim is_on_side(entry_point(bed, piece), piece)
+  require bed.is_valid(), interval_of(piece).is_crossed(bed)
+  claim interval_of(piece).has(entry_point(bed, piece))
 
-  (x, y) = (piece.x + Int(piece.entry is :right), piece.y + Int(piece.entry is :bottom))
-  (end_x, end_y) = (piece.x + Int(piece.entry is not :left), piece.y + Int(piece.entry is not :top))
-  index_is_inside(bed.columns, bed.rows, end_x, end_y)
-  (from, to) =
-    (sounding(bed.depths, bed.columns, x, y), sounding(bed.depths, bed.columns, end_x, end_y))
+  side = interval_of(piece)
+  index_is_inside(bed.columns, bed.rows, side.end_x(), side.end_y())
+  (from, to) = side.depths(bed)
   share_is_a_fraction(bed.level, from, to)
-  fraction_stays_between(x, share(bed.level, from, to))
-  fraction_stays_between(y, share(bed.level, from, to))
+  fraction_stays_between(side.x, share(bed.level, from, to))
+  fraction_stays_between(side.y, share(bed.level, from, to))
 }
 
 proof fn traced_outlines_are_whole(bed: Bed, drawn: [Piece], outlines: [Outline]) {
@@ -79,14 +70,6 @@ proof fn traced_outlines_are_whole(bed: Bed, drawn: [Piece], outlines: [Outline]
     } else {
       prove next(bed, last) == first
     }
-  }
-}
-
-spec fn interval_of(piece: Piece) -> Interval {
-  Interval {
-    x: piece.x + Int(piece.entry is :right),
-    y: piece.y + Int(piece.entry is :bottom),
-    is_down: piece.entry is :left | :right,
   }
 }
 

@@ -2,14 +2,13 @@
 part of chart
 
 proof fn crossing_keeps_off_gaps(bed: Bed, piece: Piece) {
-  require bed.is_valid(), is_crossing(bed, piece)
+  require bed.is_valid(), interval_of(piece).is_crossed(bed)
   claim keeps_off_gaps(bed, piece)
 
-  (x, y) = (piece.x + Int(piece.entry is :right), piece.y + Int(piece.entry is :bottom))
-  (end_x, end_y) = (piece.x + Int(piece.entry is not :left), piece.y + Int(piece.entry is not :top))
-  prove not (bed.is_gap(x, y) and bed.is_gap(end_x, end_y))
-  ends_are_exact(x, end_x - x)
-  ends_are_exact(y, end_y - y)
+  side = interval_of(piece)
+  prove not (bed.is_gap(side.x, side.y) and bed.is_gap(side.end_x(), side.end_y()))
+  ends_are_exact(side.x, side.end_x() - side.x)
+  ends_are_exact(side.y, side.end_y() - side.y)
 }
 
 proof fn ends_are_exact(n: Int, along: Int) {

@@ -53,15 +53,13 @@ proof fn side_is_nested(bed: Bed, level: F32, left: Int, top: Int, side: Side) {
   require bed.is_valid(), bed.has_square(left, top), bed.level <= level
   claim is_side_nested(bed, Bed { ..bed, level }, left, top, side)
 
-  (x, y) = (left + Int(side is :right), top + Int(side is :bottom))
-  (end_x, end_y) = (left + Int(side is not :left), top + Int(side is not :top))
-  (from, to) =
-    (sounding(bed.depths, bed.columns, x, y), sounding(bed.depths, bed.columns, end_x, end_y))
+  interval = interval_of(Piece { x: left, y: top, entry: side })
+  (from, to) = interval.depths(bed)
   if (from > bed.level) != (to > bed.level) and (from > level) != (to > level) {
     (outer, inner) = (share(bed.level, from, to), share(level, from, to))
     share_is_a_fraction(bed.level, from, to)
     shares_are_in_order(bed.level, level, from, to)
-    along = if side is :top | :bottom { x } else { y }
+    along = if interval.is_down { interval.y } else { interval.x }
     sums_are_in_order(along, outer, inner)
     sums_are_in_order(along, inner, outer)
   }
