@@ -44,7 +44,7 @@ pub fn patches(grid: View) -> List<Patch> {
       invariant (current is not none) == bed.is_unsurveyed(x - 1, y)
       invariant if current is some(patch) { patch < found.size }
 
-      proof side_is_new_or_passed(bed, drawn, owners, x, y)
+      proof side_is_new_or_drawn(bed, drawn, owners, x, y)
       if is_unsurveyed(grid, x, y) == (current is not none) { continue }
 
       at = y * grid.columns + x

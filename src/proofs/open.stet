@@ -60,7 +60,7 @@ spec fn slot_of(slots: [Slot], piece: Piece) -> Int {
 }
 
 // Whether the search has passed a piece, when it has got `count` squares along one side of a slot.
-spec fn is_passed(slots: [Slot], piece: Piece, slot: Int, side: Int, count: Int) -> Bool {
+spec fn is_searched(slots: [Slot], piece: Piece, slot: Int, side: Int, count: Int) -> Bool {
   along = if piece.entry is :top | :bottom { piece.x % width } else { piece.y % height }
   slot_of(slots, piece) < slot
     or (slot_of(slots, piece) == slot
@@ -79,7 +79,7 @@ spec fn are_listed(
   opaque
 
   (every entry in found {
-    is_edge_entry(bed, slots, entry) and is_passed(slots, entry.piece(), slot, side, count)
+    is_edge_entry(bed, slots, entry) and is_searched(slots, entry.piece(), slot, side, count)
   })
     and (every j in 0..found.size {
       every i in 0..j { found[i].piece() != found[j].piece() }
@@ -87,7 +87,7 @@ spec fn are_listed(
     and every piece: Piece {
       if is_piece(bed, piece)
           and starts_at_edge(bed, piece)
-          and is_passed(slots, piece, slot, side, count) {
+          and is_searched(slots, piece, slot, side, count) {
         any entry in found { entry.piece() == piece }
       }
     }
@@ -158,8 +158,8 @@ proof fn square_is_listed(
   prove every other: Piece {
     if is_piece(bed, other)
         and starts_at_edge(bed, other)
-        and is_passed(slots, other, slot, Int(piece.entry), count + 1) {
-      other == piece or is_passed(slots, other, slot, Int(piece.entry), count)
+        and is_searched(slots, other, slot, Int(piece.entry), count + 1) {
+      other == piece or is_searched(slots, other, slot, Int(piece.entry), count)
     }
   }
 

@@ -64,7 +64,7 @@ spec fn are_claimed_by(patch: Int, before: [Size?], after: [Size?]) -> Bool {
 }
 
 // Whether a ring has run down or up between this sounding and the one below.
-spec fn is_passed(drawn: [Piece], x: Int, y: Int) -> Bool {
+spec fn is_side_drawn(drawn: [Piece], x: Int, y: Int) -> Bool {
   drawn.has(Piece { x, y: y + 1, entry: :top }) or drawn.has(Piece { x, y, entry: :bottom })
 }
 
@@ -72,14 +72,14 @@ spec fn are_marked(bed: Bed, drawn: [Piece], owners: [Size?]) -> Bool {
   opaque
 
   bed.columns > 0 and owners.size == bed.columns * bed.rows and every at, owner in owners {
-    (owner is not none) == is_passed(drawn, at % bed.columns, at / bed.columns)
+    (owner is not none) == is_side_drawn(drawn, at % bed.columns, at / bed.columns)
   }
 }
 
 proof fn side_is_marked(bed: Bed, drawn: [Piece], owners: [Size?], x: Int, y: Int) {
   require are_marked(bed, drawn, owners), 0 <= x < bed.columns, 0 <= y < bed.rows
   claim 0 <= y * bed.columns and y * bed.columns + x < owners.size
-  claim (owners[y * bed.columns + x] is not none) == is_passed(drawn, x, y)
+  claim (owners[y * bed.columns + x] is not none) == is_side_drawn(drawn, x, y)
 }
 
 proof fn piece_is_marked(bed: Bed, drawn: [Piece], owners: [Size?], piece: Piece, patch: Size) {
@@ -124,7 +124,7 @@ proof fn row_is_scanned(bed: Bed, drawn: [Piece], owners: [Size?], y: Int) {
 }
 
 // A ring that hasn't been drawn can only start here if it runs along the side below the sounding.
-proof fn side_is_new_or_passed(bed: Bed, drawn: [Piece], owners: [Size?], x: Int, y: Int) {
+proof fn side_is_new_or_drawn(bed: Bed, drawn: [Piece], owners: [Size?], x: Int, y: Int) {
   spec start = Piece { x, y, entry: if bed.is_unsurveyed(x, y) { :right } else { :bottom } }
 
   require is_scanned(bed, drawn, owners, x, y), 0 <= x < bed.columns, 0 <= y < bed.rows - 1
@@ -138,7 +138,7 @@ proof fn side_is_new_or_passed(bed: Bed, drawn: [Piece], owners: [Size?], x: Int
   }
 
   side_is_marked(bed, drawn, owners, x, y)
-  if bed.is_unsurveyed(x, y) != bed.is_unsurveyed(x - 1, y) and not is_passed(drawn, x, y) {
+  if bed.is_unsurveyed(x, y) != bed.is_unsurveyed(x - 1, y) and not is_side_drawn(drawn, x, y) {
     new_side_starts_a_ring(bed, drawn, x, y)
   } else {
     prove every entry: Side {
@@ -153,7 +153,7 @@ proof fn new_side_starts_a_ring(bed: Bed, drawn: [Piece], x: Int, y: Int) {
   spec start = Piece { x, y, entry: if bed.is_unsurveyed(x, y) { :right } else { :bottom } }
 
   require has_no_loose_end(mask(bed), drawn), is_first_square(mask(bed), drawn, x, y)
-  require bed.is_unsurveyed(x, y) != bed.is_unsurveyed(x - 1, y), not is_passed(drawn, x, y)
+  require bed.is_unsurveyed(x, y) != bed.is_unsurveyed(x - 1, y), not is_side_drawn(drawn, x, y)
 
   claim is_next_start(mask(bed), drawn, start)
 
@@ -172,7 +172,7 @@ proof fn first_piece_has_a_new_side(bed: Bed, drawn: [Piece], piece: Piece) {
   require are_pieces_once(bed, drawn), has_no_loose_end(mask(bed), drawn)
   require is_first_square(mask(bed), drawn, piece.x, piece.y), is_left(mask(bed), drawn, piece)
   claim bed.is_unsurveyed(piece.x, piece.y) != bed.is_unsurveyed(piece.x - 1, piece.y)
-  claim not is_passed(drawn, piece.x, piece.y)
+  claim not is_side_drawn(drawn, piece.x, piece.y)
 
   mask_has_no_open_outline(bed, drawn)
   model.first_square_is_a_corner(mask(bed), drawn, piece)
