@@ -104,9 +104,8 @@ simd fn Tracer.follow(edit self, start: Entry) -> Trail {
     return Trail { points, unsure_lines }
   }
 
-  trail = Trail { points: copy points, unsure_lines }
-  @points = points
-  trail
+  swap(edit @points, edit points)
+  Trail { points: copy @points, unsure_lines }
 }
 
 // Follows an outline until it leaves the grid or is back at its start, and blanks its squares.
