@@ -2,10 +2,9 @@
 part proofs/chart, proofs/gaps, proofs/nesting
 
 import ./bed { Bed, index_is_inside, sounding }
-import ./hatching { is_at }
 import ./model {
-  Drawing, Piece, are_traced, beyond, coordinate, entry_point, is_all_drawn, is_contour, is_inside,
-  is_piece, next, share, starts_at_edge,
+  Drawing, Piece, are_traced, beyond, coordinate, entry_point, is_all_drawn, is_at, is_contour,
+  is_inside, is_piece, next, share, starts_at_edge,
 }
 import ./outline { Outline, Point }
 import ./pen

@@ -1,11 +1,7 @@
 // What it means for patches to cover the unsurveyed squares. None of this is ever run.
 import ./bed { Bed }
-import ./model { coordinate }
+import ./model { coordinate, is_at }
 import ./outline { Patch, Point }
-
-pub spec fn is_at(point: Point, x: Int, y: Int) -> Bool {
-  point.x == coordinate(x) and point.y == coordinate(y)
-}
 
 pub spec fn is_at_a_sounding(bed: Bed, point: Point) -> Bool {
   opaque

@@ -97,6 +97,10 @@ pub spec fn coordinate(n: Int) -> F64 {
   if -(1 << 53) <= n <= 1 << 53 { F64(n) } else { 0.0 }
 }
 
+pub spec fn is_at(point: Point, x: Int, y: Int) -> Bool {
+  point.x == coordinate(x) and point.y == coordinate(y)
+}
+
 // Where a piece comes in. The side is measured from its top or left end.
 pub spec fn entry_point(bed: Bed, piece: Piece) -> Point {
   opaque

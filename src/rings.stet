@@ -8,11 +8,11 @@ part proofs/hatching, proofs/rings
 import ./bed { Bed }
 import ./grid { View }
 import ./hatching {
-  are_rings, follows_sides, is_at, is_at_a_sounding, is_hatching, is_ring, layers, passing, winding,
+  are_rings, follows_sides, is_at_a_sounding, is_hatching, is_ring, layers, passing, winding,
 }
 import ./model {
-  Piece, beyond, coordinate, has_no_loose_end, is_edge_done, is_first_square, is_inside, is_left,
-  is_next_route, is_next_start, is_piece, is_under_way, next, starts_at_edge,
+  Piece, beyond, coordinate, has_no_loose_end, is_at, is_edge_done, is_first_square, is_inside,
+  is_left, is_next_route, is_next_start, is_piece, is_under_way, next, starts_at_edge,
 }
 import ./outline { Patch, Point }
 import ./square { Corners, Side }
