@@ -13,7 +13,7 @@ import ./square { Side }
 import ./step
 import ./tiles { height }
 import ./tracer {
-  Entry, Tracer, are_fewer, are_steps_left, blank_means_done, entries_left, index_of, is_index_of,
+  Entry, Tracer, are_steps_left, blank_means_done, entries_left, index_of, is_index_of,
   no_steps_means_all_drawn, piece_is_stored, step_for,
 }
 
@@ -27,12 +27,11 @@ const first_row: u64 = 0x0101_0101_0101_0101
 
 // Adds the closed outlines, in the order of their first squares.
 pub simd fn add_outlines(edit tracer: Tracer, edit found: List<Outline>) {
-  proved require is_closing(tracer, found)
+  proved require is_closing(tracer, tracer.bed(), tracer.slots, found)
   claim identical(tracer.bed(), (old tracer).bed())
   claim are_traced(tracer.bed(), tracer.drawn, found) and is_all_drawn(tracer.bed(), tracer.drawn)
 
   spec halves = halves_per_tile * tracer.slots.size
-  prove are_in_order(tracer.bed(), tracer.slots)
 
   // Slot 0 is blank, so the search can start after it.
   prove every at in 0..tile_size { tracer.steps[at] == step.blank } by {
@@ -41,7 +40,8 @@ pub simd fn add_outlines(edit tracer: Tracer, edit found: List<Outline>) {
 
   var first = halves_per_tile
   while tracer.pieces > 0 {
-    invariant is_closing(tracer, found) and is_later(tracer, old tracer)
+    // Nothing is left before `first`, so the next outline starts in its band or a later one.
+    invariant is_closing(tracer, (old tracer).bed(), (old tracer).slots, found)
     invariant halves_per_tile <= first <= halves and is_blank_before(tracer.steps, first)
     decreases halves - first
 
@@ -58,9 +58,10 @@ pub simd fn add_outlines(edit tracer: Tracer, edit found: List<Outline>) {
 
 // Adds the outlines that start in what's left of a band, row by row. Returns where the band ends.
 inline fn add_band(edit tracer: Tracer, first: Int, edit found: List<Outline>) -> Int {
-  proved require is_closing(tracer, found) and is_blank_before(tracer.steps, first)
+  proved require is_closing(tracer, tracer.bed(), tracer.slots, found)
+  proved require is_blank_before(tracer.steps, first)
   proved require halves_per_tile <= first < halves_per_tile * tracer.slots.size
-  claim is_closing(tracer, found) and is_later(tracer, old tracer)
+  claim is_closing(tracer, (old tracer).bed(), (old tracer).slots, found)
   claim first < result <= halves_per_tile * tracer.slots.size
   claim is_blank_before(tracer.steps, result)
 
@@ -69,13 +70,19 @@ inline fn add_band(edit tracer: Tracer, first: Int, edit found: List<Outline>) -
   var end = first + 1, pending = unfollowed(tracer, first)
   while end < halves and tracer.slots[end / halves_per_tile].y == band {
     invariant first < end <= halves and are_pending(tracer.steps, first, end, pending)
+    invariant every half in first..end { tracer.slots[half / halves_per_tile].y == band }
+    decreases halves - end
 
     pending |= unfollowed(tracer, end)
     end += 1
   }
 
+  spec bed = tracer.bed()
+  spec slots = tracer.slots
+  prove is_rest_of_band(slots, first, end)
   for row in 0..height {
-    invariant is_closing(tracer, found) and is_later(tracer, old tracer)
+    // The rows above this one are done.
+    invariant is_closing(tracer, bed, slots, found) and is_blank_before(tracer.steps, first)
     invariant are_pending(tracer.steps, first, end, pending) and is_below(pending, row)
 
     if pending & (first_row << row) != 0 {
@@ -95,34 +102,31 @@ inline fn add_row(
   row: Int,
   edit found: List<Outline>,
 ) -> u64 {
-  proved require is_closing(tracer, found) and is_rest_of_band(tracer.slots, first, end)
-  proved require is_blank_before(tracer.steps, first)
-  proved require 0 <= row < height and are_rows_done(tracer.steps, first, end, row)
-  claim is_closing(tracer, found) and is_later(tracer, old tracer)
+  proved require is_closing(tracer, tracer.bed(), tracer.slots, found)
+  proved require is_rest_of_band(tracer.slots, first, end)
+  proved require 0 <= row < height and is_at_row(tracer.steps, first, end, row)
+  claim is_closing(tracer, (old tracer).bed(), (old tracer).slots, found)
+  claim is_blank_before(tracer.steps, first)
   claim are_pending(tracer.steps, first, end, result) and is_below(result, row + 1)
 
+  spec bed = tracer.bed()
+  spec slots = tracer.slots
   var pending: u64 = 0
   for half in first..end {
-    invariant is_closing(tracer, found) and is_later(tracer, old tracer)
+    // `pending` gathers what's left in the halves so far, all of which is in lower rows.
+    invariant is_closing(tracer, bed, slots, found) and is_at_row(tracer.steps, first, end, row)
     invariant are_pending(tracer.steps, first, half, pending) and is_below(pending, row + 1)
 
     var left = unfollowed(tracer, half)
     while left & (first_row << row) != 0 {
-      invariant is_closing(tracer, found) and is_later(tracer, old tracer)
+      // An outline only blanks squares, so the search never has to go back.
+      invariant is_closing(tracer, bed, slots, found) and is_at_row(tracer.steps, first, end, row)
+      invariant are_pending(tracer.steps, first, half, pending)
+      invariant is_mask_of(tracer.steps, half, left)
       decreases tracer.pieces
 
       at = half_size * half + masks.first_set_bit(left & (first_row << row))
-      proof step_is_first(
-        tracer.bed(),
-        tracer.slots,
-        tracer.steps,
-        first,
-        end,
-        half,
-        row,
-        pending,
-        left,
-      )
+      proof step_is_first(bed, slots, tracer.steps, first, end, half, row, pending, left)
       entry = closed_entry(tracer, at)
       tracer.add_outline(entry, interior_from(entry), edit found)
       left = unfollowed(tracer, half)

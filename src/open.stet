@@ -92,6 +92,7 @@ inline fn add_entries(tracer: Tracer, tile: Tile, side: Side, edit to: List<Entr
   claim are_listed(bed, tracer.slots, to, tile.slot, Int(side), tile.length(side))
 
   for k in 0..tile.length(side) {
+    // `to` has every entry up to this square of the side.
     invariant are_listed(bed, tracer.slots, to, tile.slot, Int(side), k)
 
     (x, y) = match side {

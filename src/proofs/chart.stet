@@ -42,7 +42,6 @@ proof fn crossing_is_on_its_side(bed: Bed, piece: Piece) {
   claim interval_of(piece).has(entry_point(bed, piece))
 
   side = interval_of(piece)
-  index_is_inside(bed.columns, bed.rows, side.end_x(), side.end_y())
   (from, to) = side.depths(bed)
   share_is_a_fraction(bed.level, from, to)
   fraction_stays_between(side.x, share(bed.level, from, to))

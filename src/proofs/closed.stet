@@ -2,15 +2,11 @@
 part of closed
 
 // What holds from one closed outline to the next.
-spec fn is_closing(tracer: Tracer, found: [Outline]) -> Bool {
-  is_edge_done(tracer.bed(), tracer.drawn) and are_traced(tracer.bed(), tracer.drawn, found)
-}
-
-// Whether a tracer is on the same squares as before, and has only blanked some of them.
-spec fn is_later(tracer: Tracer, before: Tracer) -> Bool {
-  identical(tracer.bed(), before.bed())
-    and tracer.slots == before.slots
-    and are_fewer(tracer.steps, before.steps)
+spec fn is_closing(tracer: Tracer, bed: Bed, slots: [Slot], found: [Outline]) -> Bool {
+  identical(tracer.bed(), bed)
+    and tracer.slots == slots
+    and is_edge_done(bed, tracer.drawn)
+    and are_traced(bed, tracer.drawn, found)
 }
 
 spec fn is_blank(steps: [u8], at: Int) -> Bool { (steps.get(at) else step.blank) == step.blank }
@@ -42,6 +38,11 @@ spec fn is_below(mask: u64, rows: Int) -> Bool {
 
 spec fn are_rows_done(steps: [u8], first: Int, end: Int, rows: Int) -> Bool {
   every at in half_size * first..half_size * end { is_blank(steps, at) or at % height >= rows }
+}
+
+// Whether nothing is left before these halves, or above this row in them.
+spec fn is_at_row(steps: [u8], first: Int, end: Int, row: Int) -> Bool {
+  is_blank_before(steps, first) and are_rows_done(steps, first, end, row)
 }
 
 spec fn is_rest_of_band(slots: [Slot], first: Int, end: Int) -> Bool {
@@ -89,7 +90,7 @@ proof fn step_is_first(
   pending: u64,
   left: u64,
 ) {
-  require are_in_order(bed, slots), steps.size == slots.size * tile_size, 0 <= row < height
+  require are_laid_out(bed, slots), steps.size == slots.size * tile_size, 0 <= row < height
   require is_rest_of_band(slots, first, end), first <= half < end
   require is_blank_before(steps, first), are_rows_done(steps, first, end, row)
   require are_pending(steps, first, half, pending), is_below(pending, row + 1)
@@ -98,6 +99,7 @@ proof fn step_is_first(
   spec at = half_size * half + masks.first_set_bit(left & (first_row << row))
   claim is_first_step(slots, steps, at)
 
+  prove are_in_order(bed, slots)
   row_masks_are_rows(left, row)
   prove slots[at / tile_size].y == slots[first / halves_per_tile].y by {
     prove at / tile_size == half / halves_per_tile
