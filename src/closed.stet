@@ -69,6 +69,7 @@ inline fn add_band(edit tracer: Tracer, first: Int, edit found: List<Outline>) -
   (band, halves) = (tracer.slots[first / halves_per_tile].y, halves_per_tile * tracer.slots.size)
   var end = first + 1, pending = unfollowed(tracer, first)
   while end < halves and tracer.slots[end / halves_per_tile].y == band {
+    // The halves so far are all in the band, and `pending` has their bits.
     invariant first < end <= halves and are_pending(tracer.steps, first, end, pending)
     invariant every half in first..end { tracer.slots[half / halves_per_tile].y == band }
     decreases halves - end
@@ -79,6 +80,9 @@ inline fn add_band(edit tracer: Tracer, first: Int, edit found: List<Outline>) -
 
   spec bed = tracer.bed()
   spec slots = tracer.slots
+
+  // The prover finds this step and many of these invariants by itself here, but too slowly in a
+  // program that imports the package. slow/import.sh checks that.
   prove is_rest_of_band(slots, first, end)
   for row in 0..height {
     // The rows above this one are done.
