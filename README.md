@@ -1,136 +1,86 @@
 # contours
 
-Turns a lake's gridded soundings into depth contours, for a boating app to draw. It uses marching
-squares. A grid keeps the range of depths in each tile of 16 by 8 squares, vector instructions
-classify the squares of the few tiles that a level crosses, and ordinary code joins them into
-outlines.
+This package turns a lake's soundings into depth contours, for a boating app to draw. You give it a
+grid of depths and the levels that you want, and it returns the outlines at each level. It can also
+mark where the survey has gaps, and leave out the specks that sonar noise makes. It uses marching
+squares, with vector instructions to find the few squares that a contour crosses.
 
-## Using it
-Add this folder to your project with `stet add DIR lake/contours`. Then:
+## From a survey to a chart
+Add this folder to your project with `stet add DIR lake/contours`. Then put this program in
+src/main.stet, and run it with `stet run src/main.stet`.
 
 ```stet
-import lake/contours
+import lake/contours { Grid, Point }
 
 fn main() {
-  // Three columns and three rows, a row at a time. Greater is deeper, and land is 0 or less.
-  grid = contours.Grid.new(3, 3, [0.0, 0.0, 0.0, 0.0, 4.0, 0.0, 0.0, 0.0, 0.0])
+  // The survey has four columns and four rows, and is given from the top. A greater number is
+  // deeper, and land is 0 or less. The 3 is sonar noise, and -9999 means that there's no data.
+  depths: List<F32> = [
+    1.0, 1.0, 1.0, 1.0,
+    1.0, 3.0, 1.0, 1.0,
+    1.0, 1.0, 1.0, 1.0,
+    5.0, 5.0, 5.0, -9999.0,
+  ]
 
-  for contour in contours.trace_levels(grid, [2.0, 3.0]) {
+  grid = Grid.with_gaps(4, 4, depths, [-9999.0])
+
+  // Hatch the squares that weren't surveyed.
+  for patch in contours.unsurveyed_patches(grid) {
+    Console.print("hatch {written(patch.outer_ring)}, less {patch.inner_rings.size} holes")
+  }
+
+  // The shallowest level comes last, so that it's drawn on top.
+  traced = contours.trace_levels(grid, [4.0, 2.0])
+
+  // Leave out the specks that are smaller than one square, such as the ring round the 3.
+  for contour in contours.without_specks(traced, 1.0) {
     for outline in contour.outlines {
-      points = outline.points.map(point => "({point.x}, {point.y})")
-      Console.print("{contour.level} m: {points.join(" ")}")
+      for line in 0..outline.points.size - 1 {
+        // Draw each line with round ends, so that a rock with no size still shows as a dot.
+        style = if outline.is_unsure(line) { "dashed" } else { "solid" }
+        Console.print("{contour.level} m, {style} {written(outline.points[line..line + 2])}")
+      }
     }
   }
 }
+
+fn written(points: [Point]) -> Text { points.map(point => "({point.x}, {point.y})").join(" ") }
 ```
+It prints what to draw:
 ```text
-2 m: (0.5, 1) (1, 0.5) (1.5, 1) (1, 1.5) (0.5, 1)
-3 m: (0.75, 1) (1, 0.75) (1.25, 1) (1, 1.25) (0.75, 1)
+hatch (2, 2) (2, 3) (3, 3) (3, 2) (2, 2), less 0 holes
+4 m, solid (0, 2.75) (1, 2.75)
+4 m, solid (1, 2.75) (2, 2.75)
+4 m, dashed (2, 2.75) (2, 3)
+2 m, solid (0, 2.25) (1, 2.25)
+2 m, solid (1, 2.25) (2, 2.25)
+2 m, dashed (2, 2.25) (2, 3)
 ```
 
+To see a real picture, run the demo in this folder. It draws a made-up lake as an SVG, with its gaps
+hatched, its unsure lines dashed and a rock as a dot.
+
+    stet build demo/main.stet -o tmp/demo && tmp/demo > tmp/lake.svg
+
+## The calls
 | Call | Returns | Fails with |
 |-|-|-|
 | `Grid.new(columns, rows, depths)` | A grid, to trace as often as you like | `GridError`, unless both sizes are from 0 to 2^56, their product is the number of soundings, and every sounding is finite |
 | `Grid.with_gaps(columns, rows, depths, markers)` | A grid in which each NaN, and each sounding that equals a marker, is a gap | `GridError`, for such sizes, or for an infinity that isn't a marker |
 | `trace_levels(grid, levels)` | A `Contour` for each level, in the order given | `LevelNotFinite`, for a NaN or an infinity |
-| `without_specks(traced, least_area)` | The same contours, with their specks left out | `InvalidLeastArea`, for one that's negative, a NaN or an infinity |
+| `without_specks(traced, least_area)` | A contour for each one given, less its specks, even if that leaves it empty | `InvalidLeastArea`, for one that's negative, a NaN or an infinity |
 | `unsurveyed_patches(grid)` | A `Patch` for each group of squares that have a gap at a corner | |
 
 Soundings and levels are F32s, in any one unit. You can read a grid's `columns`, `rows` and
 `depths`. It has a private field too, so end a pattern for it with `..`.
 
-If the survey may have gaps, use `Grid.with_gaps`, and give it every number that your file writes
-for "no data". The package never guesses one. Any other finite number is taken as a depth, so a
-marker of 1,000,000 that you leave out is drawn as deep water.
-
-```stet
-depths: List<F32> = [0.0, 0.0, 0.0, 4.0, 4.0, -9999.0]
-grid = contours.Grid.with_gaps(3, 2, depths, [-9999.0])
-
-for outline in contours.trace_levels(grid, [2.0])[0].outlines {
-  for line in 0..outline.points.size - 1 {
-    (from, to) = (outline.points[line], outline.points[line + 1])
-    style = if outline.is_unsure(line) { "dashed" } else { "solid" }
-    Console.print("{style}: ({from.x}, {from.y}) ({to.x}, {to.y})")
-  }
-}
-
-for patch in contours.unsurveyed_patches(grid) {
-  points = patch.outer_ring.map(point => "({point.x}, {point.y})")
-  Console.print("hatched: {points.join(" ")}, less {patch.inner_rings.size} holes")
-}
-```
-```text
-solid: (0, 0.5) (1, 0.5)
-dashed: (1, 0.5) (1, 1)
-hatched: (1, 0) (1, 1) (2, 1) (2, 0) (1, 0), less 0 holes
-```
-
-Sonar noise makes specks, which are closed outlines that enclose less than some least area, in
-squares of the grid. Trace once, and call `without_specks` with a larger area for each wider view.
-
-```stet
-grid = contours.Grid.new(3, 3, [0.0, 0.0, 0.0, 0.0, 4.0, 0.0, 0.0, 0.0, 0.0])
-traced = contours.trace_levels(grid, [2.0, 3.0])
-
-// The outline at 2 m encloses half a square, and the one at 3 m an eighth.
-for least_area in [0.0, 0.5, 4.0] {
-  view = contours.without_specks(traced, least_area)
-  Console.print("{least_area}: {view.map(contour => contour.outlines.size)}")
-}
-```
-```text
-0: [1, 1]
-0.5: [1, 0]
-4: [0, 0]
-```
-
-**A speck round a shoal or a gap stays, however small it is,** since the chart would show deep water
-there without it. It only goes if it's inside a speck round deeper water, which goes too. So some
-specks remain: a least area of 4 takes the `lake` load below from 6,937 outlines to 1,395, of which
-1,322 are small shoals.
-
-**It's safe to mirror, shift or scale the points first,** as you might to put north at the top. The
-same specks go as if you hadn't, except that areas are measured from the points that you give.
-- Move all of a contour's points alike, and keep them and its outlines in order. x and y may each
-  have their own scale, so long as neighboring soundings don't round to the same place.
-- Change only the points, as in `Outline { ..outline, points }`. An outline's `interior` is what
-  says whether it's round deeper water, and one that has lost it always stays.
-- Make any other move after you leave out the specks. If you make it before, every speck round
-  deeper water still goes, but it can't always be told which shoals were inside those. Turning or
-  reversing outlines may then leave a shoal's speck that should have gone. Skewing or simplifying
-  them may also lose one that's close to a speck that goes.
-
-**Draw an outline that has no size as a dot,** whether it's open or closed. A rock that's exactly on
-a level has all its points in one place, and one that's just above it has a ring too small to see.
-That may be all that marks it, and most ways of drawing a path show nothing there. In SVG, set both
-`stroke-linecap` and `stroke-linejoin` to `round`. Draw the shallowest level last, so that the
-deeper lines round a rock don't cover its dot.
-
-demo/main.stet does that. It draws a made-up lake that has such a rock, with its gaps hatched and
-its unsure lines dashed:
-
-    stet build demo/main.stet -o tmp/demo && tmp/demo > tmp/lake.svg
-
-### From a phone app, Python or Rust
-Write a wrapper that exports the calls you need, and build it with `--lib swift`, `kotlin`, `python`
-or `rust`. It can take and return contours, outlines, points and patches, and fail with any of the
-three errors. A `Grid` can't be handed over, so make it inside the call.
-
-```stet
-import lake/contours { Contour, Grid, GridError, LevelNotFinite }
-
-export fn traced(columns: Int, rows: Int, depths: [F32], levels: [F32]) -> List<Contour>
-    fails GridError | LevelNotFinite {
-  contours.trace_levels(Grid.with_gaps(columns, rows, depths, []), levels)
-}
-```
-
 ## What you get
-- **Points** are in grid units: x is the column and y is the row. There's one wherever an outline
+- **Points** are in grid units, so x is the column and y is the row. There's one wherever an outline
   passes between two neighboring soundings, placed in proportion to their depths.
 - **An outline** either has `is_closed` set and repeats its first point at the end, or has both ends
   at the edge of the grid. With row 0 drawn at the top, deeper water is on its right.
+- **A contour** lists its open outlines before its closed ones. Each kind is in the order of the
+  squares where they start, row by row.
 - **A closed outline's `interior`** is `:hollow` if the water just inside it is deeper than the
   level, and `:shoal` if that's shallow or a gap. An open outline has none. End a pattern for an
   `Outline` with `..`, unless it names all four fields.
@@ -149,48 +99,101 @@ export fn traced(columns: Int, rows: Int, depths: [F32], levels: [F32]) -> List<
 - **A ring** follows the sides of squares, with its patch on its left. It has points only where it
   turns, and repeats the first at the end. It may pass twice through a point where two of the
   patch's squares touch.
+- **A speck** is a closed outline that encloses less than the least area, in squares of the grid.
+  Trace once, and call `without_specks` with a larger area for each wider view.
 
-## Speed
-Make a grid once and keep it. `Grid.new` reads every sounding, and tracing then reads only those
-near a contour. Both use all cores, though each level is traced on just one.
+## What an app has to look out for
+**Name every marker.** If the survey may have gaps, use `Grid.with_gaps`, and give it every number
+that your file writes for "no data". The package never guesses one. Any other finite number is taken
+as a depth, so a marker of 1,000,000 that you leave out is drawn as deep water.
 
-These times are for twenty levels and repeated calls, on four cores of a shared Intel Xeon. They
-vary by a quarter with its load, and are much the same without AVX-512. A 2 GHz Xeon takes about
-twice as long.
+**Draw an outline that has no size as a dot,** whether it's open or closed. A rock that's exactly on
+a level has all its points in one place, and one that's just above it has a ring too small to see.
+That may be all that marks it, and most ways of drawing a path show nothing there. In SVG, set both
+`stroke-linecap` and `stroke-linejoin` to `round`. Draw the shallowest level last, so that the
+deeper lines round a rock don't cover its dot. demo/main.stet does both.
 
-| Load | Bed | Points | `Grid.new` | `trace_levels` |
+**A speck round a shoal or a gap stays, however small it is,** since the chart would show deep water
+there without it. It only goes if it's inside a speck of its level that's round deeper water, which
+goes too. So some specks remain. On a made-up lake with sonar noise, a least area of 4 leaves 1,395
+of the 6,937 outlines, and 1,322 of those are small shoals.
+
+**It's safe to mirror, shift or scale the points first,** as you might to put north at the top. The
+same specks go as if you hadn't, except that areas are measured from the points that you give.
+- Move all of a contour's points alike, and keep them and its outlines in order. x and y may each
+  have their own scale, so long as neighboring soundings don't round to the same place.
+- Change only the points, as in `Outline { ..outline, points }`. An outline's `interior` is what
+  says whether it's round deeper water, and one that has lost it always stays.
+- Make any other move after you leave out the specks. If you make it before, every speck round
+  deeper water still goes, but it can't always be told which shoals were inside those. Turning or
+  reversing outlines may then leave a shoal's speck that should have gone. Skewing or simplifying
+  them may also lose one that's close to a speck that goes.
+
+**Nothing limits the size of the answer.** Ten million soundings of pure noise give 150 million
+points at twenty levels, which take 3 GB. Every level that's shallower than the water round a gap
+circles it, so ten million with every second one missing give 500 million, which take 16 GB.
+
+**Your first release takes about a minute longer.** Some indexes and sums are still checked at run
+time, though they're proved never to fail. `stet add` reports no unproved guard or loop, but that
+release proves those guards again. Your program may say `must terminate`. It can't say
+`must not panic` in code that reaches `trace_levels`, since Stet doesn't find all of those proofs
+from there. Write `claim never panics` in your function that calls it instead. Stet does prove that.
+
+## From a phone app, Python or Rust
+Write a wrapper that exports the calls you need, and build it with `--lib swift`, `kotlin`, `python`
+or `rust`. It can take and return contours, outlines, points and patches, and fail with any of the
+three errors. A `Grid` can't be handed over, so make it inside the call.
+
+```stet
+import lake/contours { Contour, Grid, GridError, LevelNotFinite }
+
+export fn traced(columns: Int, rows: Int, depths: [F32], levels: [F32]) -> List<Contour>
+    fails GridError | LevelNotFinite {
+  contours.trace_levels(Grid.with_gaps(columns, rows, depths, []), levels)
+}
+```
+
+## Speed and memory
+Make a grid once and keep it. `Grid.new` reads every sounding, and keeps the range of depths in each
+tile of 16 by 8 squares. Tracing then reads only the tiles that a level crosses. Both use all cores,
+though each level is traced on just one. `without_specks` shares out the levels in the same way.
+Gaps and patches are found on one core.
+
+The benchmark surveys one made-up lake in several ways, and calls each way a load. These times are
+for twenty levels and repeated calls. All were taken on four cores of one shared 2 GHz Intel Xeon
+with AVX-512, and can be half as long again when it's busy.
+
+| Load | Survey | Points | `Grid.new` | `trace_levels` |
 |-|-|-:|-:|-:|
-| `lake` | 4,000 by 2,500, with 3 cm of sonar noise | 274,000 | 0.6 ms | 0.7 ms |
-| `smooth` | The same with no noise | 179,000 | 0.6 ms | 0.4 ms |
-| `tiny` | 4 by 4 | 134 | under 1 us | 3 us |
-| `canal` | 3 by 1,000,000 | 12,600,000 | 1.6 ms | 37 ms |
-| `static` | 1,000 by 1,000, of little but noise | 14,000,000 | 0.2 ms | 55 ms |
+| `lake` | 4,000 by 2,500, with 3 cm of sonar noise | 274,000 | 1.3 ms | 1.6 ms |
+| `smooth` | The same with no noise | 179,000 | 1.2 ms | 0.9 ms |
+| `tiny` | 4 by 4 | 134 | under 1 us | 6 us |
+| `canal` | 3 by 1,000,000 | 12,600,000 | 2.4 ms | 70 ms |
+| `static` | 1,000 by 1,000, of little but noise | 14,000,000 | 0.3 ms | 100 ms |
 
-On one core, tracing the lake takes 2.4 ms, and the plain version takes 590 ms. To time a load:
+To time a load yourself, run:
 
     stet build bench/main.stet -o tmp/bench && tmp/bench lake
 
-Take the lake with a third of it blank, and one in a hundred of the rest missing. On the 2 GHz Xeon,
-`Grid.with_gaps` takes 5 ms, twenty levels 35 ms for 2,600,000 points, and the 59,000 patches
-110 ms. bench/gaps.stet times that. Gaps and patches are found on one core, and each marker adds up
-to 10 ms.
-
-On four cores, `without_specks` takes 3 ms for the `lake` load, 70 ms with those gaps, and 350 ms for
-`static`. It shares out the levels, and returns a copy of the outlines that are left.
+- On one core, tracing the `lake` load takes 5 ms. A plain version, which takes one square at a
+  time, needs 1.3 s.
+- bench/gaps.stet blanks a third of that load, and drops one in a hundred of the rest. Then
+  `Grid.with_gaps` takes 9 ms, twenty levels take 45 ms for 2,600,000 points, and the 59,000 patches
+  take 95 ms. Each further marker adds up to 10 ms.
+- `without_specks` takes 2 ms for the `lake` load, 70 ms with those gaps, and 300 ms for `static`.
 
 A grid keeps the list that it's given, and adds about 2% to it for the tiles, or more if it's only a
 few soundings wide or high. Each point takes 16 bytes, and a long outline's list may have room for
-up to twice its points. A level that's being traced needs about 170 bytes for each tile that it
-crosses, and room for a copy of its points. The `lake` load peaks at 62 MB, of which 40 are the
-soundings. Nothing limits the size of the answer: ten million soundings of pure noise give 150
-million points at twenty levels, which take 3 GB. Every level that's shallower than the water round
-a gap circles it, so ten million with every second one missing give 500 million, which take 16 GB.
-An unsure line takes 8 bytes. Finding the patches of a grid with gaps needs 8 for each sounding.
+up to twice its points. An unsure line takes 8 bytes. A level that's being traced needs about 170
+bytes for each tile that it crosses, and room for a copy of its points. Finding the patches of a
+grid with gaps needs 8 bytes for each sounding, and `without_specks` returns a copy of the outlines
+that are left. The `lake` load peaks at 62 MB, of which 40 are the soundings.
 
-## What's proved, and what's tested
+## What's proved
 Tracing is proved for every grid and level, with or without gaps, and that includes the vector code.
-The "plain version" is tests/plain.stet, which takes one square at a time. Both are proved to follow
-src/model.stet, which says what a level's outlines have to be.
+The plain version is tests/plain.stet. It and the package are both proved to follow src/model.stet,
+which says what a level's outlines have to be. The proofs assume that memory doesn't run out, and
+that the compiler, and the library's sort and parallel loops, work as their authors say.
 
 | Proved of the calls | Where |
 |-|-|
@@ -224,11 +227,11 @@ src/model.stet, which says what a level's outlines have to be.
 | Open outlines stay, and so do closed ones that enclose the least area or more. | contours.stet, src/thinning.stet |
 | Whatever its points are, a speck goes if its `interior` is a hollow, and stays if it has no `interior`. A contour with no hollow's speck is unchanged. | contours.stet, src/thinning.stet |
 
-Where the proofs stop:
-- **That a speck round a shoal or a gap stays is mostly just tested.** It's proved only for a contour
-  that loses no speck round deeper water. For any other, which shoals stay is tested against a flood
-  fill, for contours as they were traced, and mirrored, shifted and scaled. So is the rule that
-  turning or reversing them loses no shoal.
+## What's only tested
+- **That a speck round a shoal or a gap stays is mostly just tested.** It's proved only for a
+  contour that loses no speck round deeper water. For any other, which shoals stay is tested against
+  a flood fill, for contours as they were traced, and mirrored, shifted and scaled. So is the rule
+  that turning or reversing them loses no shoal.
 - That the sounding which decides an outline's `interior` is really inside it is only tested,
   against that flood fill.
 - It's only tested that leaving out specks charts no more water as deep, and that a sure line which
@@ -244,25 +247,32 @@ Where the proofs stop:
 - Which patch each ring belongs to is only tested, against a flood fill. So are the order of patches
   and rings, where a ring starts, how it joins squares at a corner, and that it has points only
   where it turns.
-- The proofs assume that memory doesn't run out, and that the compiler, and the library's sort and
-  parallel loops, work as their authors say. test/full_size.stet checks the real vector instructions
-  against the plain version, on the lake at full size, with and without noise and gaps.
+- That the real vector instructions agree with the plain version is only tested, on the made-up lake
+  at full size, with and without noise and gaps.
+- In a lake with a shore all round, tests find that the outlines enclose every deep sounding, and
+  none that's shallower than the level, nor any gap. A deep sounding that's beside a gap is on an
+  outline.
+- Tests find that the search for a level's tiles returns only those that it crosses. An extra one
+  would just cost time.
+- Speed is only tested. Making a grid of ten million soundings and tracing twenty levels takes under
+  five seconds. So does the same with gaps, and finding the patches. Leaving out the noisy lake's
+  specks takes under one second.
+- A script checks that a wrapper which returns the package's types and errors builds for Swift,
+  Kotlin, Python and Rust. It doesn't run the wrapper.
+- The wording of the errors, the demo and the first example on this page are only tested.
 
-Only tested:
-- Making a grid of ten million soundings and tracing twenty levels takes under five seconds. So
-  does the same with gaps, and finding the patches. Leaving out the noisy lake's specks takes under
-  one second.
-- The search for a level's tiles finds only those that it crosses. An extra one just costs time.
-- In a lake with a shore all round, the outlines enclose every deep sounding, and none that's
-  shallower than the level, nor any gap. A deep sounding that's beside a gap is on an outline.
-- A wrapper that returns the package's types and errors builds for Swift, Kotlin, Python and Rust.
-- The wording of the errors, and the demo.
+## What each folder holds
+| Where | What it holds |
+|-|-|
+| contours.stet | These are the calls and types that a program imports. |
+| src/ | This is the code, with each module's tests beside it, and the specs that its claims use. |
+| src/proofs/ | These are the lemmas behind those claims. |
+| tests/ | These tests use the package as an app does. Their helpers and the plain version are here too. `stet test` runs them. |
+| test/ | These scripts are built and run as programs, to check full-size lakes, wrappers and the example. `stet test --scripts` runs them too. |
+| slow/ | This has a script that's too slow to run with the others. |
+| bench/ and demo/ | These are the benchmarks, the demo and the made-up lake that they share. |
+| proofs/ | `stet prove` saves the proofs that took a long search here. Commit them. |
 
-Some indexes and sums are still checked at run time, though they're proved never to fail. `stet add`
-reports no unproved guard or loop, but your first release proves those guards again, which takes
-about a minute. Your program may say `must terminate`. It can't say `must not panic` in code that
-reaches `trace_levels`, since Stet doesn't find all of those proofs from there. Write
-`claim never panics` in your function that calls it instead, which Stet does prove.
-
-After a change to a loop or a proof, run `sh slow/import.sh`, which releases a program that imports
-the package.
+A change has to pass `stet prove --thorough`, and then `stet test --thorough --scripts`. After a
+change to a loop or a proof, run `sh slow/import.sh` as well. It releases a program that imports the
+package, where a proof can fail that passes here. NOTES.md has the rules that must always hold.
